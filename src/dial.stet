@@ -70,3 +70,72 @@ pub proof fn label_is_honored(chosen: Recommendation) {
     chosen.aim().units * 10_000 >= chosen.goal.label.amount.units * chosen.goal.density.units
   }
 }
+
+pub type Correction =
+  | within_scatter
+  | nearest_step  // It's over the target, but one step less might be under.
+  | change(Recommendation)
+  | out_of_reach
+
+// Returns the lowest setting that one correction may go to: 5% less, or one step on a coarse dial.
+// A raise has no such limit, since stopping short would aim below the target.
+pub fn deepest_cut(setting: Steps) -> Int { setting - max(1, setting / 20) }
+
+// Decides what to do about a nozzle whose bottles averaged `fill`. `scatter` is how far such an
+// average normally strays by chance.
+pub fn correct(fill: Fill, scatter: Grams, goal: Goal) -> Correction {
+  require fill.setting <= goal.dial_max
+
+  // **No chasing.** A difference within normal scatter is left alone.
+  claim (result is :within_scatter)
+    == (goal.target() - scatter <= fill.weight <= goal.target() + scatter)
+
+  // **No short fills.** A larger shortfall gets the least raise that mends it, if there is one.
+  claim if fill.weight < goal.target() - scatter and reaches(fill, goal.dial_max, goal) {
+    result is :change(to) and to.setting > fill.setting and not reaches(fill, to.setting - 1, goal)
+  }
+
+  claim (result is :out_of_reach)
+    == (fill.weight < goal.target() - scatter and not reaches(fill, goal.dial_max, goal))
+
+  // A new setting is judged by these bottles and this goal.
+  claim if result is :change(to) { to.fill == fill and to.goal == goal }
+
+  // **Small cuts.** An overfill is never raised, and is cut by one step or by at most 5%.
+  claim if result is :change(to) and fill.weight >= goal.target() {
+    cut = fill.setting - to.setting
+    cut == 1 or 0 < cut * 20 <= fill.setting
+  }
+
+  // It's cut just when one step less would do, even if these bottles were heavy by chance.
+  claim if fill.weight > goal.target() + scatter {
+    (result is :change(_))
+      == ((fill.weight - scatter).units * (fill.setting - 1) >= goal.target().units * fill.setting)
+  }
+
+  difference = fill.weight - goal.target()
+  if difference < -scatter {
+    :change(recommend(fill, goal) else return :out_of_reach)
+  } else if difference > scatter {
+    trim_overfill(fill, scatter, goal)
+  } else {
+    :within_scatter
+  }
+}
+
+fn trim_overfill(fill: Fill, scatter: Grams, goal: Goal) -> Correction {
+  require fill.setting <= goal.dial_max, fill.weight - scatter > goal.target()
+
+  if lowest_setting(fill, scatter, goal) >= fill.setting { return :nearest_step }
+
+  // Bottles that call for a cut tend to be heavy partly by chance, so the cut stops a little short.
+  wanted = lowest_setting(fill, scatter.div(3, :ceiling), goal)
+  :change(Recommendation { setting: max(wanted, deepest_cut(fill.setting)), fill, goal })
+}
+
+// Returns the lowest setting that would reach the target if the bottles had weighed `doubt` less.
+fn lowest_setting(fill: Fill, doubt: Grams, goal: Goal) -> Int {
+  require fill.weight > doubt
+
+  (goal.target().units * fill.setting).ceil_div((fill.weight - doubt).units)
+}

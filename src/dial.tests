@@ -32,3 +32,34 @@ test "there's no setting if the dial can't reach the target" {
   expect setting_for(214.199, 999) is none
   expect setting_for(0, 400) is none
 }
+
+// Returns the setting that a nozzle ends up at, when normal scatter is 0.9 g.
+fn corrected(weight: Grams, setting: Steps) -> Steps {
+  match correct(Fill { weight, setting }, 0.9, shampoo) {
+    :change(to) => to.setting
+    :within_scatter | :nearest_step | :out_of_reach => setting
+  }
+}
+
+test "a difference within scatter is left alone, right up to its edge" {
+  weight: Grams = each(213.3, 214.2, 215.1)
+  expect correct(Fill { weight, setting: 400 }, 0.9, shampoo) is :within_scatter
+}
+
+test "a shortfall is raised all the way to the target" {
+  expect corrected(213.299, 400) == 402
+  expect corrected(150, 400) == 572
+  expect correct(Fill { weight: 80, setting: 400 }, 0.9, shampoo) is :out_of_reach
+}
+
+test "an overfill is cut with caution, and by at most 5%" {
+  expect corrected(218.2, 400) == 394  // The bottles alone would allow 393.
+  expect corrected(300, 400) == 380
+  expect corrected(300, 10) == 9
+}
+
+test "an overfill stays if the step below might be short" {
+  expect correct(Fill { weight: 220, setting: 40 }, 0.9, shampoo) is :nearest_step
+  expect correct(Fill { weight: 900, setting: 1 }, 0.9, shampoo) is :nearest_step
+  expect corrected(221, 40) == 39
+}
