@@ -12,10 +12,11 @@ pub type Amount = Thousandths where 0.001 <= it <= 100_000
 
 pub type Hundredths = Decimal(2)
 pub type Percent = Hundredths where 0 <= it <= 100
+pub type Celsius = Hundredths where -20 <= it <= 150
 
-// In grams for each milliliter.
 pub type TenThousandths = Decimal(4)
-pub type Density = TenThousandths where 0.1 <= it <= 5
+pub type Density = TenThousandths where 0.1 <= it <= 5        // In grams for each milliliter.
+pub type Flow = TenThousandths where 0.0001 <= it <= 100_000  // In milliliters for each dial step.
 
 pub type Unit = ml | g
 pub data Label { amount: Amount, unit: Unit }

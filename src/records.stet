@@ -1,0 +1,173 @@
+// The plant's records, read from its five sheets and checked against each other.
+import csv
+import unicode
+import ./dial { Goal }
+import ./sheet { BadRecord, BadRow, PlantTime, Sheet, Weights, each_row }
+import ./units { Amount, Celsius, Density, Flow, Label, NozzleNumber, Percent, Steps, Unit }
+
+pub data Plant is csv.Csv {
+  margin_percent: Percent,
+  dial_max: Steps,
+  ml_per_step: Flow,   // This is assumed of a product until it has been run.
+  scale_step: Amount,  // The smallest difference that the scale shows, in grams.
+}
+
+pub data Product { name: Text, label: Label }
+
+// `temperature` is what's expected at the start. What's learned comes from the samples' own.
+pub data Batch { name: Text, product: Product, density: Density, temperature: Celsius }
+
+// Bottles that were taken together from one nozzle.
+pub data Sample {
+  time: PlantTime,
+  batch: Size,  // A position in `Records.batches`.
+  nozzle: NozzleNumber,
+  setting: Steps,
+  temperature: Celsius,
+  weights: Weights,
+}
+
+pub type Action = replaced | serviced | inspected
+pub data Maintenance is csv.Csv { time: PlantTime, nozzle: NozzleNumber, action: Action }
+
+// Batches are in the order of their sheet. Samples and maintenance are in order of time.
+pub data Records {
+  plant: Plant,
+  batches: List<Batch>,
+  samples: List<Sample>,
+  maintenance: List<Maintenance>,
+}
+
+pub fn Plant.goal(self, batch: Batch) -> Goal {
+  Goal {
+    label: batch.product.label,
+    margin: @margin_percent,
+    density: batch.density,
+    dial_max: @dial_max,
+  }
+}
+
+data ProductRow is csv.Csv { product: Text, label: Amount, unit: Unit }
+data BatchRow is csv.Csv { batch: Text, product: Text, density: Density, temperature: Celsius }
+
+data SampleRow is csv.Csv {
+  time: PlantTime,
+  batch: Text,
+  nozzle: NozzleNumber,
+  setting: Steps,
+  temperature: Celsius,
+  weights: Weights,
+}
+
+pub fn read<E>(now: Moment, load: fn(Sheet) -> List<u8> fails E) -> Records {
+  plant = read_plant(load(:plant))
+  batches = read_batches(load(:batches), read_products(load(:products)))
+  samples = read_samples(load(:samples), plant, batches, now)
+  maintenance = read_maintenance(load(:maintenance), now)
+  Records { plant, batches, samples, maintenance }
+}
+
+fn read_plant(contents: [u8]) -> Plant {
+  var plant: Plant? = none
+  each_row<Plant>(:plant, contents, row => {
+    if plant is not none {
+      fail BadRow { problem: "there can be only one row of settings" }
+    }
+
+    plant = row
+  })
+
+  plant else fail BadRecord { sheet: :plant, line: 2, problem: "the row of settings is missing" }
+}
+
+// Returns the products by the keys of their names.
+fn read_products(contents: [u8]) -> Map<Text, Product> {
+  var products = Map<Text, Product>()
+  each_row<ProductRow>(:products, contents, row => {
+    key = unicode.name_key(row.product)
+    if key.is_empty() { fail BadRow { problem: "the product has no name" } }
+    if products.has(key) {
+      fail BadRow { problem: "product {row.product} is listed twice" }
+    }
+
+    products[key] = Product {
+      name: row.product,
+      label: Label { amount: row.label, unit: row.unit },
+    }
+  })
+
+  products
+}
+
+fn read_batches(contents: [u8], products: Map<Text, Product>) -> List<Batch> {
+  var batches = List<Batch>(), keys = Set<Text>()
+  each_row<BatchRow>(:batches, contents, row => {
+    key = unicode.name_key(row.batch)
+    if key.is_empty() { fail BadRow { problem: "the batch has no name" } }
+    if not keys.add(key) { fail BadRow { problem: "batch {row.batch} is listed twice" } }
+    product = products.get(unicode.name_key(row.product))
+      else fail BadRow { problem: "product {row.product} isn't in products.csv" }
+    batches.push(Batch {
+      name: row.batch,
+      product,
+      density: row.density,
+      temperature: row.temperature,
+    })
+  })
+
+  batches
+}
+
+fn read_samples(contents: [u8], plant: Plant, batches: [Batch], now: Moment) -> List<Sample> {
+  var positions = Map<Text, Size>()
+  for at, batch in batches { positions[unicode.name_key(batch.name)] = at }
+
+  var samples = List<Sample>(), seen = Set<(Int, Int)>()
+  each_row<SampleRow>(:samples, contents, row => {
+    SampleRow { time, nozzle, setting, temperature, weights, .. } = row
+    batch = positions.get(unicode.name_key(row.batch))
+      else fail BadRow { problem: "batch {row.batch} isn't in batches.csv" }
+    check_is_past(time, now)
+    check_weights(weights, plant.goal(batches[batch]))
+    if setting > plant.dial_max {
+      fail BadRow { problem: "setting is above the top of the dial, which is {plant.dial_max}" }
+    }
+
+    // A row that's pasted twice would count as confirming itself.
+    if not seen.add((time.moment.ms(), nozzle)) {
+      fail BadRow { problem: "nozzle {nozzle} already has a sample at {time}" }
+    }
+
+    samples.push(Sample { time, batch, nozzle, setting, temperature, weights })
+  })
+
+  samples.sort_by(sample => (sample.time.moment, sample.nozzle))
+  samples
+}
+
+// Catches a slipped decimal mark, or a weight in the wrong unit.
+fn check_weights(weights: Weights, goal: Goal) {
+  target = goal.target()
+  for weight in weights.grams {
+    if weight > target * 5 or weight * 5 < target {
+      fail BadRow { problem: "{weight} g can't be right for a target of {target} g" }
+    }
+  }
+}
+
+fn read_maintenance(contents: [u8], now: Moment) -> List<Maintenance> {
+  var notes = List<Maintenance>()
+  each_row<Maintenance>(:maintenance, contents, note => {
+    check_is_past(note.time, now)
+    notes.push(note)
+  })
+
+  notes.sort_by(note => note.time.moment)
+  notes
+}
+
+// With a mistyped year, a sample would stay the latest, and a replacement would go on erasing
+// what's learned. The day's grace allows for any time zone.
+fn check_is_past(time: PlantTime, now: Moment) {
+  if time.moment > now + 24h { fail BadRow { problem: "{time} is in the future" } }
+}

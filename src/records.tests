@@ -1,0 +1,85 @@
+table contents_of(kind: Sheet) -> Str {
+  :plant       => "margin_percent,dial_max,ml_per_step,scale_step\n2,999,0.5,0.1\n"
+  :products    => "product,label,unit\nLoção,200,ml\n"
+  :batches     => "batch,product,density,temperature\nB1,LOÇÃO,1.05,25\n"
+  :samples     => "time,batch,nozzle,setting,temperature,weights\n2025-03-04 09:00,b1,2,400,25,214\n"
+  :maintenance => "time,nozzle,action,note\n2025-03-04 12:00,7,replaced,worn seal\n"
+}
+
+fn read_with(changed: Sheet, extra_row: Str) -> Records {
+  now = PlantTime.read("2025-06-01 00:00") else panic("that's a time")
+  read(now.moment, kind => concat([
+    contents_of(kind),
+    if kind == changed { extra_row } else { "" },
+  ]))
+}
+
+fn refusal(changed: Sheet, extra_row: Str) -> Text {
+  _ = read_with(changed, extra_row) catch e {
+    expect e.sheet == changed and e.line == 3
+    return e.problem
+  }
+
+  "accepted"
+}
+
+test "names match whatever their case" {
+  records = read_with(:plant, "")
+  expect records.batches[records.samples[0].batch].product.name == "Loção"
+  expect records.plant.goal(records.batches[0]).target() == 214.2
+}
+
+test "samples and notes are put in order of time" {
+  samples = read_with(
+    :samples,
+    "2025-03-04 09:00,B1,1,400,25,214\n2025-03-04 08:00,B1,3,400,25,214",
+  ).samples
+  expect samples.map(sample => sample.nozzle) == [3, 1, 2]
+  notes = read_with(:maintenance, "2025-03-01 08:00,1,serviced,").maintenance
+  expect notes.map(note => note.nozzle) == [1, 7]
+}
+
+test "the plant has exactly one row of settings" {
+  expect refusal(:plant, "3,999,0.5,0.1") == "there can be only one row of settings"
+  expect read_plant("margin_percent,dial_max,ml_per_step,scale_step\n") fails BadRecord {
+    line: 2,
+    ..,
+  }
+}
+
+test "a product or a batch that can't be right is refused" {
+  expect refusal(:products, "loção,100,g") == "product loção is listed twice"
+  expect refusal(:products, ",100,g") == "the product has no name"
+  expect refusal(:products, "Gel,100,oz").starts_with("unit ")
+  expect refusal(:batches, "b1,Loção,1,25") == "batch b1 is listed twice"
+  expect refusal(:batches, ",Loção,1,25") == "the batch has no name"
+  expect refusal(:batches, "B2,Gel,1,25") == "product Gel isn't in products.csv"
+  expect refusal(:batches, "B2,Loção,1050,25") == "density must be 0.1 to 5"
+}
+
+test "a sample that can't be right is refused" {
+  expect refusal(:samples, "2025-03-04 10:00,B9,1,400,25,214") == "batch B9 isn't in batches.csv"
+  expect refusal(:samples, "2025-03-04 10:00,B1,13,400,25,214") == "nozzle must be 1 to 12"
+  expect refusal(:samples, "2025-03-04 10:00,B1,1,400.5,25,214").starts_with("setting ")
+  expect refusal(:samples, "2025-03-04 10:00,B1,1,1000,25,214")
+    == "setting is above the top of the dial, which is 999"
+  expect refusal(:samples, "2025-03-04 10:00,B1,1,400,250,214") == "temperature must be -20 to 150"
+  expect refusal(:samples, "2025-03-04 10:00,B1,1,400,25,214 21.4")
+    == "21.400 g can't be right for a target of 214.200 g"
+  expect refusal(:samples, "2025-03-04 10:00,B1,1,400,25,2140")
+    == "2140.000 g can't be right for a target of 214.200 g"
+  expect refusal(:samples, "2025-03-04 09:00,B1,2,400,25,214")
+    == "nozzle 2 already has a sample at 2025-03-04 09:00"
+}
+
+test "a time in the future is refused, with a day's grace" {
+  expect refusal(:samples, "2052-03-04 10:00,B1,1,400,25,214")
+    == "2052-03-04 10:00 is in the future"
+  expect refusal(:maintenance, "2025-06-02 00:01,1,replaced,")
+    == "2025-06-02 00:01 is in the future"
+  expect refusal(:maintenance, "2025-06-02 00:00,1,replaced,") == "accepted"
+}
+
+test "an unknown action is refused, since it may have meant a replacement" {
+  expect refusal(:maintenance, "2025-03-04 10:00,1,swapped,").starts_with("action ")
+}
