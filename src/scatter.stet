@@ -1,0 +1,63 @@
+// Learns how much bottles differ by chance. Each product has its own scatter, and each nozzle has a
+// multiple of that, so a foamy product doesn't send twelve good nozzles for servicing.
+//
+// Variances here are of a weight's logarithm, so 0.005 squared is a scatter of about 0.5%.
+import sorted
+import ./running { Average, square }
+
+const assumed_deviation = 0.005  // This is used until a product's bottles have been compared.
+const service_ratio = 2.0
+
+// These are in degrees of freedom, of which a sample of n bottles has n - 1.
+const product_memory = 40.0
+const nozzle_memory = 24.0
+const benefit_of_doubt = 4.0
+
+// One sample counts as at most this many times the product's scatter, since it may have a typo.
+const wildest_ratio = 4.0
+
+// The variance that was seen in one sample.
+pub data Spread { variance: F64, freedom: F64 }
+
+pub type ProductScatter { log_variance: Average }
+
+pub fn ProductScatter.new() -> ProductScatter {
+  ProductScatter { log_variance: Average { value: square(assumed_deviation).ln(), weight: 1.0 } }
+}
+
+pub fn ProductScatter.variance(self) -> F64 { @log_variance.value.exp() }
+
+// Learns from a batch's samples. It goes by their median, which a few bad nozzles don't move.
+pub fn ProductScatter.learn(edit self, spreads: [Spread]) {
+  variances = spreads.map(spread => spread.variance / median_share(spread.freedom))
+  middle = sorted.quantiles(variances, [0.5]) else return
+
+  // A median tells about 40% as much as a mean would.
+  @log_variance.add(middle[0].ln(), 0.4 * spreads.sum(spread => spread.freedom), product_memory)
+}
+
+// Half of all samples show less than this share of the true variance (Wilson and Hilferty).
+fn median_share(freedom: F64) -> F64 { (1.0 - 2.0 / (9.0 * freedom)).powi(3) }
+
+pub type NozzleScatter { variance_ratio: Average }
+
+pub fn NozzleScatter.new() -> NozzleScatter {
+  NozzleScatter { variance_ratio: Average { value: 1.0, weight: benefit_of_doubt } }
+}
+
+pub fn NozzleScatter.learn(edit self, spreads: [Spread], product: ProductScatter) {
+  for spread in spreads {
+    ratio = min(spread.variance / product.variance(), square(wildest_ratio))
+    @variance_ratio.add(ratio, spread.freedom, nozzle_memory)
+  }
+}
+
+// Returns how many times wider this nozzle scatters than a typical one.
+pub fn NozzleScatter.ratio(self) -> F64 { @variance_ratio.value.sqrt() }
+
+pub fn NozzleScatter.needs_service(self) -> Bool { @ratio() >= service_ratio }
+
+// Returns the variance to expect of one bottle. A nozzle's lucky streak doesn't lower it.
+pub fn NozzleScatter.normal_variance(self, product: ProductScatter) -> F64 {
+  product.variance() * max(1.0, @variance_ratio.value)
+}
