@@ -1,0 +1,160 @@
+// What has been learned about the line, and how each batch adds to it. The model is
+//
+//     level = product's flow + nozzle's bias + temperature effect * degrees
+//
+// in the logarithmic levels of reading.stet. Each term has an estimate of its own. A bias is
+// learned by comparing nozzles in the same batch, and the temperature effect by comparing a product
+// with itself, so that none of them takes the blame for another.
+import sorted
+import ./reading { Conditions, Reading }
+import ./records { Batch, Sample }
+import ./running { Estimate, consensus, square }
+import ./scatter { NozzleScatter, ProductScatter }
+import ./units { Amount, NozzleNumber, nozzle_count }
+
+// These are standard deviations. A drift is a lasting change from one batch to the next, and sets
+// how soon old batches are forgotten. A wobble passes with its batch.
+const new_bias_doubt = 0.05
+const bias_drift = 0.0004
+const bias_wobble = 0.001
+const flow_drift = 0.0015
+const flow_wobble = 0.005
+
+// These are the same, for each degree.
+const new_effect_doubt = 0.01
+const effect_drift = 0.00003
+
+pub data Nozzle { bias: Estimate, scatter: NozzleScatter, batches: Int }
+
+pub fn Nozzle.new() -> Nozzle {
+  Nozzle {
+    bias: Estimate { value: 0.0, variance: square(new_bias_doubt) },
+    scatter: NozzleScatter(),
+    batches: 0,
+  }
+}
+
+// `flow` is the level at `temperature`, which follows the temperatures that the product was run at.
+// So it stays true when more is learned about the temperature effect.
+pub data Product { flow: Estimate, temperature: F64, scatter: ProductScatter, batches: Int }
+
+// Returns the level to expect of a batch, through a nozzle with no bias.
+pub fn Product.expected(self, temperature: F64, effect: Estimate) -> Estimate {
+  @flow.plus(effect.times(temperature - @temperature)).widened(flow_wobble)
+}
+
+pub type Knowledge {
+  pub readonly nozzles: [Nozzle; nozzle_count],
+  pub readonly products: Map<Text, Product>,
+  pub readonly temperature_effect: Estimate,
+}
+
+pub fn Knowledge.new() -> Knowledge {
+  Knowledge {
+    nozzles: [Nozzle(); nozzle_count],
+    products: Map(),
+    temperature_effect: Estimate { value: 0.0, variance: square(new_effect_doubt) },
+  }
+}
+
+pub fn Knowledge.nozzle(self, number: NozzleNumber) -> Nozzle { @nozzles[number - 1] }
+
+// One nozzle's part in a batch.
+data Evidence { nozzle: NozzleNumber, reading: Reading, level: Estimate }
+
+// Learns from a batch's samples, which are in order of time.
+pub fn Knowledge.learn(edit self, batch: Batch, samples: [Sample], scale_step: Amount) {
+  middle = sorted.quantiles(samples.map(sample => F64(sample.temperature)), [0.5]) else return
+  temperature = middle[0]
+  conditions = Conditions {
+    density: batch.density,
+    scale_step,
+    temperature,
+    temperature_effect: @temperature_effect.value,
+  }
+
+  var readings = List<(NozzleNumber, Reading)>()
+  for number in 1..=nozzle_count {
+    own = samples.filter(sample => sample.nozzle == number)
+    if not own.is_empty() { readings.push((number, Reading(own, conditions))) }
+  }
+
+  var known = copy @products.get(batch.product.name)
+  var scatter = known?.scatter else ProductScatter()
+  scatter.learn(readings.flat_map(((_, reading)) => reading.spreads))
+
+  var evidence = List<Evidence>()
+  for (number, reading) in take readings {
+    edit nozzle = @nozzles[number - 1]
+    nozzle.scatter.learn(reading.spreads, scatter)
+    nozzle.bias = nozzle.bias.widened(bias_drift)
+    nozzle.batches += 1
+    level = reading.level(nozzle.scatter.normal_variance(scatter)).widened(bias_wobble)
+    evidence.push(Evidence { nozzle: number, reading, level })
+  }
+
+  // With its bias taken out, each nozzle is a witness to the batch's own level.
+  witnesses = evidence.map(each => each.level.minus(@nozzles[each.nozzle - 1].bias))
+  level = consensus(witnesses) else panic("there's a sample")
+  @learn_biases(evidence, witnesses, known?.expected(temperature, @temperature_effect))
+
+  @temperature_effect = @temperature_effect.widened(effect_drift)
+  @products[batch.product.name] = if known is some(product) {
+    @learn_flow(Product { ..product, scatter }, level, temperature)
+  } else {
+    Product { flow: level.widened(flow_wobble), temperature, scatter, batches: 1 }
+  }
+}
+
+// Compares each nozzle with the others. The product's history is one more witness, which matters
+// when few nozzles were sampled, or when they're all new.
+fn Knowledge.learn_biases(
+  edit self,
+  evidence: [Evidence],
+  witnesses: [Estimate],
+  history: Estimate?,
+) {
+  for at, own in evidence {
+    var others = witnesses[..at] + witnesses[at + 1..]
+    if history is some(expected) { others.push(expected) }
+    measured = own.level.minus(consensus(others) else continue)
+
+    edit bias = @nozzles[own.nozzle - 1].bias
+    bias = if bias.agrees_with(measured) {
+      bias.combined(measured)
+    } else if own.reading.is_repeated() {
+      measured  // The nozzle has really changed.
+    } else {
+      bias.unsettled_by(measured)
+    }
+  }
+}
+
+// Returns the product after a batch that had this level.
+fn Knowledge.learn_flow(edit self, product: Product, level: Estimate, temperature: F64) -> Product {
+  flow = product.flow.widened(flow_drift)
+  measured = level.widened(flow_wobble)
+  warmer = temperature - product.temperature
+  restated = measured.minus(@temperature_effect.times(warmer))
+  batches = product.batches + 1
+  if not flow.agrees_with(restated) {
+    // It may be an odd batch, or a sign that the temperature effect is wrong.
+    @doubt_temperature_effect()
+    return Product { ..product, flow: flow.unsettled_by(restated), batches }
+  }
+
+  if warmer.abs() > 0.01 {
+    @temperature_effect = @temperature_effect.combined(measured.minus(flow).times(1.0 / warmer))
+  }
+
+  Product {
+    ..product,
+    flow: flow.combined(measured),
+    temperature: product.temperature + flow.gain(measured) * warmer,
+    batches,
+  }
+}
+
+fn Knowledge.doubt_temperature_effect(edit self) {
+  @temperature_effect.variance = min(@temperature_effect.variance * 2.0, square(new_effect_doubt))
+}

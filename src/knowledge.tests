@@ -1,0 +1,136 @@
+import ./records
+import ./sheet { PlantTime, Weights }
+import ./units { Celsius, Density, Label, Steps }
+
+fn batch_of(name: Str, density: Density = 1) -> Batch {
+  product = records.Product { name, label: Label { amount: 200, unit: :ml } }
+  Batch { name: "B", product, density, temperature: 25 }
+}
+
+// Three bottles that average `grams`.
+fn sample(
+  nozzle: NozzleNumber,
+  grams: F64,
+  temperature: Celsius = 25,
+  setting: Steps = 400,
+) -> Sample {
+  weights = Weights {
+    grams: [0.998, 1.0, 1.002].map(share => {
+      units.Thousandths.from_float(grams * share, :half_even) else panic("it's a weight")
+    }),
+  }
+
+  Sample {
+    time: PlantTime { moment: Moment.epoch() },
+    batch: 0,
+    nozzle,
+    setting,
+    temperature,
+    weights,
+  }
+}
+
+// Nozzle 3 gives 2% more than the others, and nozzle 8 gives 2% less.
+fn true_bias(nozzle: NozzleNumber) -> F64 {
+  if nozzle == 3 { 0.02 } else if nozzle == 8 { -0.02 } else { 0.0 }
+}
+
+// A sample from each nozzle, where `grams` is the fill at 25 degrees, and each degree adds 0.4%.
+fn all_nozzles(grams: F64, temperature: Celsius = 25) -> List<Sample> {
+  warmth = 0.004 * (F64(temperature) - 25.0)
+  List.filled_by(12, at => sample(at + 1, grams * (true_bias(at + 1) + warmth).exp(), temperature))
+}
+
+fn Knowledge.run(edit self, product: Str, samples: [Sample]) {
+  @learn(batch_of(product), samples, 0.1)
+}
+
+fn Knowledge.grams(self, product: Str, nozzle: NozzleNumber, temperature: F64 = 25.0) -> F64 {
+  known = @products.get(product) else panic("it has been run")
+  400.0 * known.expected(temperature, @temperature_effect).plus(@nozzle(nozzle).bias).value.exp()
+}
+
+fn is_within(found: F64, wanted: F64, tolerance: F64) -> Bool {
+  (found - wanted).abs() <= tolerance
+}
+
+fn trained() -> Knowledge {
+  var knowledge = Knowledge()
+  for _ in 0..4 {
+    knowledge.run("gel", all_nozzles(200.0, 22))
+    knowledge.run("gel", all_nozzles(200.0, 28))
+  }
+
+  knowledge
+}
+
+test "one batch gives each nozzle's bias and the product's flow" {
+  var knowledge = Knowledge()
+  knowledge.run("gel", all_nozzles(200.0))
+  for nozzle in 1..=12 {
+    expect is_within(knowledge.nozzle(nozzle).bias.value, true_bias(nozzle), 1e-4)
+  }
+
+  expect is_within(knowledge.grams("gel", 1), 200.0, 0.01)
+  expect knowledge.temperature_effect.value == 0.0
+}
+
+test "a denser batch weighs more, and has the same flow" {
+  var knowledge = trained()
+  knowledge.learn(batch_of("gel", density: 1.02), all_nozzles(204.0), 0.1)
+  expect is_within(knowledge.grams("gel", 1), 200.0, 0.02)
+}
+
+test "a thin product that's run on hot days isn't taken for the effect of temperature" {
+  var knowledge = Knowledge()
+  for _ in 0..5 {
+    knowledge.run("cream", all_nozzles(150.0, 20))
+    knowledge.run("toner", all_nozzles(250.0, 32))
+  }
+
+  expect knowledge.temperature_effect.value == 0.0
+
+  // What another product shows of the effect then holds for these two.
+  for _ in 0..4 {
+    knowledge.run("gel", all_nozzles(200.0, 22))
+    knowledge.run("gel", all_nozzles(200.0, 28))
+  }
+
+  expect is_within(knowledge.temperature_effect.value, 0.004, 1e-4)
+  expect is_within(knowledge.grams("cream", 1), 150.0, 0.1)
+  expect is_within(knowledge.grams("toner", 1), 250.0, 0.1)
+}
+
+test "sampling only a generous nozzle doesn't make a product look thin" {
+  var knowledge = trained()
+  knowledge.run("toner", all_nozzles(250.0)[2..3])
+  expect is_within(knowledge.grams("toner", 8), 250.0 * F64(-0.02).exp(), 0.05)
+}
+
+test "an odd batch is believed only when the next one agrees, and no nozzle is blamed" {
+  var knowledge = trained()
+  knowledge.run("gel", all_nozzles(220.0, 26))
+  expect 200.0 < knowledge.grams("gel", 1) < 202.0
+
+  grams = each(200.0, 220.0)
+  knowledge.run("gel", all_nozzles(grams))
+  expect is_within(knowledge.grams("gel", 1), grams, 0.2)
+  expect is_within(knowledge.nozzle(3).bias.value, 0.02, 1e-4)
+  expect is_within(knowledge.temperature_effect.value, 0.004, 1e-4)
+}
+
+test "a mistyped setting barely moves its nozzle, and nothing else" {
+  var knowledge = trained(), samples = all_nozzles(200.0)
+  samples[0].setting = 40
+  knowledge.run("gel", samples)
+  expect is_within(knowledge.grams("gel", 1), 200.0, 0.6)
+  expect is_within(knowledge.grams("gel", 2), 200.0, 0.02)
+}
+
+test "a sudden change in a nozzle is believed at once if two samples show it" {
+  var knowledge = trained(), samples = all_nozzles(200.0)
+  samples[0] = sample(1, 180.0)
+  knowledge.run("gel", samples + samples)
+  expect is_within(knowledge.grams("gel", 1), 180.0, 0.05)
+  expect is_within(knowledge.grams("gel", 2), 200.0, 0.02)
+}
