@@ -7,7 +7,7 @@
 // with itself, so that none of them takes the blame for another.
 import sorted
 import ./reading { Conditions, Reading }
-import ./records { Batch, Sample }
+import ./records { Action, Batch, Sample }
 import ./running { Estimate, consensus, square }
 import ./scatter { NozzleScatter, ProductScatter }
 import ./units { Amount, NozzleNumber, nozzle_count }
@@ -15,6 +15,7 @@ import ./units { Amount, NozzleNumber, nozzle_count }
 // These are standard deviations. A drift is a lasting change from one batch to the next, and sets
 // how soon old batches are forgotten. A wobble passes with its batch.
 const new_bias_doubt = 0.05
+const serviced_bias_doubt = 0.01
 const bias_drift = 0.0004
 const bias_wobble = 0.001
 const flow_drift = 0.0015
@@ -23,6 +24,10 @@ const flow_wobble = 0.005
 // These are the same, for each degree.
 const new_effect_doubt = 0.01
 const effect_drift = 0.00003
+const effect_wobble = 0.001
+
+// How far the whole line may wander during a batch, for reasons other than temperature.
+const line_wander = 0.003
 
 pub data Nozzle { bias: Estimate, scatter: NozzleScatter, batches: Int }
 
@@ -58,6 +63,29 @@ pub fn Knowledge.new() -> Knowledge {
 }
 
 pub fn Knowledge.nozzle(self, number: NozzleNumber) -> Nozzle { @nozzles[number - 1] }
+
+// Takes account of work that was done on one nozzle.
+pub fn Knowledge.maintain(edit self, number: NozzleNumber, action: Action) {
+  // **A replacement resets that nozzle** to just what it was before anything was learned.
+  claim if action == :replaced { identical(@nozzle(number), Knowledge().nozzle(number)) }
+
+  // **And nothing else.**
+  claim every other: NozzleNumber {
+    other == number or identical(@nozzles[other - 1], (old @nozzles)[other - 1])
+  }
+
+  claim identical(self, Knowledge { ..old self, nozzles: @nozzles })
+
+  edit nozzle = @nozzles[number - 1]
+  match action {
+    :replaced => nozzle = Nozzle()
+    :serviced => {
+      nozzle.scatter = NozzleScatter()
+      nozzle.bias = nozzle.bias.widened(serviced_bias_doubt)
+    }
+    :inspected => {}
+  }
+}
 
 // One nozzle's part in a batch.
 data Evidence { nozzle: NozzleNumber, reading: Reading, level: Estimate }
@@ -99,6 +127,7 @@ pub fn Knowledge.learn(edit self, batch: Batch, samples: [Sample], scale_step: A
   @learn_biases(evidence, witnesses, known?.expected(temperature, @temperature_effect))
 
   @temperature_effect = @temperature_effect.widened(effect_drift)
+  @learn_from_warming(evidence, scatter)
   @products[batch.product.name] = if known is some(product) {
     @learn_flow(Product { ..product, scatter }, level, temperature)
   } else {
@@ -127,6 +156,31 @@ fn Knowledge.learn_biases(
     } else {
       bias.unsettled_by(measured)
     }
+  }
+}
+
+// Learns from how the fills followed the temperature during one batch.
+fn Knowledge.learn_from_warming(edit self, evidence: [Evidence], scatter: ProductScatter) {
+  // Most nozzles have to have seen the change, or one mistyped temperature would pass for it.
+  ranges = evidence.map(each => each.reading.temperature_range()).sorted_by(range => range)
+  typical_range = ranges[(ranges.size - 1) / 2]
+  if typical_range == 0.0 { return }
+
+  slopes = evidence.filter_map(each => {
+    variance = @nozzles[each.nozzle - 1].scatter.normal_variance(scatter)
+    each.reading.slope(variance)?.widened(effect_wobble)
+  })
+
+  unexplained = consensus(slopes) else panic("a nozzle saw a change")
+  measured = Estimate {
+    value: @temperature_effect.value + unexplained.value,
+    variance: unexplained.variance + square(effect_wobble) + square(line_wander / typical_range),
+  }
+
+  if @temperature_effect.agrees_with(measured) {
+    @temperature_effect = @temperature_effect.combined(measured)
+  } else {
+    @doubt_temperature_effect()
   }
 }
 

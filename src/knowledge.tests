@@ -134,3 +134,18 @@ test "a sudden change in a nozzle is believed at once if two samples show it" {
   expect is_within(knowledge.grams("gel", 1), 180.0, 0.05)
   expect is_within(knowledge.grams("gel", 2), 200.0, 0.02)
 }
+
+test "a batch that warms up as it runs shows the effect of temperature" {
+  var knowledge = Knowledge()
+  knowledge.run("gel", all_nozzles(200.0, 20) + all_nozzles(200.0, 25) + all_nozzles(200.0, 30))
+  expect is_within(knowledge.temperature_effect.value, 0.004, 1e-4)
+  expect is_within(knowledge.grams("gel", 1), 200.0, 0.02)
+}
+
+test "a mistyped temperature doesn't spoil what's known" {
+  var knowledge = trained(), samples = all_nozzles(200.0, 28) + all_nozzles(200.0, 28)
+  samples[0].temperature = 82
+  knowledge.run("gel", samples + all_nozzles(200.0, 29))
+  expect is_within(knowledge.temperature_effect.value, 0.004, 1e-4)
+  expect is_within(knowledge.grams("gel", 1), 200.0, 0.1)
+}

@@ -75,10 +75,19 @@ pub fn Reading.level(self, normal_variance: F64) -> Estimate {
   Estimate { value, variance: variance / @total(_ => 1.0) }
 }
 
+pub fn Reading.temperature_range(self) -> F64 {
+  var coldest = @points[0].warmer, warmest = coldest
+  for point in @points {
+    (coldest, warmest) = (min(coldest, point.warmer), max(warmest, point.warmer))
+  }
+
+  warmest - coldest
+}
+
 // Returns how much the level rose for each degree, beyond what the conditions allowed for. Returns
 // none if the temperature didn't change.
 pub fn Reading.slope(self, normal_variance: F64) -> Estimate? {
-  if @points.all(point => point.warmer == @points[0].warmer) { return none }
+  if @temperature_range() == 0.0 { return none }
 
   warmer = @mean(point => point.warmer)
   squares = @total(point => square(point.warmer - warmer))

@@ -27,8 +27,19 @@ pub data Sample {
   weights: Weights,
 }
 
-pub type Action = replaced | serviced | inspected
+pub table Action | changes_nozzle: Bool {
+  replaced       | true
+  serviced       | true
+  inspected      | false
+}
+
 pub data Maintenance is csv.Csv { time: PlantTime, nozzle: NozzleNumber, action: Action }
+
+// Whether the sample's bottles were filled before this work changed their nozzle. A tie counts as
+// before, so that an old nozzle's bottles are never held against a new one.
+pub fn Maintenance.outdates(self, sample: Sample) -> Bool {
+  @action.changes_nozzle and @nozzle == sample.nozzle and sample.time.moment <= @time.moment
+}
 
 // Batches are in the order of their sheet. Samples and maintenance are in order of time.
 pub data Records {
