@@ -1,0 +1,76 @@
+import ./fixtures { gel_records, note, weigh_all }
+import ./history
+
+fn next_start(records: Records) -> Start {
+  plan(next_batch(records) else panic("one is planned"), records.plant, history.learn(records))
+}
+
+// The settings of the first three nozzles, with 0 for one that's out of reach.
+fn first_settings(records: Records) -> List<Int> {
+  next_start(records).settings[..3].map(chosen => chosen?.setting else 0)
+}
+
+// At 400 steps, nozzle 1 was short, nozzle 2 was over and the others were just above the target.
+fn after_one_batch() -> Records {
+  var records = gel_records()
+  weigh_all(edit records, 1, nozzle => if nozzle == 1 {
+    200.1
+  } else if nozzle == 2 {
+    210.0
+  } else {
+    204.1
+  })
+
+  records
+}
+
+test "a product that has never been run starts from the plant's figure" {
+  expect first_settings(gel_records()) == [510, 510, 510]
+  expect next_start(gel_records()).basis == :untried_product
+}
+
+test "each nozzle starts where it would have met the target" {
+  expect first_settings(after_one_batch()) == [408, 389, 400]
+  expect next_start(after_one_batch()).basis == :learned
+}
+
+test "a new nozzle starts as an average one, and the others start where they would have" {
+  var records = after_one_batch()
+  note(edit records, 2, 2, :replaced)
+  expect first_settings(records) == [408, 400, 400]
+}
+
+test "a denser batch needs fewer steps for a label in grams, and as many for one in milliliters" {
+  var records = after_one_batch()
+  records.batches[1].density = 1.25
+  expect first_settings(records)[2] == 320
+  records.batches[1].product.label.unit = :ml
+  expect first_settings(records)[2] == 400
+}
+
+test "a nozzle that can't reach the target gets no setting" {
+  var records = after_one_batch()
+  records.plant.dial_max = 407
+  expect first_settings(records) == [0, 389, 400]
+}
+
+test "a temperature that nothing is known about gets a warning" {
+  var records = after_one_batch()
+  records.batches[1].temperature = 30
+  expect next_start(records).basis == :untried_temperature
+}
+
+test "a forecast beyond any weight is refused" {
+  var records = gel_records()
+  (records.plant.ml_per_step, records.plant.dial_max) = (100_000, 1_000_000)
+  expect next_start(records) fails WildForecast {}
+}
+
+test "the next batch is the first unsampled one after the current batch" {
+  var records = gel_records()
+  expect next_batch(records)?.name == "B0"
+  weigh_all(edit records, 25, _ => 204.0)
+  expect next_batch(records)?.name == "B2"
+  weigh_all(edit records, 73, _ => 204.0)
+  expect next_batch(records) is none
+}
