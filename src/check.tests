@@ -1,0 +1,78 @@
+import ./fixtures { gel_records, note, weigh, weigh_all }
+import ./history
+
+// Every nozzle has been on the 204 g target at 400 steps, with a scatter of about 0.6 g.
+fn steady() -> Records {
+  var records = gel_records()
+  for hour in 1..6 { weigh_all(edit records, hour, _ => 204.0) }
+  records
+}
+
+fn advice(records: Records, nozzle: NozzleNumber = 1) -> Text {
+  found = current_batch(records, history.learn(records)) else panic("there are samples")
+  match found.statuses[nozzle - 1] {
+    :not_weighed => "not weighed"
+    :maintained_since => "maintained"
+    :judged(verdict) => {
+      action = match verdict.correction {
+        :change(to) => "{to.setting}"
+        :within_scatter => "within_scatter"
+        :nearest_step => "nearest_step"
+        :out_of_reach => "out_of_reach"
+      }
+
+      if verdict.bottles_disagree { "{action}, disagree" } else { action }
+    }
+  }
+}
+
+fn advice_after(grams: [F64]) -> Text {
+  var records = steady()
+  weigh(edit records, 7, 1, grams)
+  advice(records)
+}
+
+test "with no samples, no batch is running" {
+  expect current_batch(gel_records(), Knowledge()) is none
+}
+
+test "more bottles can show a smaller difference" {
+  expect advice_after([202.7]) == "within_scatter"
+  expect advice_after([202.5, 202.7, 202.9]) == "403"
+}
+
+test "no number of bottles makes a difference within one bottle's scatter count" {
+  expect advice_after(List.filled_by(100, at => if at % 2 == 0 { 203.1 } else { 204.1 }))
+    == "within_scatter"
+}
+
+test "one wild bottle causes no correction" {
+  expect advice_after([204.0, 204.1, each(140.0, 240.0)]) == "within_scatter, disagree"
+}
+
+test "bottles that are all far short are corrected, even if they disagree" {
+  expect advice_after([150.0, 160.0, 170.0]) == "510, disagree"
+}
+
+test "only a nozzle's latest sample is judged" {
+  var records = steady()
+  weigh(edit records, 7, 1, [199.8, 200.0, 200.2])
+  expect advice(records) == "408"
+  weigh(edit records, 8, 1, [203.8, 204.0, 204.2], setting: 408)
+  expect advice(records) == "within_scatter"
+}
+
+test "an earlier batch's samples aren't judged" {
+  var records = steady()
+  weigh(edit records, 25, 2, [204.0])
+  expect advice(records, nozzle: 1) == "not weighed"
+}
+
+test "a nozzle that has been worked on isn't corrected for its old bottles" {
+  var records = steady()
+  weigh(edit records, 7, 1, [199.8, 200.0, 200.2])
+  note(edit records, 8, 1, :inspected)
+  expect advice(records) == "408"
+  note(edit records, 9, 1, each(:replaced, :serviced))
+  expect advice(records) == "maintained" and advice(records, nozzle: 2) == "within_scatter"
+}
