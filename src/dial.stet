@@ -77,9 +77,9 @@ pub type Correction =
   | change(Recommendation)
   | out_of_reach
 
-// Returns the lowest setting that one correction may go to: 5% less, or one step on a coarse dial.
-// A raise has no such limit, since stopping short would aim below the target.
-pub fn deepest_cut(setting: Steps) -> Int { setting - max(1, setting / 20) }
+// Returns how many steps count as a small change: 5%, or one step on a coarse dial. No cut is
+// larger. A raise may be, since stopping short would aim below the target.
+pub fn small_change(setting: Steps) -> Int { max(1, setting / 20) }
 
 // Decides what to do about a nozzle whose bottles averaged `fill`. `scatter` is how far such an
 // average normally strays by chance.
@@ -130,7 +130,11 @@ fn trim_overfill(fill: Fill, scatter: Grams, goal: Goal) -> Correction {
 
   // Bottles that call for a cut tend to be heavy partly by chance, so the cut stops a little short.
   wanted = lowest_setting(fill, scatter.div(3, :ceiling), goal)
-  :change(Recommendation { setting: max(wanted, deepest_cut(fill.setting)), fill, goal })
+  :change(Recommendation {
+    setting: max(wanted, fill.setting - small_change(fill.setting)),
+    fill,
+    goal,
+  })
 }
 
 // Returns the lowest setting that would reach the target if the bottles had weighed `doubt` less.

@@ -5,6 +5,7 @@ import cli
 import io
 import system
 import unicode
+import ./check
 import ./history
 import ./records { Batch, Records }
 import ./report
@@ -34,13 +35,28 @@ fn batch_to_start(plant_records: Records, name: Text?) -> Batch? {
 fn advise(plant_records: Records, next: Text?) -> Outcome {
   known = history.learn(plant_records)
   plant = plant_records.plant
-  batch = batch_to_start(plant_records, next)
-    else return Outcome { text: report.no_next_batch, is_out_of_reach: false }
-  plan = start.plan(batch, plant, known)
-  Outcome {
-    text: report.starting_settings(plan, plant.goal(batch), known),
-    is_out_of_reach: plan.settings.any(setting => setting is none),
+  var sections = List<Text>(), is_out_of_reach = false
+  if batch_to_start(plant_records, next) is some(batch) {
+    plan = start.plan(batch, plant, known)
+    sections.push(report.starting_settings(plan, plant.goal(batch), known))
+    if plan.settings.any(setting => setting is none) { is_out_of_reach = true }
+  } else {
+    sections.push(report.no_next_batch)
   }
+
+  if check.current_batch(plant_records, known) is some(current) {
+    sections.push(report.corrections(current, plant.goal(current.batch)))
+    if current.statuses.any(
+      status => status is :judged(verdict) and verdict.correction is :out_of_reach
+    ) {
+      is_out_of_reach = true
+    }
+  } else {
+    sections.push(report.no_current_batch)
+  }
+
+  sections.push(report.servicing(known))
+  Outcome { text: sections.join("\n"), is_out_of_reach }
 }
 
 fn run(options: Options) -> Outcome {

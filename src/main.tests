@@ -80,6 +80,55 @@ test "a nozzle that can't reach the target gets a warning and exit code 1" with 
   })
 }
 
+test "corrections are printed for the current batch" with scenarios {
+  expected = """
+    Current batch: B1, Shampoo, last sampled 2025-03-04 09:05
+    Target: 214.20 g (200 ml + 2%, density 1.05)
+    Nozzle  Setting   Average    Off by    Normal  Advice
+         1      400  214.30 g   +0.10 g   ±0.72 g  leave
+         2      400  210.30 g   -3.90 g   ±0.72 g  RAISE to 408 (+8)
+         3      400  218.30 g   +4.10 g   ±0.72 g  LOWER to 393 (-7)
+         4                                         weigh again: it has been worked on since
+         5      400  180.30 g  -33.90 g   ±0.72 g  RAISE to 476 (+76), and find out why it's so short
+         6      400  250.30 g  +36.10 g   ±0.72 g  LOWER to 380 (-20), and weigh again
+         7       40  217.30 g   +3.10 g   ±0.72 g  leave: one step less might be short
+         8      400  223.30 g   +9.10 g  ±27.01 g  leave (the bottles disagree, so weigh again)
+         9                                         not weighed in this batch
+        10                                         not weighed in this batch
+        11                                         not weighed in this batch
+        12                                         not weighed in this batch
+    """
+
+  with_tool(() => {
+    append("samples.csv", "2025-03-04 09:05,B1,5,400,25,180.0 180.3 180.6")
+    append("samples.csv", "2025-03-04 09:05,B1,6,400,25,250.0 250.3 250.6")
+    append("samples.csv", "2025-03-04 09:05,B1,7,40,25,217.0 217.3 217.6")
+    append("samples.csv", "2025-03-04 09:05,B1,8,400,25,214.0 241.3 214.6")
+    append("maintenance.csv", "2025-03-04 09:30,4,serviced,dripping")
+    outcome = run_command("line")
+    expect outcome.exit_code == 0
+    expect outcome.stdout.split_text("\n\n").get(1) == expected
+  })
+}
+
+test "a running nozzle that can't be corrected gets a warning and exit code 1" with scenarios {
+  with_tool(() => {
+    append("samples.csv", "2025-03-05 09:00,B3,1,990,25,45.0 45.1")
+    outcome = run_command("line")
+    expect outcome.exit_code == 1 and outcome.stdout.contains("DON'T RUN")
+  })
+}
+
+test "an erratic nozzle is listed until it has been serviced" with scenarios {
+  with_tool(() => {
+    append("samples.csv", "2025-03-04 09:00,B1,9,400,25,211.0 217.0 214.0 212.5 216.0")
+    expect run_command("line").stdout
+      .ends_with("\nServicing:\nNozzle 9 scatters 2.9 times as much as a typical one.\n")
+    append("maintenance.csv", "2025-03-04 09:30,9,serviced,new seal")
+    expect run_command("line").stdout.ends_with("\nServicing: none is called for.\n")
+  })
+}
+
 test "a bad record or a missing sheet gives no advice" with scenarios {
   with_tool(() => {
     append("samples.csv", "2025-03-04 10:00,B1,13,400,25,214")

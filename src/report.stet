@@ -1,12 +1,14 @@
 // Words the advice for an operator.
 import printf
 import unicode
+import ./check { Check, Status, Verdict }
 import ./dial { Goal }
 import ./knowledge { Knowledge }
 import ./records { Batch }
 import ./start { Start }
 import ./units { Thousandths }
 
+pub const no_current_batch = "Current batch: none has been sampled.\n"
 pub const no_next_batch = "Next batch: none is planned. Add it at the end of batches.csv.\n"
 
 pub fn starting_settings(plan: Start, goal: Goal, known: Knowledge) -> Text {
@@ -36,6 +38,71 @@ pub fn starting_settings(plan: Start, goal: Goal, known: Knowledge) -> Text {
   }
 
   text + unicode.format_table(rows, [:right, :right, :right])
+}
+
+pub fn corrections(current: Check, goal: Goal) -> Text {
+  var rows: List<List<Text>> = [["Nozzle", "Setting", "Average", "Off by", "Normal", "Advice"]]
+  for at, status in current.statuses { rows.push(status_row(at + 1, status, goal)) }
+  "Current batch: {title(current.batch)}, last sampled {current.latest.time}\n{target(goal)}"
+    + unicode.format_table(rows, [:right, :right, :right, :right, :right])
+}
+
+fn status_row(nozzle: Int, status: Status, goal: Goal) -> List<Text> {
+  match status {
+    :not_weighed => ["{nozzle}", "", "", "", "", "not weighed in this batch"]
+    :maintained_since => ["{nozzle}", "", "", "", "", "weigh again: it has been worked on since"]
+    :judged(verdict) => {
+      weight = verdict.fill.weight
+      sign = if weight < goal.target() { "-" } else { "+" }
+      off_by = "{sign}{grams((weight - goal.target()).abs())}"
+      [
+        "{nozzle}",
+        "{verdict.fill.setting}",
+        grams(weight),
+        off_by,
+        "±{grams(verdict.scatter)}",
+        advice(verdict),
+      ]
+    }
+  }
+}
+
+fn advice(verdict: Verdict) -> Text {
+  action: Text = match verdict.correction {
+    :within_scatter => "leave"
+    :nearest_step => "leave: one step less might be short"
+    :out_of_reach => out_of_reach
+    :change(to) => change(to)
+  }
+
+  if verdict.bottles_disagree { "{action} (the bottles disagree, so weigh again)" } else { action }
+}
+
+fn change(to: dial.Recommendation) -> Text {
+  steps = to.setting - to.fill.setting
+  if steps > 0 {
+    remark = if steps > dial.small_change(to.fill.setting) {
+      ", and find out why it's so short"
+    } else {
+      ""
+    }
+
+    return "RAISE to {to.setting} (+{steps}){remark}"
+  }
+
+  remark = if -steps == dial.small_change(to.fill.setting) { ", and weigh again" } else { "" }
+  "LOWER to {to.setting} ({steps}){remark}"
+}
+
+// Lists the nozzles whose scatter calls for servicing.
+pub fn servicing(known: Knowledge) -> Text {
+  var lines = ""
+  for at, nozzle in known.nozzles {
+    if not nozzle.scatter.needs_service() { continue }
+    lines += "Nozzle {at + 1} scatters {nozzle.scatter.ratio().to_fixed(1)} times as much as a typical one.\n"
+  }
+
+  if lines.is_empty() { "Servicing: none is called for.\n" } else { "Servicing:\n{lines}" }
 }
 
 const out_of_reach = "DON'T RUN: the top of the dial is short of the target"
