@@ -16,8 +16,9 @@ import ./start { WildForecast }
 data Options {
   // has plant.csv, products.csv, batches.csv, samples.csv and maintenance.csv
   folder: cli.File,
-  next: Text?,  // give starting settings for this batch, in place of the next one listed
-}
+  next: Text?,      // give starting settings for this batch, in place of the next one listed
+  estimates: Bool,  // print what has been learned, in place of the advice
+} where next is none or not estimates, "--next doesn't go with --estimates"
 
 Options is cli.Cli { folder as "FOLDER", next as "--next BATCH" }
 
@@ -61,7 +62,12 @@ fn advise(plant_records: Records, next: Text?) -> Outcome {
 
 fn run(options: Options) -> Outcome {
   folder = options.folder.path()
-  advise(records.read(Clock.now(), kind => io.read("{folder}/{kind.file_name}")), options.next)
+  plant_records = records.read(Clock.now(), kind => io.read("{folder}/{kind.file_name}"))
+  if options.estimates {
+    return Outcome { text: report.estimates(history.learn(plant_records)), is_out_of_reach: false }
+  }
+
+  advise(plant_records, options.next)
 }
 
 fn complain(exit_code: u8, message: Str) -> u8 {

@@ -129,6 +129,23 @@ test "an erratic nozzle is listed until it has been serviced" with scenarios {
   })
 }
 
+test "the estimates are shown, and a replacement changes one line of them" with scenarios {
+  with_tool(() => {
+    before = run_command("line --estimates").stdout
+    expect before.starts_with(
+      "Nozzle    Bias  Scatter  Batches\n     1  +0.04%     0.9x        1\n"
+    )
+    expect before.contains("\nShampoo   0.5100  25.0 °C    0.22%        1\n")
+    expect before.ends_with("\nTemperature: +0.00% for each °C, give or take 1.00%\n")
+
+    append("maintenance.csv", "2025-03-04 09:30,2,replaced,")
+    after = run_command("line --estimates").stdout
+    expect after != before
+    expect after == before.replace(before.lines()[2], "     2  +0.00%     1.0x        0")
+    expect run_command("line --estimates --next B2").exit_code == 2
+  })
+}
+
 test "a bad record or a missing sheet gives no advice" with scenarios {
   with_tool(() => {
     append("samples.csv", "2025-03-04 10:00,B1,13,400,25,214")

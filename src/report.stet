@@ -105,6 +105,41 @@ pub fn servicing(known: Knowledge) -> Text {
   if lines.is_empty() { "Servicing: none is called for.\n" } else { "Servicing:\n{lines}" }
 }
 
+// Shows what has been learned about each nozzle, each product and the temperature.
+pub fn estimates(known: Knowledge) -> Text {
+  var nozzles: List<List<Text>> = [["Nozzle", "Bias", "Scatter", "Batches"]]
+  for at, nozzle in known.nozzles {
+    ratio = "{nozzle.scatter.ratio().to_fixed(1)}x"
+    nozzles.push(["{at + 1}", signed_percent(nozzle.bias.value), ratio, "{nozzle.batches}"])
+  }
+
+  var products: List<List<Text>> = [["Product", "ml/step", "At", "Scatter", "Batches"]]
+  for name, product in known.products {
+    products.push([
+      name,
+      product.flow.value.exp().to_fixed(4),
+      "{product.temperature.to_fixed(1)} °C",
+      percent(product.scatter.variance().sqrt()),
+      "{product.batches}",
+    ])
+  }
+
+  effect = known.temperature_effect
+  [
+    unicode.format_table(nozzles, [:right, :right, :right, :right]),
+    unicode.format_table(products, [:left, :right, :right, :right, :right]),
+    "Temperature: {signed_percent(effect.value)} for each °C, give or take {percent(effect.variance.sqrt())}\n",
+  ].join("\n")
+}
+
+fn percent(share: F64) -> Text { "{(100.0 * share).to_fixed(2)}%" }
+
+// Words a difference between two logarithmic levels.
+fn signed_percent(difference: F64) -> Text {
+  size = percent((difference.exp() - 1.0).abs())
+  if difference < 0.0 and size != "0.00%" { "-{size}" } else { "+{size}" }
+}
+
 const out_of_reach = "DON'T RUN: the top of the dial is short of the target"
 
 fn title(batch: Batch) -> Text {
