@@ -11,9 +11,9 @@ pub fn weight(grams: F64) -> Amount {
 
 // Four batches are planned, and none has been run.
 pub fn gel_records() -> Records {
-  product = Product { name: "gel", label: Label { amount: 200, unit: :g } }
+  product = Product { name: "gel", label: Label { amount: 200, unit: :g }, ml_per_step: 0.4 }
   Records {
-    plant: Plant { margin_percent: 2, dial_max: 999, ml_per_step: 0.4, scale_step: 0.1 },
+    plant: Plant { margin_percent: 2, dial_max: 999, scale_step: 0.1 },
     batches: List.filled_by(4, at => Batch { name: "B{at}", product, density: 1, temperature: 25 }),
     samples: [],
     maintenance: [],

@@ -3,7 +3,7 @@ import ./sheet { PlantTime, Weights }
 import ./units { Celsius, Density, Label, Steps }
 
 fn batch_of(name: Str, density: Density = 1) -> Batch {
-  product = records.Product { name, label: Label { amount: 200, unit: :ml } }
+  product = records.Product { name, label: Label { amount: 200, unit: :ml }, ml_per_step: 0.5 }
   Batch { name: "B", product, density, temperature: 25 }
 }
 

@@ -4,8 +4,8 @@ import server/scenarios { CommandResult, read_file, run_command, write_file }
 import ./sheet { Sheet }
 
 table contents_of(kind: Sheet) -> Str {
-  :plant       => "margin_percent,dial_max,ml_per_step,scale_step\n2,999,0.4,0.1\n"
-  :products    => "product,label,unit\nShampoo,200,ml\nCream,50,g\n"
+  :plant       => "margin_percent,dial_max,scale_step\n2,999,0.1\n"
+  :products    => "product,label,unit,ml_per_step\nShampoo,200,ml,0.5\nCream,50,g,0.4\n"
   :batches     => "batch,product,density,temperature\nB1,Shampoo,1.05,25\nB2,Shampoo,1.04,25\nB3,Cream,0.95,25\n"
   :samples     => samples
   :maintenance => "time,nozzle,action,note\n"

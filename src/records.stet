@@ -8,11 +8,11 @@ import ./units { Amount, Celsius, Density, Flow, Label, NozzleNumber, Percent, S
 pub data Plant is csv.Csv {
   margin_percent: Percent,
   dial_max: Steps,
-  ml_per_step: Flow,   // This is assumed of a product until it has been run.
   scale_step: Amount,  // The smallest difference that the scale shows, in grams.
 }
 
-pub data Product { name: Text, label: Label }
+// `ml_per_step` is the plant's guess, which is used only until the product has been run.
+pub data Product { name: Text, label: Label, ml_per_step: Flow }
 
 // `temperature` is what's expected at the start. What's learned comes from the samples' own.
 pub data Batch { name: Text, product: Product, density: Density, temperature: Celsius }
@@ -58,7 +58,7 @@ pub fn Plant.goal(self, batch: Batch) -> Goal {
   }
 }
 
-data ProductRow is csv.Csv { product: Text, label: Amount, unit: Unit }
+data ProductRow is csv.Csv { product: Text, label: Amount, unit: Unit, ml_per_step: Flow }
 data BatchRow is csv.Csv { batch: Text, product: Text, density: Density, temperature: Celsius }
 
 data SampleRow is csv.Csv {
@@ -104,6 +104,7 @@ fn read_products(contents: [u8]) -> Map<Text, Product> {
     products[key] = Product {
       name: row.product,
       label: Label { amount: row.label, unit: row.unit },
+      ml_per_step: row.ml_per_step,
     }
   })
 

@@ -1,6 +1,6 @@
 table contents_of(kind: Sheet) -> Str {
-  :plant       => "margin_percent,dial_max,ml_per_step,scale_step\n2,999,0.5,0.1\n"
-  :products    => "product,label,unit\nLoção,200,ml\n"
+  :plant       => "margin_percent,dial_max,scale_step\n2,999,0.1\n"
+  :products    => "product,label,unit,ml_per_step\nLoção,200,ml,0.5\n"
   :batches     => "batch,product,density,temperature\nB1,LOÇÃO,1.05,25\n"
   :samples     => "time,batch,nozzle,setting,temperature,weights\n2025-03-04 09:00,b1,2,400,25,214\n"
   :maintenance => "time,nozzle,action,note\n2025-03-04 12:00,7,replaced,worn seal\n"
@@ -40,17 +40,14 @@ test "samples and notes are put in order of time" {
 }
 
 test "the plant has exactly one row of settings" {
-  expect refusal(:plant, "3,999,0.5,0.1") == "there can be only one row of settings"
-  expect read_plant("margin_percent,dial_max,ml_per_step,scale_step\n") fails BadRecord {
-    line: 2,
-    ..,
-  }
+  expect refusal(:plant, "3,999,0.1") == "there can be only one row of settings"
+  expect read_plant("margin_percent,dial_max,scale_step\n") fails BadRecord { line: 2, .. }
 }
 
 test "a product or a batch that can't be right is refused" {
-  expect refusal(:products, "loção,100,g") == "product loção is listed twice"
-  expect refusal(:products, ",100,g") == "the product has no name"
-  expect refusal(:products, "Gel,100,oz").starts_with("unit ")
+  expect refusal(:products, "loção,100,g,0.5") == "product loção is listed twice"
+  expect refusal(:products, ",100,g,0.5") == "the product has no name"
+  expect refusal(:products, "Gel,100,oz,0.5").starts_with("unit ")
   expect refusal(:batches, "b1,Loção,1,25") == "batch b1 is listed twice"
   expect refusal(:batches, ",Loção,1,25") == "the batch has no name"
   expect refusal(:batches, "B2,Gel,1,25") == "product Gel isn't in products.csv"

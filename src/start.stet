@@ -4,7 +4,7 @@ import ./knowledge { Knowledge }
 import ./records { Batch, Plant, Records }
 import ./units { Grams, Thousandths, nozzle_count }
 
-// The plant's own figure for flow is taken to be for this temperature.
+// The plant's guess at a product's flow is taken to be for this temperature.
 pub const usual_temperature = 25.0
 
 // A forecast gets a warning if the temperature alone could put it off by this share.
@@ -42,7 +42,7 @@ pub fn plan(batch: Batch, plant: Plant, known: Knowledge) -> Start {
     }
   }
 
-  (level, basis) = expected_level(batch, plant, known)
+  (level, basis) = expected_level(batch, known)
   var settings = List<Recommendation?>()
   for number in 1..=nozzle_count {
     milliliters = (level + known.nozzle(number).bias.value).exp() * F64(plant.dial_max)
@@ -53,11 +53,11 @@ pub fn plan(batch: Batch, plant: Plant, known: Knowledge) -> Start {
   Start { batch, basis, settings }
 }
 
-fn expected_level(batch: Batch, plant: Plant, known: Knowledge) -> (F64, Basis) {
+fn expected_level(batch: Batch, known: Knowledge) -> (F64, Basis) {
   effect = known.temperature_effect
   temperature = F64(batch.temperature)
   product = known.products.get(batch.product.name) else {
-    nominal = F64(plant.ml_per_step).ln() + effect.value * (temperature - usual_temperature)
+    nominal = F64(batch.product.ml_per_step).ln() + effect.value * (temperature - usual_temperature)
     return (nominal, :untried_product)
   }
 

@@ -24,7 +24,7 @@ fn after_one_batch() -> Records {
   records
 }
 
-test "a product that has never been run starts from the plant's figure" {
+test "a product that has never been run starts from the plant's guess" {
   expect first_settings(gel_records()) == [510, 510, 510]
   expect next_start(gel_records()).basis == :untried_product
 }
@@ -62,7 +62,7 @@ test "a temperature that nothing is known about gets a warning" {
 
 test "a forecast beyond any weight is refused" {
   var records = gel_records()
-  (records.plant.ml_per_step, records.plant.dial_max) = (100_000, 1_000_000)
+  (records.batches[0].product.ml_per_step, records.plant.dial_max) = (100_000, 1_000_000)
   expect next_start(records) fails WildForecast {}
 }
 

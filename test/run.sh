@@ -19,8 +19,8 @@ expect_text() {
 }
 
 mkdir line
-printf 'margin_percent,dial_max,ml_per_step,scale_step\n2,999,0.4,0.1\n' > line/plant.csv
-printf 'product,label,unit\nGel,200,g\n' > line/products.csv
+printf 'margin_percent,dial_max,scale_step\n2,999,0.1\n' > line/plant.csv
+printf 'product,label,unit,ml_per_step\nGel,200,g,0.4\n' > line/products.csv
 printf 'batch,product,density,temperature\nB1,Gel,1,25\n' > line/batches.csv
 printf 'time,batch,nozzle,setting,temperature,weights\n' > line/samples.csv
 printf 'time,nozzle,action,note\n' > line/maintenance.csv
