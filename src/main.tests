@@ -1,4 +1,5 @@
 // These tests run the real main on a simulated machine.
+import random
 import tasks
 import server/scenarios { CommandResult, read_file, run_command, write_file }
 import ./sheet { Sheet }
@@ -174,4 +175,41 @@ test "a damaged sheet is read or refused, and never crashes the program" (
 
     advise(read, none).text.size
   })
+}
+
+// Every cell is at one end of what the sheets allow, or is ordinary, and nothing makes sense.
+fn senseless_sheets(seed: Int, rows: Int) -> Map<Sheet, Text> {
+  var rng = random.new(seed)
+  label = [0.005, 200.0, 20_000.0][rng.below(3)]
+  scale_step = ["0.001", "0.1", "100000"][rng.below(3)]
+  var sheets = Map.of(Sheet.all, kind => (kind, "{contents_of(kind).lines()[0]}\n"))
+  sheets[:plant] += "0,1000000,{scale_step}\n"
+  sheets[:products] += "P0,{label},g,0.0001\nP1,{label},g,0.5\n"
+  for at in 0..4 {
+    density = ["0.1", "1", "5"][rng.below(3)]
+    sheets[:batches] += "B{at},P{at % 2},{density},{["-20", "25", "150"][rng.below(3)]}\n"
+  }
+
+  for row in 0..rows {
+    time = "2025-03-04 {(row / 60).zero_pad(2)}:{(row % 60).zero_pad(2)}"
+    nozzle = 1 + rng.below(3)
+    setting = [1, 400, 400, 1_000_000][rng.below(4)]
+    temperature = ["-20", "25", "25.01", "150"][rng.below(4)]
+    weights =
+      List.filled_by(1 + rng.below(3), _ => (label * [0.2, 1.0, 5.0][rng.below(3)]).to_fixed(3))
+    sheets[:samples] += "{time},B{(row / 4) % 3},{nozzle},{setting},{temperature},{weights.join(" ")}\n"
+    if rng.below(8) == 0 {
+      sheets[:maintenance] += "{time},{1 + rng.below(3)},{records.Action.all[rng.below(3)]},\n"
+    }
+  }
+
+  sheets
+}
+
+test "records that are allowed but senseless never crash the program" (seed: Int, rows: u8) {
+  sheets = senseless_sheets(seed, rows)
+  read = records.read(Clock.now(), kind => copy sheets[kind].bytes)
+  shown = report.estimates(history.learn(read))
+  expect not shown.contains("NaN") and not shown.contains("inf")
+  _ = advise(read, none) catch WildForecast(_) { return }
 }
