@@ -76,3 +76,11 @@ test "a nozzle that has been worked on isn't corrected for its old bottles" {
   note(edit records, 9, 1, each(:replaced, :serviced))
   expect advice(records) == "maintained" and advice(records, nozzle: 2) == "within_scatter"
 }
+
+test "a drop between lone bottles isn't excused as scatter, however many nozzles show it" {
+  var records = gel_records()
+  nozzles = each(1, 2, 12)
+  for nozzle in 1..=nozzles { weigh(edit records, 1, nozzle, [204.0]) }
+  for nozzle in 1..=nozzles { weigh(edit records, 2, nozzle, [194.0 + 0.1 * F64(nozzle)]) }
+  expect advice(records) == "421"
+}

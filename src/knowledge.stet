@@ -5,10 +5,9 @@
 // in the logarithmic levels of reading.stet. Each term has an estimate of its own. A bias is
 // learned by comparing nozzles in the same batch, and the temperature effect by comparing a product
 // with itself, so that none of them takes the blame for another.
-import sorted
 import ./reading { Conditions, Reading }
 import ./records { Action, Batch, Sample }
-import ./running { Estimate, consensus, square }
+import ./running { Estimate, consensus, median, square }
 import ./scatter { NozzleScatter, ProductScatter }
 import ./units { Amount, NozzleNumber, nozzle_count }
 
@@ -92,8 +91,7 @@ data Evidence { nozzle: NozzleNumber, reading: Reading, level: Estimate }
 
 // Learns from a batch's samples, which are in order of time.
 pub fn Knowledge.learn(edit self, batch: Batch, samples: [Sample], scale_step: Amount) {
-  middle = sorted.quantiles(samples.map(sample => F64(sample.temperature)), [0.5]) else return
-  temperature = middle[0]
+  temperature = median(samples.map(sample => F64(sample.temperature))) else return
   conditions = Conditions {
     density: batch.density,
     scale_step,
@@ -101,24 +99,19 @@ pub fn Knowledge.learn(edit self, batch: Batch, samples: [Sample], scale_step: A
     temperature_effect: @temperature_effect.value,
   }
 
-  var readings = List<(NozzleNumber, Reading)>()
-  for number in 1..=nozzle_count {
-    own = samples.filter(sample => sample.nozzle == number)
-    if not own.is_empty() { readings.push((number, Reading(own, conditions))) }
-  }
-
+  readings = reading.of_batch(samples, conditions)
   var known = copy @products.get(batch.product.name)
   var scatter = known?.scatter else ProductScatter()
-  scatter.learn(readings.flat_map(((_, reading)) => reading.spreads))
+  scatter.learn(readings.flat_map(each => each.spreads))
 
   var evidence = List<Evidence>()
-  for (number, reading) in take readings {
-    edit nozzle = @nozzles[number - 1]
-    nozzle.scatter.learn(reading.spreads, scatter)
+  for own in take readings {
+    edit nozzle = @nozzles[own.nozzle - 1]
+    nozzle.scatter.learn(own.spreads, scatter)
     nozzle.bias = nozzle.bias.widened(bias_drift)
     nozzle.batches += 1
-    level = reading.level(nozzle.scatter.normal_variance(scatter)).widened(bias_wobble)
-    evidence.push(Evidence { nozzle: number, reading, level })
+    level = own.level(nozzle.scatter.normal_variance(scatter)).widened(bias_wobble)
+    evidence.push(Evidence { nozzle: own.nozzle, reading: own, level })
   }
 
   // With its bias taken out, each nozzle is a witness to the batch's own level.

@@ -3,9 +3,9 @@
 // A level is the logarithm of the milliliters that one dial step delivers. So a product's flow, a
 // nozzle's bias and the effect of temperature add up, and 0.01 is a difference of about 1%.
 import ./records { Sample }
-import ./running { Estimate, square }
+import ./running { Estimate, median, square }
 import ./scatter { Spread }
-import ./units { Amount, Density }
+import ./units { Amount, Density, NozzleNumber, nozzle_count }
 
 pub data Conditions {
   density: Density,
@@ -14,39 +14,80 @@ pub data Conditions {
   temperature_effect: F64,  // by this much for each degree.
 }
 
-// One sample's average level, and how many degrees warmer than the conditions it was.
-data Point { level: F64, warmer: F64, bottles: F64 }
+// It takes this many other nozzles to tell how the whole line moved between two samples.
+const fewest_peers = 3
 
-pub type Reading { points: List<Point>, pub readonly spreads: List<Spread> }
+// One sample.
+data Point {
+  level: F64,
+  warmer: F64,  // Degrees above the conditions' temperature.
+  bottles: F64,
+  least_variance: F64,  // Bottles that read the same may still differ by less than the scale shows.
+}
 
-// The samples are in order of time.
-pub fn Reading.new(samples: [Sample], conditions: Conditions) -> Reading {
-  require not samples.is_empty()
+pub type Reading {
+  pub readonly nozzle: NozzleNumber,
+  points: List<Point>,
+  pub readonly spreads: List<Spread>,
+}
 
-  var points = List<Point>(), spreads = List<Spread>()
-  for at, sample in samples {
-    grams = sample.weights.grams.map(weight => F64(weight))
-    bottles = F64(grams.size)
-    mean = grams.sum() / bottles
-    warmer = F64(sample.temperature) - conditions.temperature
-    level = (mean / F64(conditions.density) / F64(sample.setting)).ln()
-      - conditions.temperature_effect * warmer
-
-    // Bottles that read the same may still differ by less than the scale can show.
-    least = square(F64(conditions.scale_step) / 2.0 / mean)
-    if grams.size > 1 {
-      variance = grams.sum(weight => square(weight / mean - 1.0)) / (bottles - 1.0)
-      spreads.push(Spread { variance: max(variance, least), freedom: bottles - 1.0 })
-    } else if points.last() is some(previous) and samples[at - 1].setting == sample.setting {
-      // A lone bottle can only be compared with the sample before it.
-      variance = square(level - previous.level) / (1.0 + 1.0 / previous.bottles)
-      spreads.push(Spread { variance: max(variance, least), freedom: 1.0 })
+// Returns a reading for each nozzle that was sampled. The samples are in order of time.
+pub fn of_batch(samples: [Sample], conditions: Conditions) -> List<Reading> {
+  var readings = List<Reading>()
+  for nozzle in 1..=nozzle_count {
+    var reading = Reading { nozzle, points: [], spreads: [] }
+    for sample in samples {
+      if sample.nozzle == nozzle { reading.add(sample, conditions) }
     }
 
-    points.push(Point { level, warmer, bottles })
+    if not reading.points.is_empty() { readings.push(reading) }
   }
 
-  Reading { points, spreads }
+  for at in 0..readings.size { readings[at].spreads += lone_spreads(readings[at], readings) }
+  readings
+}
+
+fn Reading.add(edit self, sample: Sample, conditions: Conditions) {
+  grams = sample.weights.grams.map(weight => F64(weight))
+  bottles = F64(grams.size)
+  mean = grams.sum() / bottles
+  warmer = F64(sample.temperature) - conditions.temperature
+  level = (mean / F64(conditions.density) / F64(sample.setting)).ln()
+    - conditions.temperature_effect * warmer
+  least_variance = square(F64(conditions.scale_step) / 2.0 / mean)
+  @points.push(Point { level, warmer, bottles, least_variance })
+
+  if grams.size > 1 {
+    variance = grams.sum(weight => square(weight / mean - 1.0)) / (bottles - 1.0)
+    @spreads.push(Spread { variance: max(variance, least_variance), freedom: bottles - 1.0 })
+  }
+}
+
+// A lone bottle can only be compared with the sample before it. What the other nozzles did
+// meanwhile is taken out, or a drop in the whole line would count as scatter, and so excuse itself.
+fn lone_spreads(own: Reading, readings: [Reading]) -> List<Spread> {
+  var spreads = List<Spread>()
+  for round, point in own.points {
+    if point.bottles > 1.0 { continue }
+    change = own.change_at(round) else continue
+    peers = readings.filter_map(other => if other.nozzle == own.nozzle {
+      none
+    } else {
+      other.change_at(round)
+    })
+
+    if peers.size < fewest_peers { continue }
+
+    line_change = median(peers) else panic("there are peers")
+    variance = square(change - line_change) / (1.0 + 1.0 / own.points[round - 1].bottles)
+    spreads.push(Spread { variance: max(variance, point.least_variance), freedom: 1.0 })
+  }
+
+  spreads
+}
+
+fn Reading.change_at(self, round: Int) -> F64? {
+  (try @points.get(round)).level - (try @points.get(round - 1)).level
 }
 
 // Whether it rests on more than one row of the sheet, so that a single typo can't explain it.

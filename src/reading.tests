@@ -8,33 +8,47 @@ fn sample(setting: Steps, take grams: List<Amount>, temperature: Celsius = 25) -
   Sample { time, batch: 0, nozzle: 1, setting, temperature, weights: Weights { grams } }
 }
 
+fn reading_of(samples: [Sample], conditions: Conditions) -> Reading {
+  of_batch(samples, conditions)[0]
+}
+
 fn is_near(a: F64, b: F64) -> Bool { (a - b).abs() < 1e-9 }
 
 test "a level is milliliters for each step, whatever the setting" {
-  level = Reading([sample(100, [199, 201]), sample(200, [400, 400])], usual).level(0.0004)
+  level = reading_of([sample(100, [199, 201]), sample(200, [400, 400])], usual).level(0.0004)
   expect is_near(level.value.exp(), 1.0) and is_near(level.variance, 0.0001)
 }
 
 test "a typo in a weight or a setting makes a level unsure" {
   mistyped = each(sample(100, [200, 250]), sample(10, [200, 200]))
-  level = Reading([sample(100, [200, 200]), mistyped], usual).level(1e-6)
+  level = reading_of([sample(100, [200, 200]), mistyped], usual).level(1e-6)
   expect square(level.value) < 4.0 * level.variance
 }
 
 test "equal weights scatter by half of the scale's step" {
-  [spread] = Reading([sample(100, [200, 200, 200])], usual).spreads else panic("there's one")
+  [spread] = reading_of([sample(100, [200, 200, 200])], usual).spreads else panic("there's one")
   expect is_near(spread.variance.sqrt() * 200.0, 0.05) and spread.freedom == 2.0
 }
 
-test "lone bottles are compared only while the setting stays the same" {
-  reading = Reading([sample(100, [200]), sample(100, [202]), sample(110, [220])], usual)
-  expect reading.spreads.size == 1
-  expect is_near(reading.spreads[0].variance, square(F64(1.01).ln()) / 2.0)
+test "a lone bottle's scatter is how it changed, less how the other nozzles did" {
+  nozzles = each(3, 4)
+  var samples = List<Sample>()
+  for nozzle in 1..=nozzles {
+    samples.push(Sample { ..sample(100, [200]), nozzle })
+    samples.push(Sample { ..sample(100, [if nozzle == 1 { 181.8 } else { 180 }]), nozzle })
+  }
+
+  spreads = reading_of(samples, usual).spreads
+  if nozzles == 3 {
+    expect spreads.is_empty()
+  } else {
+    expect spreads.size == 1 and is_near(spreads[0].variance, square(F64(1.01).ln()) / 2.0)
+  }
 }
 
 test "a slope is what the known effect of temperature leaves unexplained" {
   samples = [sample(100, [200], temperature: 25), sample(100, [220], temperature: 35)]
-  slope = Reading(samples, Conditions { ..usual, temperature_effect: 0.004 }).slope(1e-6)
+  slope = reading_of(samples, Conditions { ..usual, temperature_effect: 0.004 }).slope(1e-6)
   expect slope is some(found) and is_near(found.value + 0.004, F64(1.1).ln() / 10.0)
-  expect Reading([sample(100, [200]), sample(100, [220])], usual).slope(1e-6) is none
+  expect reading_of([sample(100, [200]), sample(100, [220])], usual).slope(1e-6) is none
 }

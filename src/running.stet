@@ -1,9 +1,12 @@
 // Estimates that are brought up to date by one measurement at a time.
+import sorted
 
 // A measurement this many standard deviations from what was expected isn't put down to chance.
 const surprise_limit = 4.0
 
 pub fn square(x: F64) -> F64 { x * x }
+
+pub fn median(values: [F64]) -> F64? { (try sorted.quantiles(values, [0.5]))[0] }
 
 // A number that's known only roughly. It's used for a measurement too.
 pub data Estimate { value: F64, variance: F64 }

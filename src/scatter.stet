@@ -2,8 +2,7 @@
 // multiple of that, so a foamy product doesn't send twelve good nozzles for servicing.
 //
 // Variances here are of a weight's logarithm, so 0.005 squared is a scatter of about 0.5%.
-import sorted
-import ./running { Average, square }
+import ./running { Average, median, square }
 
 const assumed_deviation = 0.005  // This is used until a product's bottles have been compared.
 const service_ratio = 2.0
@@ -30,10 +29,10 @@ pub fn ProductScatter.variance(self) -> F64 { @log_variance.value.exp() }
 // Learns from a batch's samples. It goes by their median, which a few bad nozzles don't move.
 pub fn ProductScatter.learn(edit self, spreads: [Spread]) {
   variances = spreads.map(spread => spread.variance / median_share(spread.freedom))
-  middle = sorted.quantiles(variances, [0.5]) else return
+  middle = median(variances) else return
 
   // A median tells about 40% as much as a mean would.
-  @log_variance.add(middle[0].ln(), 0.4 * spreads.sum(spread => spread.freedom), product_memory)
+  @log_variance.add(middle.ln(), 0.4 * spreads.sum(spread => spread.freedom), product_memory)
 }
 
 // Half of all samples show less than this share of the true variance (Wilson and Hilferty).

@@ -22,6 +22,7 @@ type Filler {
   looseness: List<F64>,          // How many times the product's scatter each nozzle has.
   start_errors: List<F64> = [],  // How far each true starting fill was from its target, as a share.
   end_errors: List<F64> = [],
+  bottles: Size = 3,
   judgments: Int = 0,
   needless_corrections: Int = 0,
 }
@@ -77,8 +78,10 @@ fn Filler.run_batch(edit self) {
     for index, setting in settings {
       fill = grams_per_step[index] * F64(setting)
       deviation = fill * recipe.scatter * @looseness[index]
-      grams =
-        List.filled_by(3, _ => weight(((fill + deviation * @rng.normal()) * 10.0).round() / 10.0))
+      grams = List.filled_by(
+        @bottles,
+        _ => weight(((fill + deviation * @rng.normal()) * 10.0).round() / 10.0),
+      )
       @records.samples.push(Sample {
         time: at_hour(24 * at + round),
         batch: at,
@@ -154,4 +157,13 @@ test "a worn nozzle is found, and its replacement is learned in one batch" {
   // The batch's own error is the same for every nozzle, so the new one is compared with the rest.
   starts = filler.start_errors.last_items(12)
   expect (starts[6] - starts.sum() / 12.0).abs() < 0.005
+}
+
+test "a plant that weighs one bottle at a time gets good advice too" {
+  var filler = Filler { ..Filler(each(0..5)), bottles: 1 }
+  filler.looseness[6] = 4.0
+  filler.run(24)
+  expect typical(filler.start_errors.last_items(12 * 12)) < 0.007
+  expect filler.needless_corrections * 50 <= filler.judgments
+  expect filler.flagged() == [7]
 }
