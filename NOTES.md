@@ -20,3 +20,28 @@
 5. Replacing a nozzle resets what was learned about that nozzle, and nothing else.
 6. A nozzle's bias, a product's flow and the temperature aren't mistaken for one another.
 7. A record that can't be right is refused with its file and line, and never silently skipped.
+
+## Other rules
+- A correction goes by the nozzle's latest sample in the current batch.
+- Normal scatter is three standard errors of that sample's average, and never less than one bottle's
+  standard deviation. The deviation is the larger of the learned one and the sample's own, so one
+  wild bottle asks for a reweigh and not for a correction.
+- A bottle's deviation is taken as 0.5% until it has been learned. No sample counts as scattering by
+  less than half of the scale's step.
+- Single bottles teach about scatter only when at least four nozzles are sampled repeatedly in a
+  batch.
+- An overfill is cut only if one step less would still reach the target with normal scatter taken off
+  the average. The cut stops a third of that scatter short. A raise has no limit.
+- Starting settings have no allowance beyond the margin. A new product, an unlearned nozzle or an
+  unfamiliar temperature gets a warning instead.
+- A nozzle is listed for servicing when it has lately scattered twice as much as a typical one does
+  on the same products. If all twelve wear alike, none is listed.
+- `serviced` clears a nozzle's scatter and keeps its bias. `inspected` changes nothing.
+- A sample with the same time as a replacement or a service counts as before it. A nozzle's samples
+  from earlier in that batch are then not judged, and aren't learned from if it's sampled again.
+- A batch that's far from its product's history moves the estimate only a little, until the next one
+  agrees. The same goes for a nozzle, unless two of its samples in the batch agree.
+- Names of products and batches match whatever their case.
+- Besides malformed cells and unknown or repeated names, these are refused: a weight under a fifth of
+  its target or over five times it, a setting above the dial, two samples from a nozzle at the same
+  time, and a time more than a day in the future.

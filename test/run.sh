@@ -27,6 +27,16 @@ printf 'time,nozzle,action,note\n' > line/maintenance.csv
 expect_exit 0 "$PROGRAM" line
 expect_text out '12      510  204.00 g'
 
+# The example in README.md.
+example=$(dirname "$0")/../example
+expect_exit 0 "$PROGRAM" "$example"
+expect_text out 'Next batch: L107, Shampoo Coco, at 25 °C'
+expect_text out 'RAISE to 471 (+4)'
+expect_text out 'LOWER to 465 (-4)'
+expect_text out 'Nozzle 9 scatters 2.3 times'
+expect_exit 0 "$PROGRAM" "$example" --estimates
+expect_text out 'Temperature: +0.42% for each °C'
+
 expect_exit 2 "$PROGRAM" missing
 expect_text err 'no such file or folder'
 
