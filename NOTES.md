@@ -40,7 +40,8 @@
 - A sample with the same time as a replacement or a service counts as before it. A nozzle's samples
   from earlier in that batch are then not judged, and aren't learned from if it's sampled again.
 - A batch that's far from its product's history moves the estimate only a little, until the next one
-  agrees. The same goes for a nozzle, unless two of its samples in the batch agree.
+  agrees. The same goes for a nozzle, unless two of its samples in the batch agree. Till then, its
+  starting settings carry a warning.
 - Names of products and batches match whatever their case.
 - Besides malformed cells and unknown or repeated names, these are refused: a weight under a fifth of
   its target or over five times it, a setting above the dial, two samples from a nozzle at the same

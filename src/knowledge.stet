@@ -28,7 +28,9 @@ const effect_wobble = 0.001
 // How far the whole line may wander during a batch, for reasons other than temperature.
 const line_wander = 0.003
 
-pub data Nozzle { bias: Estimate, scatter: NozzleScatter, batches: Int }
+// `is_unsettled` says that the last batch disagreed with the estimate, and hasn't been believed
+// yet.
+pub data Nozzle { bias: Estimate, scatter: NozzleScatter, batches: Int, is_unsettled: Bool = false }
 
 pub fn Nozzle.new() -> Nozzle {
   Nozzle {
@@ -40,7 +42,13 @@ pub fn Nozzle.new() -> Nozzle {
 
 // `flow` is the level at `temperature`, which follows the temperatures that the product was run at.
 // So it stays true when more is learned about the temperature effect.
-pub data Product { flow: Estimate, temperature: F64, scatter: ProductScatter, batches: Int }
+pub data Product {
+  flow: Estimate,
+  temperature: F64,
+  scatter: ProductScatter,
+  batches: Int,
+  is_unsettled: Bool = false,
+}
 
 // Returns the level to expect of a batch, through a nozzle with no bias.
 pub fn Product.expected(self, temperature: F64, effect: Estimate) -> Estimate {
@@ -141,13 +149,13 @@ fn Knowledge.learn_biases(
     if history is some(expected) { others.push(expected) }
     measured = own.level.minus(consensus(others) else continue)
 
-    edit bias = @nozzles[own.nozzle - 1].bias
-    bias = if bias.agrees_with(measured) {
-      bias.combined(measured)
+    edit nozzle = @nozzles[own.nozzle - 1]
+    (nozzle.bias, nozzle.is_unsettled) = if nozzle.bias.agrees_with(measured) {
+      (nozzle.bias.combined(measured), false)
     } else if own.reading.is_repeated() {
-      measured  // The nozzle has really changed.
+      (measured, false)  // The nozzle has really changed.
     } else {
-      bias.unsettled_by(measured)
+      (nozzle.bias.unsettled_by(measured), true)
     }
   }
 }
@@ -187,7 +195,7 @@ fn Knowledge.learn_flow(edit self, product: Product, level: Estimate, temperatur
   if not flow.agrees_with(restated) {
     // It may be an odd batch, or a sign that the temperature effect is wrong.
     @doubt_temperature_effect()
-    return Product { ..product, flow: flow.unsettled_by(restated), batches }
+    return Product { ..product, flow: flow.unsettled_by(restated), batches, is_unsettled: true }
   }
 
   if warmer.abs() > 0.01 {
@@ -199,6 +207,7 @@ fn Knowledge.learn_flow(edit self, product: Product, level: Estimate, temperatur
     flow: flow.combined(measured),
     temperature: product.temperature + flow.gain(measured) * warmer,
     batches,
+    is_unsettled: false,
   }
 }
 

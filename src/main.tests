@@ -65,6 +65,34 @@ test "another batch can be chosen, and a new product's settings are called a gue
   })
 }
 
+test "a start is flagged while an odd sample or an odd batch is still unconfirmed" with scenarios {
+  with_tool(() => {
+    append("batches.csv", "B4,Shampoo,1.05,25\nB5,Shampoo,1.05,25\nB6,Shampoo,1.05,25")
+    append(
+      "samples.csv",
+      samples.lines()[1..]
+        .join("\n")
+        .replace("04 09:00,B1,", "05 09:00,B4,")
+        .replace("210.", "180."),
+    )
+    after_odd_sample = run_command("line").stdout
+    expect after_odd_sample.count("unusual") == 1
+    expect after_odd_sample.lines()[4]
+      .ends_with("its last sample was unusual: weigh its first bottles")
+
+    append(
+      "samples.csv",
+      samples.lines()[1..]
+        .join("\n")
+        .replace("04 09:00,B1,", "06 09:00,B5,")
+        .replace(",400,", ",500,"),
+    )
+    after_odd_batch = run_command("line").stdout
+    expect after_odd_batch.count("unusual") == 1
+    expect after_odd_batch.lines()[2].starts_with("This product's last batch was unusual")
+  })
+}
+
 test "it says so when no batch is planned" with scenarios {
   with_tool(() => {
     append("samples.csv", "2025-03-05 09:00,B3,1,135,25,51.0 51.1")

@@ -3,7 +3,7 @@ import printf
 import unicode
 import ./check { Check, Status, Verdict }
 import ./dial { Goal }
-import ./knowledge { Knowledge }
+import ./knowledge { Knowledge, Nozzle }
 import ./records { Batch }
 import ./start { Start }
 import ./units { Thousandths }
@@ -16,6 +16,7 @@ pub fn starting_settings(plan: Start, goal: Goal, known: Knowledge) -> Text {
   var text = "Next batch: {title(batch)}, at {short("{batch.temperature}")} °C\n{target(goal)}"
   text += match plan.basis {
     :learned => ""
+    :odd_last_batch => "This product's last batch was unusual, so weigh the first bottles.\n"
     :untried_temperature => "Little is known about this temperature, so weigh the first bottles.\n"
     :untried_product => "This product is new, so these are a guess. Weigh the first bottles.\n"
   }
@@ -24,13 +25,7 @@ pub fn starting_settings(plan: Start, goal: Goal, known: Knowledge) -> Text {
   for at, setting in plan.settings {
     rows.push(
       if setting is some(chosen) {
-        remark = if known.nozzles[at].batches == 0 {
-          "not yet learned: weigh its first bottles"
-        } else {
-          ""
-        }
-
-        ["{at + 1}", "{chosen.setting}", grams(chosen.aim()), remark]
+        ["{at + 1}", "{chosen.setting}", grams(chosen.aim()), caution(known.nozzles[at])]
       } else {
         ["{at + 1}", "none", "", out_of_reach]
       }
@@ -38,6 +33,11 @@ pub fn starting_settings(plan: Start, goal: Goal, known: Knowledge) -> Text {
   }
 
   text + unicode.format_table(rows, [:right, :right, :right])
+}
+
+fn caution(nozzle: Nozzle) -> Text {
+  if nozzle.batches == 0 { return "not yet learned: weigh its first bottles" }
+  if nozzle.is_unsettled { "its last sample was unusual: weigh its first bottles" } else { "" }
 }
 
 pub fn corrections(current: Check, goal: Goal) -> Text {
