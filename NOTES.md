@@ -37,8 +37,10 @@
 - A nozzle is listed for servicing when it has lately scattered twice as much as a typical one does
   on the same products. If all twelve wear alike, none is listed.
 - `serviced` clears a nozzle's scatter and keeps its bias. `inspected` changes nothing.
-- A sample with the same time as a replacement or a service counts as before it. A nozzle's samples
-  from earlier in that batch are then not judged, and aren't learned from if it's sampled again.
+- A sample with the same time as a replacement or a service counts as before it. A nozzle's earlier
+  samples are then not judged. They still count toward the product, the temperature and the other
+  nozzles, even if it's sampled again in that batch. Its later samples in that batch teach about
+  itself, about scatter and about warming, but not about the product's flow.
 - A batch that's far from its product's history moves the estimate only a little, until the next one
   agrees. The same goes for a nozzle, unless two of its samples in the batch agree. Till then, its
   starting settings carry a warning.

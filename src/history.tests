@@ -1,5 +1,6 @@
 import ./fixtures { gel_records, note, weigh, weigh_all }
 import ./knowledge { Nozzle }
+import ./records { Action }
 import ./units { NozzleNumber }
 
 // Two batches, in which nozzle 7 gives 3% less than the others, and scatters widely.
@@ -66,4 +67,52 @@ test "a new nozzle that's sampled alone is compared with the product's history" 
   note(edit records, 30, 7, :replaced)
   weigh(edit records, 49, 7, [205.55, 206.05, 206.55])
   expect gap(learn(records)) == "1.0"
+}
+
+test "what a nozzle taught in a batch is kept when it's worked on and sampled again" {
+  var records = with_worn_nozzle()
+  records.batches[2].product.name = "toner"
+  weigh(edit records, 49, 1, [203.5, 204.0, 204.5])
+  before = learn(records)
+
+  action = each(Action.replaced, :serviced)
+  note(edit records, 50, 1, action)
+  weigh(edit records, 51, 1, [209.5, 210.0, 210.5])
+  after = learn(records)
+
+  expect (after.products["toner"].flow.value - before.products["toner"].flow.value).abs() < 1e-9
+  expect (after.nozzle(1).bias.value - before.nozzle(1).bias.value - 0.029).abs() < 0.002
+  expect after.nozzles[1..] == before.nozzles[1..]
+}
+
+test "a nozzle that's replaced in the line's first batch starts by its own bottles" {
+  var records = gel_records()
+  weigh(edit records, 1, 1, [203.5, 204.0, 204.5])
+  note(edit records, 2, 1, :replaced)
+  weigh(edit records, 3, 1, [211.5, 212.0, 212.5])
+
+  known = learn(records)
+  level = known.products["gel"].flow.plus(known.nozzle(1).bias).value
+  expect (400.0 * level.exp() - 212.0).abs() < 0.05
+}
+
+test "a product's flow stays tied to the temperature that the old nozzle saw" {
+  var records = gel_records()
+  weigh(edit records, 1, 1, [203.5, 204.0, 204.5])
+  note(edit records, 2, 1, :replaced)
+  for hour in [3, 4] { weigh(edit records, hour, 1, [211.5, 212.0, 212.5]) }
+  for edit sample in records.samples[1..] { sample.temperature = 35 }
+  expect learn(records).products["gel"].temperature == 25.0
+}
+
+test "what nozzles showed of the temperature is kept when they're replaced and sampled again" {
+  var records = gel_records()
+  weigh_all(edit records, 1, _ => 204.0)
+  weigh_all(edit records, 2, _ => 208.1)
+  for edit sample in records.samples[12..] { sample.temperature = 30 }
+  before = learn(records).temperature_effect.value
+
+  for nozzle in 1..=12 { note(edit records, 3, nozzle, :replaced) }
+  weigh_all(edit records, 4, _ => 200.0)
+  expect before > 0.003 and (learn(records).temperature_effect.value - before).abs() < 1e-5
 }

@@ -6,7 +6,7 @@
 // learned by comparing nozzles in the same batch, and the temperature effect by comparing a product
 // with itself, so that none of them takes the blame for another.
 import ./reading { Conditions, Reading }
-import ./records { Action, Batch, Sample }
+import ./records { Batch, Maintenance, Sample }
 import ./running { Estimate, consensus, median, square }
 import ./scatter { NozzleScatter, ProductScatter }
 import ./units { Amount, NozzleNumber, nozzle_count }
@@ -55,8 +55,13 @@ pub fn Product.expected(self, temperature: F64, effect: Estimate) -> Estimate {
   @flow.plus(effect.times(temperature - @temperature)).widened(flow_wobble)
 }
 
+// A stint is a nozzle's time between two replacements or services. One that has ended is kept,
+// since its samples still say something about the product, the temperature and the other nozzles.
+data EndedStint { until: Moment, nozzle: Nozzle }
+
 pub type Knowledge {
   pub readonly nozzles: [Nozzle; nozzle_count],
+  ended_stints: [List<EndedStint>; nozzle_count],
   pub readonly products: Map<Text, Product>,
   pub readonly temperature_effect: Estimate,
 }
@@ -64,6 +69,7 @@ pub type Knowledge {
 pub fn Knowledge.new() -> Knowledge {
   Knowledge {
     nozzles: [Nozzle(); nozzle_count],
+    ended_stints: [List(); nozzle_count],
     products: Map(),
     temperature_effect: Estimate { value: 0.0, variance: square(new_effect_doubt) },
   }
@@ -71,20 +77,28 @@ pub fn Knowledge.new() -> Knowledge {
 
 pub fn Knowledge.nozzle(self, number: NozzleNumber) -> Nozzle { @nozzles[number - 1] }
 
-// Takes account of work that was done on one nozzle.
-pub fn Knowledge.maintain(edit self, number: NozzleNumber, action: Action) {
+// Takes account of work that was done on one nozzle. A nozzle's notes come in order of time.
+pub fn Knowledge.maintain(edit self, note: Maintenance) {
   // **A replacement resets that nozzle** to just what it was before anything was learned.
-  claim if action == :replaced { identical(@nozzle(number), Knowledge().nozzle(number)) }
+  claim if note.action == :replaced {
+    identical(@nozzle(note.nozzle), Knowledge().nozzle(note.nozzle))
+  }
 
   // **And nothing else.**
   claim every other: NozzleNumber {
-    other == number or identical(@nozzles[other - 1], (old @nozzles)[other - 1])
+    other == note.nozzle
+      or (identical(@nozzles[other - 1], (old @nozzles)[other - 1])
+        and identical(@ended_stints[other - 1], (old @ended_stints)[other - 1]))
   }
 
-  claim identical(self, Knowledge { ..old self, nozzles: @nozzles })
+  claim identical(self, Knowledge { ..old self, nozzles: @nozzles, ended_stints: @ended_stints })
 
-  edit nozzle = @nozzles[number - 1]
-  match action {
+  edit nozzle = @nozzles[note.nozzle - 1]
+  if note.action.changes_nozzle {
+    @ended_stints[note.nozzle - 1].push(EndedStint { until: note.time.moment, nozzle })
+  }
+
+  match note.action {
     :replaced => nozzle = Nozzle()
     :serviced => {
       nozzle.scatter = NozzleScatter()
@@ -94,12 +108,41 @@ pub fn Knowledge.maintain(edit self, number: NozzleNumber, action: Action) {
   }
 }
 
-// One nozzle's part in a batch.
-data Evidence { nozzle: NozzleNumber, reading: Reading, level: Estimate }
+// Returns how many of its nozzle's stints had ended when the sample was taken.
+fn Knowledge.stint_of(self, sample: Sample) -> Size {
+  ended = @ended_stints[sample.nozzle - 1]
+  1 + (ended.find_last_where(stint => stint.until < sample.time.moment) else -1)
+}
 
-// Learns from a batch's samples, which are in order of time.
+// Returns the nozzle that a reading came from, which may not be the one that's there now.
+fn Knowledge.source_of(self, own: Reading) -> edit Nozzle {
+  if own.stint < @ended_stints[own.nozzle - 1].size {
+    @ended_stints[own.nozzle - 1][own.stint].nozzle
+  } else {
+    @nozzles[own.nozzle - 1]
+  }
+}
+
+// One nozzle's part in a batch. If it was worked on meanwhile, it has a part for each stint. Only
+// the first is a witness to the batch's level, so that what the work did is never put down to the
+// product.
+data Evidence { reading: Reading, level: Estimate, witness: Estimate? }
+
+// Learns from a batch's samples, which are in order of time. Any work that was done on a nozzle
+// before one of its samples has to have been taken account of.
 pub fn Knowledge.learn(edit self, batch: Batch, samples: [Sample], scale_step: Amount) {
-  temperature = median(samples.map(sample => F64(sample.temperature))) else return
+  var first_stints: [Size; nozzle_count] = [0; nozzle_count]
+  for sample in reverse samples { first_stints[sample.nozzle - 1] = @stint_of(sample) }
+
+  witnessed_temperatures = samples.filter_map(sample => {
+    if @stint_of(sample) == first_stints[sample.nozzle - 1] {
+      F64(sample.temperature)
+    } else {
+      none
+    }
+  })
+
+  temperature = median(witnessed_temperatures) else return
   conditions = Conditions {
     density: batch.density,
     scale_step,
@@ -107,25 +150,27 @@ pub fn Knowledge.learn(edit self, batch: Batch, samples: [Sample], scale_step: A
     temperature_effect: @temperature_effect.value,
   }
 
-  readings = reading.of_batch(samples, conditions)
+  readings = reading.of_batch(samples, conditions, sample => @stint_of(sample))
   var known = copy @products.get(batch.product.name)
   var scatter = known?.scatter else ProductScatter()
   scatter.learn(readings.flat_map(each => each.spreads))
 
   var evidence = List<Evidence>()
   for own in take readings {
-    edit nozzle = @nozzles[own.nozzle - 1]
+    edit nozzle = @source_of(own)
     nozzle.scatter.learn(own.spreads, scatter)
     nozzle.bias = nozzle.bias.widened(bias_drift)
     nozzle.batches += 1
     level = own.level(nozzle.scatter.normal_variance(scatter)).widened(bias_wobble)
-    evidence.push(Evidence { nozzle: own.nozzle, reading: own, level })
+
+    // With its bias taken out, a nozzle is a witness to the batch's own level.
+    is_witness = own.stint == first_stints[own.nozzle - 1]
+    witness = if is_witness { level.minus(nozzle.bias) } else { none }
+    evidence.push(Evidence { reading: own, level, witness })
   }
 
-  // With its bias taken out, each nozzle is a witness to the batch's own level.
-  witnesses = evidence.map(each => each.level.minus(@nozzles[each.nozzle - 1].bias))
-  level = consensus(witnesses) else panic("there's a sample")
-  @learn_biases(evidence, witnesses, known?.expected(temperature, @temperature_effect))
+  level = consensus(evidence.filter_map(each => each.witness)) else panic("there's a sample")
+  @learn_biases(evidence, known?.expected(temperature, @temperature_effect))
 
   @temperature_effect = @temperature_effect.widened(effect_drift)
   @learn_from_warming(evidence, scatter)
@@ -138,18 +183,19 @@ pub fn Knowledge.learn(edit self, batch: Batch, samples: [Sample], scale_step: A
 
 // Compares each nozzle with the others. The product's history is one more witness, which matters
 // when few nozzles were sampled, or when they're all new.
-fn Knowledge.learn_biases(
-  edit self,
-  evidence: [Evidence],
-  witnesses: [Estimate],
-  history: Estimate?,
-) {
+fn Knowledge.learn_biases(edit self, evidence: [Evidence], history: Estimate?) {
+  witnesses = evidence.map(each => each.witness)
   for at, own in evidence {
-    var others = witnesses[..at] + witnesses[at + 1..]
+    var others = (witnesses[..at] + witnesses[at + 1..]).filter_map(witness => witness)
     if history is some(expected) { others.push(expected) }
-    measured = own.level.minus(consensus(others) else continue)
+    rest = consensus(others) else continue
 
-    edit nozzle = @nozzles[own.nozzle - 1]
+    // Doubt about the rest's level makes a witness share the difference with the product's flow.
+    // Any other stint has to account for all of it.
+    unshared_doubt = if own.witness is none { rest.variance } else { 0.0 }
+    measured = own.level.minus(Estimate { ..rest, variance: rest.variance - unshared_doubt })
+
+    edit nozzle = @source_of(own.reading)
     (nozzle.bias, nozzle.is_unsettled) = if nozzle.bias.agrees_with(measured) {
       (nozzle.bias.combined(measured), false)
     } else if own.reading.is_repeated() {
@@ -157,18 +203,24 @@ fn Knowledge.learn_biases(
     } else {
       (nozzle.bias.unsettled_by(measured), true)
     }
+
+    nozzle.bias.variance += unshared_doubt
   }
 }
 
 // Learns from how the fills followed the temperature during one batch.
 fn Knowledge.learn_from_warming(edit self, evidence: [Evidence], scatter: ProductScatter) {
   // Most nozzles have to have seen the change, or one mistyped temperature would pass for it.
-  ranges = evidence.map(each => each.reading.temperature_range()).sorted_by(range => range)
+  // A nozzle counts once, however many stints it had.
+  ranges = evidence
+    .chunks_by(each => each.reading.nozzle)
+    .filter_map(stints => stints.map(each => each.reading.temperature_range()).max())
+    .sorted_by(range => range)
   typical_range = ranges[(ranges.size - 1) / 2]
   if typical_range == 0.0 { return }
 
   slopes = evidence.filter_map(each => {
-    variance = @nozzles[each.nozzle - 1].scatter.normal_variance(scatter)
+    variance = @source_of(each.reading).scatter.normal_variance(scatter)
     each.reading.slope(variance)?.widened(effect_wobble)
   })
 

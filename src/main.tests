@@ -175,6 +175,35 @@ test "the estimates are shown, and a replacement changes one line of them" with 
   })
 }
 
+const example = embed "../example/"
+
+fn with_example(scene: fn()) {
+  scenarios.run(main, autostart: false, () => {
+    for (name, contents) in example { write_file("line/{name}", contents) }
+    scene()
+  })
+}
+
+test "a nozzle that's replaced during a batch leaves the others' starts alone" with scenarios {
+  with_example(() => {
+    append("products.csv", "Gel,200,g,0.4")
+    append("batches.csv", "L108,Gel,1,25\nL109,Gel,1,25")
+    append("samples.csv", "2025-03-16 08:00,L108,1,515,25,204.0 204.1 203.9 204.0")
+    before = run_command("line").stdout.lines().map(line => copy line)
+    expect before[4].starts_with("     2      515 ")
+
+    append("maintenance.csv", "2025-03-16 09:00,1,replaced,")
+    append("samples.csv", "2025-03-16 10:00,L108,1,515,25,212.1 212.2 212.0 212.1")
+    after = run_command("line").stdout.lines().map(line => copy line)
+    expect after[3].starts_with("     1      496 ")
+    for row in 4..15 {
+      expect after[row].first_bytes(15) == before[row].first_bytes(15)
+    }
+
+    expect run_command("line --estimates").stdout.contains("\nGel             0.4001 ")
+  })
+}
+
 test "a bad record or a missing sheet gives no advice" with scenarios {
   with_tool(() => {
     append("samples.csv", "2025-03-04 10:00,B1,13,400,25,214")

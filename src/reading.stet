@@ -1,4 +1,4 @@
-// What one nozzle's samples say about it during one batch.
+// What one nozzle's samples say about it during one batch, and one stint.
 //
 // A level is the logarithm of the milliliters that one dial step delivers. So a product's flow, a
 // nozzle's bias and the effect of temperature add up, and 0.01 is a difference of about 1%.
@@ -27,20 +27,30 @@ data Point {
 
 pub type Reading {
   pub readonly nozzle: NozzleNumber,
+  pub readonly stint: Size,
   points: List<Point>,
   pub readonly spreads: List<Spread>,
 }
 
-// Returns a reading for each nozzle that was sampled. The samples are in order of time.
-pub fn of_batch(samples: [Sample], conditions: Conditions) -> List<Reading> {
+// Returns a reading for each stint of each nozzle that was sampled, in order of nozzle. The samples
+// are in order of time.
+pub fn of_batch(
+  samples: [Sample],
+  conditions: Conditions,
+  stint_of: fn(Sample) -> Size,
+) -> List<Reading> {
   var readings = List<Reading>()
   for nozzle in 1..=nozzle_count {
-    var reading = Reading { nozzle, points: [], spreads: [] }
     for sample in samples {
-      if sample.nozzle == nozzle { reading.add(sample, conditions) }
-    }
+      if sample.nozzle != nozzle { continue }
+      stint = stint_of(sample)
+      is_begun = readings.last() is some(last) and last.nozzle == nozzle and last.stint == stint
+      if not is_begun {
+        readings.push(Reading { nozzle, stint, points: [], spreads: [] })
+      }
 
-    if not reading.points.is_empty() { readings.push(reading) }
+      readings[readings.size - 1].add(sample, conditions)
+    }
   }
 
   for at in 0..readings.size { readings[at].spreads += lone_spreads(readings[at], readings) }

@@ -9,7 +9,7 @@ fn sample(setting: Steps, take grams: List<Amount>, temperature: Celsius = 25) -
 }
 
 fn reading_of(samples: [Sample], conditions: Conditions) -> Reading {
-  of_batch(samples, conditions)[0]
+  of_batch(samples, conditions, _ => 0)[0]
 }
 
 fn is_near(a: F64, b: F64) -> Bool { (a - b).abs() < 1e-9 }
