@@ -44,6 +44,8 @@
 - A batch that's far from its product's history moves the estimate only a little, until the next one
   agrees. The same goes for a nozzle, unless two of its samples in the batch agree. Till then, its
   starting settings carry a warning.
+- A batch is learned from once, with all of its samples, even if another batch's rows come between
+  them. Batches are taken in the order of their middle samples.
 - Names of products and batches match whatever their case.
 - Besides malformed cells and unknown or repeated names, these are refused: a weight under a fifth of
   its target or over five times it, a setting above the dial, two samples from a nozzle at the same

@@ -116,3 +116,42 @@ test "what nozzles showed of the temperature is kept when they're replaced and s
   weigh_all(edit records, 4, _ => 200.0)
   expect before > 0.003 and (learn(records).temperature_effect.value - before).abs() < 1e-5
 }
+
+// The first batch is gel at 204 g, the second is toner, and the third is gel that's 8% over.
+fn with_odd_batch() -> Records {
+  var records = gel_records()
+  records.batches[1].product.name = "toner"
+  weigh_all(edit records, 1, _ => 204.0)
+  weigh_all(edit records, 25, _ => 204.0)
+  for hour in [49, 51] { weigh_all(edit records, hour, _ => 220.0) }
+  records
+}
+
+// Adds a sample to a batch, whatever batch that day belongs to.
+fn add_stray(edit records: Records, hour: Int, batch: Size, nozzle: NozzleNumber, grams: F64) {
+  weigh(edit records, hour, nozzle, [grams - 0.5, grams, grams + 0.5])
+  records.samples[records.samples.size - 1].batch = batch
+  records.samples.sort_by(sample => sample.time.moment)
+}
+
+test "an odd batch doesn't confirm itself when a row of another batch interrupts or follows it" {
+  var records = with_odd_batch()
+  records.batches[3].product.name = "toner"
+  uninterrupted = learn(records).products["gel"]
+  add_stray(edit records, each(50, 52), batch: each(0, 1, 3), nozzle: 5, grams: 204.0)
+
+  gel = learn(records).products["gel"]
+  expect gel.is_unsettled and gel.batches == 2
+  expect (gel.flow.value - uninterrupted.flow.value).abs() < 0.001
+}
+
+test "an old nozzle's bottles don't reach the new one, even in a batch that's learned from later" {
+  var records = gel_records()
+  for hour in [1, 2] { weigh_all(edit records, hour, _ => 204.0) }
+  add_stray(edit records, 3, batch: 1, nozzle: 7, grams: 198.0)
+  note(edit records, 4, 7, :replaced)
+  weigh(edit records, 5, 7, [205.55, 206.05, 206.55])
+
+  known = learn(records)
+  expect gap(known) == "1.0" and known.nozzle(7).batches == 1
+}
