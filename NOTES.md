@@ -43,7 +43,7 @@
   itself, about scatter and about warming, but not about the product's flow.
 - A batch that's far from its product's history moves the estimate only a little, until the next one
   agrees. The same goes for a nozzle, unless two of its samples in the batch agree. Till then, its
-  starting settings carry a warning.
+  starting settings carry a warning. A second odd batch that's unlike the first confirms nothing.
 - A batch is learned from once, with all of its samples, even if another batch's rows come between
   them. Batches are taken in the order of their middle samples.
 - Names of products and batches match whatever their case.

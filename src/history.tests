@@ -141,7 +141,7 @@ test "an odd batch doesn't confirm itself when a row of another batch interrupts
   add_stray(edit records, each(50, 52), batch: each(0, 1, 3), nozzle: 5, grams: 204.0)
 
   gel = learn(records).products["gel"]
-  expect gel.is_unsettled and gel.batches == 2
+  expect gel.is_unsettled() and gel.batches == 2
   expect (gel.flow.value - uninterrupted.flow.value).abs() < 0.001
 }
 

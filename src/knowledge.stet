@@ -7,7 +7,7 @@
 // with itself, so that none of them takes the blame for another.
 import ./reading { Conditions, Reading }
 import ./records { Batch, Maintenance, Sample }
-import ./running { Estimate, consensus, median, square }
+import ./running { Dispute, Estimate, consensus, median, square }
 import ./scatter { NozzleScatter, ProductScatter }
 import ./units { Amount, NozzleNumber, nozzle_count }
 
@@ -28,9 +28,10 @@ const effect_wobble = 0.001
 // How far the whole line may wander during a batch, for reasons other than temperature.
 const line_wander = 0.003
 
-// `is_unsettled` says that the last batch disagreed with the estimate, and hasn't been believed
-// yet.
-pub data Nozzle { bias: Estimate, scatter: NozzleScatter, batches: Int, is_unsettled: Bool = false }
+pub data Nozzle { bias: Estimate, scatter: NozzleScatter, batches: Int, dispute: Dispute? = none }
+
+// Whether the last batch disagreed with the estimate, and hasn't been believed yet.
+pub fn Nozzle.is_unsettled(self) -> Bool { @dispute is not none }
 
 pub fn Nozzle.new() -> Nozzle {
   Nozzle {
@@ -47,8 +48,10 @@ pub data Product {
   temperature: F64,
   scatter: ProductScatter,
   batches: Int,
-  is_unsettled: Bool = false,
+  dispute: Dispute? = none,
 }
+
+pub fn Product.is_unsettled(self) -> Bool { @dispute is not none }
 
 // Returns the level to expect of a batch, through a nozzle with no bias.
 pub fn Product.expected(self, temperature: F64, effect: Estimate) -> Estimate {
@@ -196,12 +199,10 @@ fn Knowledge.learn_biases(edit self, evidence: [Evidence], history: Estimate?) {
     measured = own.level.minus(Estimate { ..rest, variance: rest.variance - unshared_doubt })
 
     edit nozzle = @source_of(own.reading)
-    (nozzle.bias, nozzle.is_unsettled) = if nozzle.bias.agrees_with(measured) {
-      (nozzle.bias.combined(measured), false)
-    } else if own.reading.is_repeated() {
-      (measured, false)  // The nozzle has really changed.
-    } else {
-      (nozzle.bias.unsettled_by(measured), true)
+    (nozzle.bias, nozzle.dispute) = match nozzle.bias.disputed_by(measured, nozzle.dispute) {
+      none => (nozzle.bias.combined(measured), none)
+      some(_) if own.reading.is_repeated() => (measured, none)  // The nozzle has really changed.
+      some(dispute) => (dispute.estimate(), dispute)
     }
 
     nozzle.bias.variance += unshared_doubt
@@ -244,10 +245,10 @@ fn Knowledge.learn_flow(edit self, product: Product, level: Estimate, temperatur
   warmer = temperature - product.temperature
   restated = measured.minus(@temperature_effect.times(warmer))
   batches = product.batches + 1
-  if not flow.agrees_with(restated) {
+  if flow.disputed_by(restated, product.dispute) is some(dispute) {
     // It may be an odd batch, or a sign that the temperature effect is wrong.
     @doubt_temperature_effect()
-    return Product { ..product, flow: flow.unsettled_by(restated), batches, is_unsettled: true }
+    return Product { ..product, flow: dispute.estimate(), batches, dispute }
   }
 
   if warmer.abs() > 0.01 {
@@ -259,7 +260,7 @@ fn Knowledge.learn_flow(edit self, product: Product, level: Estimate, temperatur
     flow: flow.combined(measured),
     temperature: product.temperature + flow.gain(measured) * warmer,
     batches,
-    is_unsettled: false,
+    dispute: none,
   }
 }
 

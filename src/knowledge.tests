@@ -119,6 +119,38 @@ test "an odd batch is believed only when the next one agrees, and no nozzle is b
   expect is_within(knowledge.temperature_effect.value, 0.004, 1e-4)
 }
 
+test "two odd batches that disagree with each other confirm nothing" {
+  var knowledge = trained()
+  knowledge.run("gel", all_nozzles(220.0))
+  grams = each(180.0, 250.0)
+  knowledge.run("gel", all_nozzles(grams))
+  expect knowledge.products["gel"].is_unsettled()
+  expect is_within(knowledge.grams("gel", 1), 200.0, 2.0)
+
+  last = each(200.0, grams)
+  knowledge.run("gel", all_nozzles(last))
+  expect not knowledge.products["gel"].is_unsettled()
+  expect is_within(knowledge.grams("gel", 1), last, 0.2)
+}
+
+test "an odd batch moves the flow only a little, even after a single batch" {
+  var knowledge = Knowledge()
+  knowledge.run("gel", all_nozzles(200.0))
+  knowledge.run("gel", all_nozzles(each(160.0, 216.0)))
+  expect knowledge.products["gel"].is_unsettled()
+  expect is_within(400.0 * knowledge.products["gel"].flow.value.exp(), 200.0, 6.0)
+}
+
+test "a second mistyped setting doesn't confirm the first" {
+  var knowledge = trained(), samples = all_nozzles(200.0)
+  for setting in [40, 300] {
+    samples[0].setting = setting
+    knowledge.run("gel", samples)
+    expect knowledge.nozzle(1).is_unsettled()
+    expect is_within(knowledge.grams("gel", 1), 200.0, 0.6)
+  }
+}
+
 test "a mistyped setting barely moves its nozzle, and nothing else" {
   var knowledge = trained(), samples = all_nozzles(200.0)
   samples[0].setting = 40

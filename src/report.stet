@@ -37,7 +37,7 @@ pub fn starting_settings(plan: Start, goal: Goal, known: Knowledge) -> Text {
 
 fn caution(nozzle: Nozzle) -> Text {
   if nozzle.batches == 0 { return "not yet learned: weigh its first bottles" }
-  if nozzle.is_unsettled { "its last sample was unusual: weigh its first bottles" } else { "" }
+  if nozzle.is_unsettled() { "its last sample was unusual: weigh its first bottles" } else { "" }
 }
 
 pub fn corrections(current: Check, goal: Goal) -> Text {

@@ -46,7 +46,25 @@ pub fn Estimate.combined(self, measured: Estimate) -> Estimate {
 pub fn Estimate.unsettled_by(self, measured: Estimate) -> Estimate {
   gap = measured.value - @value
   reach = surprise_limit * (@variance + measured.variance).sqrt()
-  Estimate { value: @value + @gain(measured) * gap.clamp(-reach, reach), variance: square(gap) }
+  move = @gain(measured) * gap.clamp(-reach, reach)
+
+  // A vague estimate would otherwise go most of the way.
+  furthest = surprise_limit * measured.variance.sqrt()
+  Estimate { value: @value + move.clamp(-furthest, furthest), variance: square(gap) }
+}
+
+// A measurement that nothing has confirmed yet, and the estimate that it was far from.
+pub data Dispute { settled: Estimate, odd: Estimate }
+
+// Returns what to go by until it's over.
+pub fn Dispute.estimate(self) -> Estimate { @settled.unsettled_by(@odd) }
+
+// Returns none if the measurement can be believed. During a dispute it has to agree with one side,
+// since the estimate is then too unsure to disagree with anything.
+pub fn Estimate.disputed_by(self, measured: Estimate, open: Dispute?) -> Dispute? {
+  if open is some(dispute) and dispute.odd.agrees_with(measured) { return none }
+  settled = open?.settled else self
+  if settled.agrees_with(measured) { none } else { Dispute { settled, odd: measured } }
 }
 
 // Combines several measurements of one number, leaving out those that are far from the rest.

@@ -62,7 +62,7 @@ fn expected_level(batch: Batch, known: Knowledge) -> (F64, Basis) {
   }
 
   doubt = effect.times(temperature - product.temperature).variance.sqrt()
-  basis: Basis = if product.is_unsettled {
+  basis: Basis = if product.is_unsettled() {
     :odd_last_batch
   } else if doubt > temperature_doubt_limit {
     :untried_temperature
