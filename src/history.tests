@@ -155,3 +155,15 @@ test "an old nozzle's bottles don't reach the new one, even in a batch that's le
   known = learn(records)
   expect gap(known) == "1.0" and known.nozzle(7).batches == 1
 }
+
+test "half of the line can measure a new product, even if every nozzle is new" {
+  var records = with_worn_nozzle()
+  records.batches[2].product.name = "toner"
+  for nozzle in 1..=12 { note(edit records, 30, nozzle, :replaced) }
+  sampled = each(5, 6)
+  for nozzle in 1..=sampled { weigh(edit records, 49, nozzle, [203.5, 204.0, 204.5]) }
+
+  known = learn(records)
+  expect known.products["toner"].is_learned == (sampled == 6)
+  expect known.nozzles.count(nozzle => nozzle.is_learned) == if sampled == 6 { 6 } else { 0 }
+}

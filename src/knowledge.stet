@@ -28,7 +28,15 @@ const effect_wobble = 0.001
 // How far the whole line may wander during a batch, for reasons other than temperature.
 const line_wander = 0.003
 
-pub data Nozzle { bias: Estimate, scatter: NozzleScatter, batches: Int, dispute: Dispute? = none }
+// `is_learned`, here and in a product, says that it has been in a batch that could tell a nozzle's
+// bias from the product's flow.
+pub data Nozzle {
+  bias: Estimate,
+  scatter: NozzleScatter,
+  batches: Int,
+  is_learned: Bool = false,
+  dispute: Dispute? = none,
+}
 
 // Whether the last batch disagreed with the estimate, and hasn't been believed yet.
 pub fn Nozzle.is_unsettled(self) -> Bool { @dispute is not none }
@@ -48,6 +56,7 @@ pub data Product {
   temperature: F64,
   scatter: ProductScatter,
   batches: Int,
+  is_learned: Bool,
   dispute: Dispute? = none,
 }
 
@@ -173,15 +182,29 @@ pub fn Knowledge.learn(edit self, batch: Batch, samples: [Sample], scale_step: A
   }
 
   level = consensus(evidence.filter_map(each => each.witness)) else panic("there's a sample")
+  is_learned = (known?.is_learned else false) or @has_yardstick(evidence)
+  if is_learned {
+    for each in evidence { @source_of(each.reading).is_learned = true }
+  }
+
   @learn_biases(evidence, known?.expected(temperature, @temperature_effect))
 
   @temperature_effect = @temperature_effect.widened(effect_drift)
   @learn_from_warming(evidence, scatter)
   @products[batch.product.name] = if known is some(product) {
-    @learn_flow(Product { ..product, scatter }, level, temperature)
+    @learn_flow(Product { ..product, scatter, is_learned }, level, temperature)
   } else {
-    Product { flow: level.widened(flow_wobble), temperature, scatter, batches: 1 }
+    Product { flow: level.widened(flow_wobble), temperature, scatter, batches: 1, is_learned }
   }
+}
+
+// Whether these nozzles can measure a product that isn't learned. A few new ones can't, since their
+// bias would pass for its flow. The line's first batch sets the standard for all that follow.
+fn Knowledge.has_yardstick(self, evidence: [Evidence]) -> Bool {
+  witnesses = evidence.count(each => each.witness is not none)
+  @products.is_empty()
+    or witnesses * 2 >= nozzle_count
+    or evidence.any(each => each.witness is not none and @source_of(each.reading).is_learned)
 }
 
 // Compares each nozzle with the others. The product's history is one more witness, which matters

@@ -204,6 +204,28 @@ test "a nozzle that's replaced during a batch leaves the others' starts alone" w
   })
 }
 
+test "a new product and a new nozzle that have only met each other get warnings" with scenarios {
+  with_example(() => {
+    append("products.csv", "Gel,200,g,0.4")
+    append("batches.csv", "L108,Gel,1,25\nL109,Gel,1,25\nL110,Gel,1,25")
+    append("maintenance.csv", "2025-03-16 07:00,1,replaced,")
+    for row in ["16 08:00,L108", "17 08:00,L109"] {
+      append("samples.csv", "2025-03-{row},1,515,25,212.1 212.2 212.0 212.1")
+      expect run_command("line").stdout.lines()[2]
+        == "Only new nozzles have measured this product, so weigh the first bottles."
+      expect run_command("line --next L107").stdout
+        .lines()[3]
+        .ends_with("not yet learned: weigh its first bottles")
+    }
+
+    // One learned nozzle tells them apart.
+    append("samples.csv", "2025-03-17 08:05,L109,2,515,25,204.3 204.4 204.2 204.3")
+    advice = run_command("line").stdout
+    expect not advice.contains("first bottles")
+      and advice.lines()[4].starts_with("     2      515 ")
+  })
+}
+
 test "a bad record or a missing sheet gives no advice" with scenarios {
   with_tool(() => {
     append("samples.csv", "2025-03-04 10:00,B1,13,400,25,214")

@@ -17,6 +17,8 @@ pub fn starting_settings(plan: Start, goal: Goal, known: Knowledge) -> Text {
   text += match plan.basis {
     :learned => ""
     :odd_last_batch => "This product's last batch was unusual, so weigh the first bottles.\n"
+    :unlearned_nozzles =>
+      "Only new nozzles have measured this product, so weigh the first bottles.\n"
     :untried_temperature => "Little is known about this temperature, so weigh the first bottles.\n"
     :untried_product => "This product is new, so these are a guess. Weigh the first bottles.\n"
   }
@@ -36,7 +38,7 @@ pub fn starting_settings(plan: Start, goal: Goal, known: Knowledge) -> Text {
 }
 
 fn caution(nozzle: Nozzle) -> Text {
-  if nozzle.batches == 0 { return "not yet learned: weigh its first bottles" }
+  if not nozzle.is_learned { return "not yet learned: weigh its first bottles" }
   if nozzle.is_unsettled() { "its last sample was unusual: weigh its first bottles" } else { "" }
 }
 

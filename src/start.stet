@@ -10,7 +10,12 @@ pub const usual_temperature = 25.0
 // A forecast gets a warning if the temperature alone could put it off by this share.
 const temperature_doubt_limit = 0.005
 
-pub type Basis = learned | odd_last_batch | untried_temperature | untried_product
+pub type Basis =
+  | learned
+  | odd_last_batch
+  | unlearned_nozzles
+  | untried_temperature
+  | untried_product
 
 // `settings` has an entry for each nozzle, which is none if the dial can't reach the target.
 pub data Start { batch: Batch, basis: Basis, settings: List<Recommendation?> }
@@ -64,6 +69,8 @@ fn expected_level(batch: Batch, known: Knowledge) -> (F64, Basis) {
   doubt = effect.times(temperature - product.temperature).variance.sqrt()
   basis: Basis = if product.is_unsettled() {
     :odd_last_batch
+  } else if not product.is_learned {
+    :unlearned_nozzles
   } else if doubt > temperature_doubt_limit {
     :untried_temperature
   } else {
