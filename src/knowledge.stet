@@ -162,18 +162,28 @@ pub fn Knowledge.learn(edit self, batch: Batch, samples: [Sample], scale_step: A
     temperature_effect: @temperature_effect.value,
   }
 
-  readings = reading.of_batch(samples, conditions, sample => @stint_of(sample))
+  var readings = reading.of_batch(samples, conditions, sample => @stint_of(sample))
   var known = copy @products.get(batch.product.name)
   var scatter = known?.scatter else ProductScatter()
   scatter.learn(readings.flat_map(each => each.spreads))
 
+  for own in readings { @source_of(own).scatter.learn(own.spreads, scatter) }
+
+  // Temperature comes first, or a nozzle that was sampled late in a warming batch would look
+  // generous.
+  @temperature_effect = @temperature_effect.widened(effect_drift)
+  @learn_from_warming(readings, scatter)
+  effect = @temperature_effect
+  for edit own in readings { own.allow_for(effect.value - conditions.temperature_effect) }
+
   var evidence = List<Evidence>()
   for own in take readings {
     edit nozzle = @source_of(own)
-    nozzle.scatter.learn(own.spreads, scatter)
     nozzle.bias = nozzle.bias.widened(bias_drift)
     nozzle.batches += 1
-    level = own.level(nozzle.scatter.normal_variance(scatter)).widened(bias_wobble)
+    level = own.level(nozzle.scatter.normal_variance(scatter))
+      .widened(bias_wobble)
+      .widened(effect.variance.sqrt() * own.mean_warmer())
 
     // With its bias taken out, a nozzle is a witness to the batch's own level.
     is_witness = own.stint == first_stints[own.nozzle - 1]
@@ -189,8 +199,6 @@ pub fn Knowledge.learn(edit self, batch: Batch, samples: [Sample], scale_step: A
 
   @learn_biases(evidence, known?.expected(temperature, @temperature_effect))
 
-  @temperature_effect = @temperature_effect.widened(effect_drift)
-  @learn_from_warming(evidence, scatter)
   @products[batch.product.name] = if known is some(product) {
     @learn_flow(Product { ..product, scatter, is_learned }, level, temperature)
   } else {
@@ -233,19 +241,19 @@ fn Knowledge.learn_biases(edit self, evidence: [Evidence], history: Estimate?) {
 }
 
 // Learns from how the fills followed the temperature during one batch.
-fn Knowledge.learn_from_warming(edit self, evidence: [Evidence], scatter: ProductScatter) {
+fn Knowledge.learn_from_warming(edit self, readings: [Reading], scatter: ProductScatter) {
   // Most nozzles have to have seen the change, or one mistyped temperature would pass for it.
   // A nozzle counts once, however many stints it had.
-  ranges = evidence
-    .chunks_by(each => each.reading.nozzle)
-    .filter_map(stints => stints.map(each => each.reading.temperature_range()).max())
+  ranges = readings
+    .chunks_by(each => each.nozzle)
+    .filter_map(stints => stints.map(each => each.temperature_range()).max())
     .sorted_by(range => range)
   typical_range = ranges[(ranges.size - 1) / 2]
   if typical_range == 0.0 { return }
 
-  slopes = evidence.filter_map(each => {
-    variance = @source_of(each.reading).scatter.normal_variance(scatter)
-    each.reading.slope(variance)?.widened(effect_wobble)
+  slopes = readings.filter_map(each => {
+    variance = @source_of(each).scatter.normal_variance(scatter)
+    each.slope(variance)?.widened(effect_wobble)
   })
 
   unexplained = consensus(slopes) else panic("a nozzle saw a change")

@@ -181,3 +181,21 @@ test "a mistyped temperature doesn't spoil what's known" {
   expect is_within(knowledge.temperature_effect.value, 0.004, 1e-4)
   expect is_within(knowledge.grams("gel", 1), 200.0, 0.1)
 }
+
+test "a nozzle that's sampled only after the line has warmed up isn't taken to be generous" {
+  var knowledge = Knowledge()
+  knowledge.run(
+    "gel",
+    all_nozzles(200.0, 20)[1..] + all_nozzles(200.0, 25)[1..] + all_nozzles(200.0, 30),
+  )
+  expect is_within(knowledge.nozzle(1).bias.value, 0.0, 0.001)
+  expect is_within(knowledge.grams("gel", 1), 200.0, 0.2)
+}
+
+test "a nozzle that alone saw an untried temperature keeps its bias" {
+  var knowledge = Knowledge()
+  for _ in 0..3 { knowledge.run("gel", all_nozzles(200.0)) }
+  late = all_nozzles(200.0, 30)[..1]
+  knowledge.run("gel", all_nozzles(200.0)[1..] + late + late)
+  expect is_within(knowledge.grams("gel", 1), 200.0, 0.2)
+}

@@ -126,6 +126,14 @@ pub fn Reading.level(self, normal_variance: F64) -> Estimate {
   Estimate { value, variance: variance / @total(_ => 1.0) }
 }
 
+// Restates the levels, for a temperature effect that's this much larger than the conditions had.
+pub fn Reading.allow_for(edit self, further_effect: F64) {
+  for edit point in @points { point.level -= further_effect * point.warmer }
+}
+
+// Returns how many degrees above the conditions' temperature its bottles were filled, on average.
+pub fn Reading.mean_warmer(self) -> F64 { @mean(point => point.warmer) }
+
 pub fn Reading.temperature_range(self) -> F64 {
   var coldest = @points[0].warmer, warmest = coldest
   for point in @points {
@@ -140,7 +148,7 @@ pub fn Reading.temperature_range(self) -> F64 {
 pub fn Reading.slope(self, normal_variance: F64) -> Estimate? {
   if @temperature_range() == 0.0 { return none }
 
-  warmer = @mean(point => point.warmer)
+  warmer = @mean_warmer()
   squares = @total(point => square(point.warmer - warmer))
   Estimate {
     value: @total(point => (point.warmer - warmer) * point.level) / squares,
