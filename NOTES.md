@@ -29,7 +29,7 @@
 - A bottle's deviation is taken as 0.5% until it has been learned. No sample counts as scattering by
   less than half of the scale's step.
 - Single bottles teach about scatter only when at least four nozzles are sampled repeatedly in a
-  batch.
+  batch, at about the same times.
 - An overfill is cut only if one step less would still reach the target with normal scatter taken off
   the average. The cut stops a third of that scatter short. A raise has no limit.
 - Starting settings have no allowance beyond the margin. A new product, an unlearned nozzle or an

@@ -84,3 +84,23 @@ test "a drop between lone bottles isn't excused as scatter, however many nozzles
   for nozzle in 1..=nozzles { weigh(edit records, 2, nozzle, [194.0 + 0.1 * F64(nozzle)]) }
   expect advice(records) == "421"
 }
+
+test "a drop in the whole line isn't held against a nozzle that was reweighed or replaced" {
+  var records = gel_records()
+  is_replaced = each(false, true)
+  for hour in [1, 5, 9, 13, 17] {
+    for nozzle in 1..=12 {
+      grams = (if hour < 13 { 204.0 } else { 194.0 }) + 0.1 * F64(nozzle * hour % 3)
+      weigh(edit records, hour, nozzle, [grams])
+    }
+
+    if hour != 1 { continue }
+    if is_replaced {
+      note(edit records, 2, 1, :replaced)
+    } else {
+      weigh(edit records, 2, 1, [204.1])
+    }
+  }
+
+  expect history.learn(records).nozzle(1).scatter.ratio() < 1.2
+}

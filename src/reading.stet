@@ -19,6 +19,7 @@ const fewest_peers = 3
 
 // One sample.
 data Point {
+  time: Moment,
   level: F64,
   warmer: F64,  // Degrees above the conditions' temperature.
   bottles: F64,
@@ -65,7 +66,7 @@ fn Reading.add(edit self, sample: Sample, conditions: Conditions) {
   level = (mean / F64(conditions.density) / F64(sample.setting)).ln()
     - conditions.temperature_effect * warmer
   least_variance = square(F64(conditions.scale_step) / 2.0 / mean)
-  @points.push(Point { level, warmer, bottles, least_variance })
+  @points.push(Point { time: sample.time.moment, level, warmer, bottles, least_variance })
 
   if grams.size > 1 {
     variance = grams.sum(weight => square(weight / mean - 1.0)) / (bottles - 1.0)
@@ -78,26 +79,36 @@ fn Reading.add(edit self, sample: Sample, conditions: Conditions) {
 fn lone_spreads(own: Reading, readings: [Reading]) -> List<Spread> {
   var spreads = List<Spread>()
   for round, point in own.points {
-    if point.bottles > 1.0 { continue }
-    change = own.change_at(round) else continue
+    if round == 0 or point.bottles > 1.0 { continue }
+    before = own.points[round - 1]
     peers = readings.filter_map(other => if other.nozzle == own.nozzle {
       none
     } else {
-      other.change_at(round)
+      other.change_between(before.time, point.time)
     })
 
     if peers.size < fewest_peers { continue }
 
     line_change = median(peers) else panic("there are peers")
-    variance = square(change - line_change) / (1.0 + 1.0 / own.points[round - 1].bottles)
+    variance = square(point.level - before.level - line_change) / (1.0 + 1.0 / before.bottles)
     spreads.push(Spread { variance: max(variance, point.least_variance), freedom: 1.0 })
   }
 
   spreads
 }
 
-fn Reading.change_at(self, round: Int) -> F64? {
-  (try @points.get(round)).level - (try @points.get(round - 1)).level
+// Returns how its level changed, if it was sampled near both times. This goes by the clock, since a
+// nozzle that was reweighed, skipped or replaced is out of step with the others' rounds.
+fn Reading.change_between(self, from: Moment, to: Moment) -> F64? {
+  reach = (to - from) / 2
+  (try @level_near(to, reach)) - (try @level_near(from, reach))
+}
+
+fn Reading.level_near(self, time: Moment, reach: Duration) -> F64? {
+  later = @points.partition_point(point => point.time < time)
+  neighbors = @points[max(later - 1, 0)..].first_items(2)
+  nearest = try neighbors.min_by(point => (point.time - time).abs())
+  if (nearest.time - time).abs() < reach { nearest.level } else { none }
 }
 
 // Whether it rests on more than one row of the sheet, so that a single typo can't explain it.

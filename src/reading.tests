@@ -8,6 +8,10 @@ fn sample(setting: Steps, take grams: List<Amount>, temperature: Celsius = 25) -
   Sample { time, batch: 0, nozzle: 1, setting, temperature, weights: Weights { grams } }
 }
 
+fn at_minute(minute: Int, grams: Amount) -> Sample {
+  Sample { ..sample(100, [grams]), time: PlantTime { moment: Moment.epoch() + 1m * minute } }
+}
+
 fn reading_of(samples: [Sample], conditions: Conditions) -> Reading {
   of_batch(samples, conditions, _ => 0)[0]
 }
@@ -34,8 +38,8 @@ test "a lone bottle's scatter is how it changed, less how the other nozzles did"
   nozzles = each(3, 4)
   var samples = List<Sample>()
   for nozzle in 1..=nozzles {
-    samples.push(Sample { ..sample(100, [200]), nozzle })
-    samples.push(Sample { ..sample(100, [if nozzle == 1 { 181.8 } else { 180 }]), nozzle })
+    samples.push(Sample { ..at_minute(0, 200), nozzle })
+    samples.push(Sample { ..at_minute(30, if nozzle == 1 { 181.8 } else { 180 }), nozzle })
   }
 
   spreads = reading_of(samples, usual).spreads
@@ -51,4 +55,17 @@ test "a slope is what the known effect of temperature leaves unexplained" {
   slope = reading_of(samples, Conditions { ..usual, temperature_effect: 0.004 }).slope(1e-6)
   expect slope is some(found) and is_near(found.value + 0.004, F64(1.1).ln() / 10.0)
   expect reading_of([sample(100, [200]), sample(100, [220])], usual).slope(1e-6) is none
+}
+
+test "lone bottles are compared when the nozzles are sampled one after another" {
+  var samples = List<Sample>()
+  for minute in 0..24 {
+    grams: Amount = if minute < 12 { 200 } else { 180 }
+    samples.push(Sample { ..at_minute(minute, grams), nozzle: 1 + minute % 12 })
+  }
+
+  // The whole line dropped between the rounds, so only the scale's step is left as scatter.
+  for own in of_batch(samples, usual, _ => 0) {
+    expect own.spreads.size == 1 and is_near(own.spreads[0].variance.sqrt() * 180.0, 0.05)
+  }
 }
