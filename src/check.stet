@@ -1,7 +1,7 @@
 // Judges the latest sample from each nozzle in the batch that's running.
-import ./dial { Correction, Fill }
+import ./dial { Correction, Fill, Goal }
 import ./knowledge { Knowledge }
-import ./records { Batch, Records, Sample }
+import ./records { Batch, Records, Sample, is_goal_of, is_in_order }
 import ./running { square }
 import ./units { Amount, Grams, NozzleNumber, Thousandths, nozzle_count }
 
@@ -17,28 +17,111 @@ pub data Verdict { fill: Fill, scatter: Grams, correction: Correction, bottles_d
 pub type Status = not_weighed | maintained_since | judged(Verdict)
 
 // `statuses` has an entry for each nozzle.
-pub data Check { batch: Batch, latest: Sample, statuses: List<Status> }
+pub data Check { batch: Batch, goal: Goal, latest: Sample, statuses: List<Status> }
 
-// The batch that's running is the one with the latest sample.
-pub fn current_batch(records: Records, known: Knowledge) -> Check? {
-  latest = try records.samples.last()
-  statuses = List.filled_by(nozzle_count, at => status_of(at + 1, latest.batch, records, known))
-  Check { batch: records.batches[latest.batch], latest, statuses }
+// Whether this is the latest of the batch's samples from that nozzle.
+spec fn is_latest_of(sample: Sample, nozzle: Int, batch_at: Int, records: Records) -> Bool {
+  sample.batch == batch_at and sample.nozzle == nozzle and every other in records.samples {
+    if other.batch == batch_at and other.nozzle == nozzle {
+      other.time.moment <= sample.time.moment
+    }
+  }
 }
 
-fn status_of(nozzle: NozzleNumber, batch_at: Size, records: Records, known: Knowledge) -> Status {
+spec fn is_worked_on_since(sample: Sample, records: Records) -> Bool {
+  any note in records.maintenance {
+    note.nozzle == sample.nozzle
+      and note.action != :inspected
+      and note.time.moment >= sample.time.moment
+  }
+}
+
+// Whether the verdict is what `dial.correct` makes of this sample's setting and average weight.
+spec fn is_verdict_on(verdict: Verdict, sample: Sample, goal: Goal) -> Bool {
+  grams = sample.weights.grams
+  verdict.fill.setting == sample.setting
+    and verdict.fill.weight.units == grams.sum().units / grams.size
+    and verdict.fill.setting <= goal.dial_max
+    and verdict.correction == dial.correct(verdict.fill, verdict.scatter, goal)
+}
+
+spec fn is_status_of(
+  status: Status,
+  nozzle: Int,
+  batch_at: Int,
+  goal: Goal,
+  records: Records,
+) -> Bool {
+  match status {
+    :not_weighed => every sample in records.samples {
+      sample.batch != batch_at or sample.nozzle != nozzle
+    }
+    :maintained_since => any sample in records.samples {
+      is_latest_of(sample, nozzle, batch_at, records) and is_worked_on_since(sample, records)
+    }
+    :judged(verdict) => any sample in records.samples {
+      is_latest_of(sample, nozzle, batch_at, records)
+        and not is_worked_on_since(sample, records)
+        and is_verdict_on(verdict, sample, goal)
+    }
+  }
+}
+
+pub fn current_batch(records: Records, known: Knowledge) -> Check? {
+  proved require is_in_order(records.samples)
+
+  // The batch that's running is the one with the latest sample, and it's held to its own goal.
+  claim (result is none) == records.samples.is_empty()
+  claim if result is some(current) {
+    records.samples.has(current.latest)
+      and every sample in records.samples { sample.time.moment <= current.latest.time.moment }
+  }
+
+  claim if result is some(current) {
+    records.batches.get(current.latest.batch) == current.batch
+      and is_goal_of(current.goal, current.batch, records.plant)
+  }
+
+  // **Each nozzle is judged by its own latest sample,** unless there's none or it has been worked
+  // on since.
+  claim if result is some(current) {
+    current.statuses.size == nozzle_count and every at, status in current.statuses {
+      is_status_of(status, at + 1, current.latest.batch, current.goal, records)
+    }
+  }
+
+  latest = try records.samples.last()
+  batch = records.batches[latest.batch]
+  goal = records.plant.goal(batch)
+  product = known.products.get(batch.product.name) else panic("the batch has been learned from")
+  statuses = List.filled_by(nozzle_count, at => {
+    usual_deviation = known.nozzles[at].scatter.normal_variance(product.scatter).sqrt()
+    status_of(at + 1, latest.batch, usual_deviation, goal, records)
+  })
+
+  Check { batch, goal, latest, statuses }
+}
+
+fn status_of(
+  nozzle: NozzleNumber,
+  batch_at: Size,
+  usual_deviation: F64,
+  goal: Goal,
+  records: Records,
+) -> Status {
+  proved require is_in_order(records.samples)
+  claim is_status_of(result, nozzle, batch_at, goal, records)
+
   sample = records.samples.last_where(each => each.batch == batch_at and each.nozzle == nozzle)
     else return :not_weighed
   if records.maintenance.any(note => note.outdates(sample)) { return :maintained_since }
-
-  batch = records.batches[batch_at]
-  product = known.products.get(batch.product.name) else panic("the batch has been learned from")
-  usual_deviation = known.nozzle(nozzle).scatter.normal_variance(product.scatter).sqrt()
-  :judged(judge(sample, usual_deviation, records.plant.goal(batch)))
+  :judged(judge(sample, usual_deviation, goal))
 }
 
 // `usual_deviation` is one bottle's standard deviation, as a share of its weight.
-fn judge(sample: Sample, usual_deviation: F64, goal: dial.Goal) -> Verdict {
+fn judge(sample: Sample, usual_deviation: F64, goal: Goal) -> Verdict {
+  claim is_verdict_on(result, sample, goal)
+
   weights = sample.weights.grams
   fill = Fill { weight: weights.sum().div(weights.size, :down), setting: sample.setting }
   usual = usual_deviation * F64(goal.target())

@@ -104,3 +104,34 @@ test "a drop in the whole line isn't held against a nozzle that was reweighed or
 
   expect history.learn(records).nozzle(1).scatter.ratio() < 1.2
 }
+
+test "normal scatter goes by that nozzle, this batch's product and the number of bottles" {
+  // A foamy product came first, and nozzle 9 is loose on both.
+  var records = gel_records()
+  records.batches[0].product.name = "foam"
+  for hour in [1, 2, 3, 25, 26, 27] {
+    for nozzle in 1..=12 {
+      spread = (if hour < 24 { 2.0 } else { 0.5 }) * (if nozzle == 9 { 3.0 } else { 1.0 })
+      weigh(edit records, hour, nozzle, [204.0 - spread, 204.0, 204.0 + spread])
+    }
+  }
+
+  known = history.learn(records)
+  (bottles, deviations) = each((1, 3.0), (4, 1.5), (9, 1.0), (36, 1.0))
+  for nozzle in 1..=12 { weigh(edit records, 28, nozzle, List.filled(bottles, 204.0)) }
+  found = current_batch(records, known) else panic("there are samples")
+  for at, status in found.statuses {
+    :judged(verdict) = status else panic("every nozzle was sampled")
+    ratio = max(1.0, known.nozzles[at].scatter.ratio())
+    expected = deviations * 204.0 * known.products["gel"].scatter.variance().sqrt() * ratio
+    expect 0.0 <= F64(verdict.scatter) - expected < 0.001
+    expect (ratio > 1.3) == (at + 1 == 9)
+  }
+}
+
+test "a sample's own deviation counts, if it's larger than the usual one" {
+  var records = steady()
+  weigh(edit records, 7, 1, [198.0, 198.0, 198.0, 206.0])
+  found = current_batch(records, history.learn(records)) else panic("there are samples")
+  expect found.statuses[0] is :judged(verdict) and verdict.scatter == 6
+}

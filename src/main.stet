@@ -34,19 +34,20 @@ fn batch_to_start(plant_records: Records, name: Text?) -> Batch? {
 }
 
 fn advise(plant_records: Records, next: Text?) -> Outcome {
+  proved require records.is_in_order(plant_records.samples)
+
   known = history.learn(plant_records)
-  plant = plant_records.plant
   var sections = List<Text>(), is_out_of_reach = false
   if batch_to_start(plant_records, next) is some(batch) {
-    plan = start.plan(batch, plant, known)
-    sections.push(report.starting_settings(plan, plant.goal(batch), known))
+    plan = start.plan(batch, plant_records.plant, known)
+    sections.push(report.starting_settings(plan, known))
     if plan.settings.any(setting => setting is none) { is_out_of_reach = true }
   } else {
     sections.push(report.no_next_batch)
   }
 
   if check.current_batch(plant_records, known) is some(current) {
-    sections.push(report.corrections(current, plant.goal(current.batch)))
+    sections.push(report.corrections(current))
     if current.statuses.any(
       status => status is :judged(verdict) and verdict.correction is :out_of_reach
     ) {

@@ -49,6 +49,20 @@ pub data Records {
   maintenance: List<Maintenance>,
 }
 
+pub spec fn is_in_order(samples: [Sample]) -> Bool {
+  every later in 0..samples.size {
+    every earlier in 0..later { samples[earlier].time.moment <= samples[later].time.moment }
+  }
+}
+
+// Whether it's this batch's label and density, with the plant's margin and dial.
+pub spec fn is_goal_of(goal: Goal, batch: Batch, plant: Plant) -> Bool {
+  goal.label == batch.product.label
+    and goal.density == batch.density
+    and goal.margin == plant.margin_percent
+    and goal.dial_max == plant.dial_max
+}
+
 pub fn Plant.goal(self, batch: Batch) -> Goal {
   Goal {
     label: batch.product.label,
@@ -71,6 +85,8 @@ data SampleRow is csv.Csv {
 }
 
 pub fn read<E>(now: Moment, load: fn(Sheet) -> List<u8> fails E) -> Records {
+  claim if succeeds { is_in_order(result.samples) }
+
   plant = read_plant(load(:plant))
   batches = read_batches(load(:batches), read_products(load(:products)))
   samples = read_samples(load(:samples), plant, batches, now)
@@ -131,6 +147,8 @@ fn read_batches(contents: [u8], products: Map<Text, Product>) -> List<Batch> {
 }
 
 fn read_samples(contents: [u8], plant: Plant, batches: [Batch], now: Moment) -> List<Sample> {
+  claim if succeeds { is_in_order(result) }
+
   var positions = Map<Text, Size>()
   for at, batch in batches { positions[unicode.name_key(batch.name)] = at }
 

@@ -11,9 +11,9 @@ import ./units { Thousandths }
 pub const no_current_batch = "Current batch: none has been sampled.\n"
 pub const no_next_batch = "Next batch: none is planned. Add it at the end of batches.csv.\n"
 
-pub fn starting_settings(plan: Start, goal: Goal, known: Knowledge) -> Text {
+pub fn starting_settings(plan: Start, known: Knowledge) -> Text {
   batch = plan.batch
-  var text = "Next batch: {title(batch)}, at {short("{batch.temperature}")} °C\n{target(goal)}"
+  var text = "Next batch: {title(batch)}, at {short("{batch.temperature}")} °C\n{target(plan.goal)}"
   text += match plan.basis {
     :learned => ""
     :odd_last_batch => "This product's last batch was unusual, so weigh the first bottles.\n"
@@ -42,7 +42,8 @@ fn caution(nozzle: Nozzle) -> Text {
   if nozzle.is_unsettled() { "its last sample was unusual: weigh its first bottles" } else { "" }
 }
 
-pub fn corrections(current: Check, goal: Goal) -> Text {
+pub fn corrections(current: Check) -> Text {
+  goal = current.goal
   var rows: List<List<Text>> = [["Nozzle", "Setting", "Average", "Off by", "Normal", "Advice"]]
   for at, status in current.statuses { rows.push(status_row(at + 1, status, goal)) }
   "Current batch: {title(current.batch)}, last sampled {current.latest.time}\n{target(goal)}"
