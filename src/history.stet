@@ -1,29 +1,64 @@
 // Goes through the records in order of time, to find what's known now.
-import ./knowledge { Knowledge }
-import ./records { Maintenance, Records, Sample }
+import ./knowledge { Knowledge, Nozzle }
+import ./records { Records, Sample }
 import ./units { nozzle_count }
 
-pub fn learn(records: Records) -> Knowledge {
-  // Each nozzle's notes wait here until it's next sampled.
-  var waiting = List.filled(nozzle_count, Deque<Maintenance>())
-  for note in records.maintenance { waiting[note.nozzle - 1].push_back(note) }
+// Whether this note replaces its nozzle, which has been neither sampled nor serviced since.
+spec fn is_fresh_replacement(at: Int, records: Records) -> Bool {
+  notes = records.maintenance
+  0 <= at < notes.size
+    and notes[at].action == :replaced
+    and (every later in at + 1..notes.size {
+      notes[later].nozzle != notes[at].nozzle or notes[later].action != :serviced
+    })
+    and every sample in records.samples {
+      sample.nozzle != notes[at].nozzle or sample.time.moment <= notes[at].time.moment
+    }
+}
 
+pub fn learn(records: Records) -> Knowledge {
+  // **Nothing of an old nozzle is left on a new one,** whatever came before the replacement.
+  claim every at, note in records.maintenance {
+    if is_fresh_replacement(at, records) { identical(result.nozzles[note.nozzle - 1], Nozzle()) }
+  }
+
+  // A batch is only ever given its own samples.
+  claim before Knowledge.learn(_, batch, samples, _) {
+    every sample in samples { records.batches.get(sample.batch) == batch }
+  }
+
+  // Each nozzle's notes wait until it's next sampled. These say how far each has got in the list.
+  var next_notes: [Size; nozzle_count] = [0; nozzle_count]
   var known = Knowledge()
   for rows in rows_by_batch(records.samples) {
+    invariant every at, note in records.maintenance {
+      if is_fresh_replacement(at, records) { next_notes[note.nozzle - 1] <= at }
+    }
+
     run = rows.map(row => records.samples[row])
     for sample in run {
-      edit notes = waiting[sample.nozzle - 1]
-      while notes.first() is some(note) and note.time.moment < sample.time.moment {
-        known.maintain(note)
-        _ = notes.pop_front()
+      invariant every at, note in records.maintenance {
+        if is_fresh_replacement(at, records) { next_notes[note.nozzle - 1] <= at }
+      }
+
+      edit next = next_notes[sample.nozzle - 1]
+      while records.maintenance.get(next) is some(note) and note.time.moment < sample.time.moment {
+        if note.nozzle == sample.nozzle { known.maintain(note) }
+        next += 1
       }
     }
 
     known.learn(records.batches[run[0].batch], run, records.plant.scale_step)
   }
 
-  for notes in waiting {
-    for note in notes { known.maintain(note) }
+  for done, note in records.maintenance {
+    invariant every at in 0..done {
+      if is_fresh_replacement(at, records) {
+        identical(known.nozzles[records.maintenance[at].nozzle - 1], Nozzle())
+      }
+    }
+
+    if done >= next_notes[note.nozzle - 1] { known.maintain(note) }
   }
 
   known

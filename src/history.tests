@@ -167,3 +167,119 @@ test "half of the line can measure a new product, even if every nozzle is new" {
   expect known.products["toner"].is_learned == (sampled == 6)
   expect known.nozzles.count(nozzle => nozzle.is_learned) == if sampled == 6 { 6 } else { 0 }
 }
+
+type Place = Int where 1 <= it <= 4
+type Offset = Int where -12 <= it <= 12
+type Warmth = Int where 20 <= it <= 30
+type BatchAt = Int where 0 <= it <= 3
+
+type Event =
+  | round(BatchAt, Offset, Warmth)
+  | sample(BatchAt, Place, Offset, Warmth)
+  | lone_bottle(BatchAt, Place, Offset)
+  | work(Place, Action)
+
+type Events = List<Event> where it.size <= 40
+
+// Two products take turns. There's one event an hour, so batches interrupt each other freely.
+fn records_of(events: [Event]) -> Records {
+  var records = gel_records()
+  for at in [1, 3] { records.batches[at].product.name = "toner" }
+  for hour, event in events {
+    first = records.samples.size
+    (batch, warmth) = match event {
+      :round(batch, offset, warmth) => {
+        weigh_all(edit records, hour, nozzle => 204.0 + F64(offset) + 0.2 * F64(nozzle))
+        (batch, warmth)
+      }
+      :sample(batch, nozzle, offset, warmth) => {
+        weigh(edit records, hour, nozzle, [203.5 + F64(offset), 204.5 + F64(offset)])
+        (batch, warmth)
+      }
+      :lone_bottle(batch, nozzle, offset) => {
+        weigh(edit records, hour, nozzle, [204.0 + F64(offset)])
+        (batch, 25)
+      }
+      :work(nozzle, action) => {
+        note(edit records, hour, nozzle, action)
+        continue
+      }
+    }
+
+    for edit sample in records.samples[first..] {
+      (sample.batch, sample.temperature) = (batch, units.Hundredths(warmth))
+    }
+  }
+
+  records
+}
+
+// Adds a note at its place in time.
+fn add_note(edit records: Records, hour: Int, nozzle: NozzleNumber, action: Action) {
+  note(edit records, hour, nozzle, action)
+  records.maintenance.sort_by(each => each.time.moment)
+}
+
+test "after any history, a replacement resets that nozzle and nothing else" (
+  events: Events,
+  replaced: Place,
+) {
+  var records = records_of(events)
+  before = learn(records)
+
+  // The other nozzles may be sampled for long after it.
+  last_hour = events.find_last_where(event => match event {
+    :round(_, _, _) => true
+    :sample(_, nozzle, _, _) | :lone_bottle(_, nozzle, _) | :work(nozzle, _) => nozzle == replaced
+  })
+
+  add_note(edit records, last_hour else 0, replaced, :replaced)
+  after = learn(records)
+  expect after.products == before.products and after.temperature_effect == before.temperature_effect
+  for number in 1..=12 {
+    expect after.nozzle(number) == if number == replaced { Nozzle() } else { before.nozzle(number) }
+  }
+}
+
+test "after any history, what a new nozzle delivers in that same batch moves no other estimate" (
+  events: Events,
+  replaced: Place,
+  offset: Offset,
+) {
+  // The last batch is a new one, in which the old nozzle is sampled.
+  var records = records_of(events)
+  records.batches.push(records.batches[0])
+  weigh(edit records, 96, replaced, [203.5, 204.5])
+  weigh(edit records, 96, 12, [203.5, 204.5])
+  note(edit records, 97, replaced, :replaced)
+  before = learn(records)
+
+  // A lone bottle says nothing about scatter, so it can't even change how the rest are weighed.
+  weigh(edit records, 98, replaced, [204.0 + F64(offset)])
+  after = learn(records)
+  expect after.products == before.products and after.temperature_effect == before.temperature_effect
+  expect after.nozzle(replaced).batches == 1
+  for number in 1..=12 {
+    if number != replaced { expect after.nozzle(number) == before.nozzle(number) }
+  }
+}
+
+test "an inspection changes nothing, wherever it comes" (
+  events: Events,
+  inspected: Place,
+  hour: u8,
+) {
+  var records = records_of(events)
+  before = learn(records)
+  add_note(edit records, Int(hour) % (events.size + 1), inspected, :inspected)
+  expect learn(records) == before
+}
+
+test "each batch counts once, however the rows are mixed" (events: Events) {
+  records = records_of(events)
+  known = learn(records)
+  for name, product in known.products {
+    own = records.samples.filter(sample => records.batches[sample.batch].product.name == name)
+    expect product.batches == Set.of(own.map(sample => sample.batch)).size
+  }
+}

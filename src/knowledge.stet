@@ -96,6 +96,8 @@ pub fn Knowledge.maintain(edit self, note: Maintenance) {
     identical(@nozzle(note.nozzle), Knowledge().nozzle(note.nozzle))
   }
 
+  claim if note.action == :inspected { identical(@nozzles, old @nozzles) }
+
   // **And nothing else.**
   claim every other: NozzleNumber {
     other == note.nozzle
@@ -143,6 +145,11 @@ data Evidence { reading: Reading, level: Estimate, witness: Estimate? }
 // Learns from a batch's samples, which are in order of time. Any work that was done on a nozzle
 // before one of its samples has to have been taken account of.
 pub fn Knowledge.learn(edit self, batch: Batch, samples: [Sample], scale_step: Amount) {
+  // One product's batch never changes what's known of another's flow or scatter.
+  claim every other: Text {
+    other == batch.product.name or identical(@products.get(other), (old @products).get(other))
+  }
+
   var first_stints: [Size; nozzle_count] = [0; nozzle_count]
   for sample in reverse samples { first_stints[sample.nozzle - 1] = @stint_of(sample) }
 
