@@ -3,6 +3,7 @@ import random
 import tasks
 import server/scenarios { CommandResult, read_file, run_command, write_file }
 import ./sheet { Sheet }
+import ./units
 
 table contents_of(kind: Sheet) -> Str {
   :plant       => "margin_percent,dial_max,scale_step\n2,999,0.1\n"
@@ -226,6 +227,24 @@ test "a new product and a new nozzle that have only met each other get warnings"
   })
 }
 
+test "a start at an untried temperature gets a warning" with scenarios {
+  with_tool(() => {
+    append("batches.csv", "B4,Shampoo,1.05,35")
+    expect run_command("line --next B4").stdout.lines()[2]
+      == "Little is known about this temperature, so weigh the first bottles."
+  })
+}
+
+test "a forecast beyond any weight gives no advice" with scenarios {
+  with_tool(() => {
+    write_file("line/plant.csv", contents_of(:plant).replace("999", "1000000"))
+    append("products.csv", "Foam,200,ml,100000")
+    append("batches.csv", "B4,Foam,1,25")
+    expect run_command("line --next B4")
+      == refused("the forecast is beyond any real weight. Check the temperatures and ml_per_step")
+  })
+}
+
 test "a bad record or a missing sheet gives no advice" with scenarios {
   with_tool(() => {
     append("samples.csv", "2025-03-04 10:00,B1,13,400,25,214")
@@ -291,4 +310,105 @@ test "records that are allowed but senseless never crash the program" (seed: Int
   shown = report.estimates(history.learn(read))
   expect not shown.contains("NaN") and not shown.contains("inf")
   _ = advise(read, none) catch WildForecast(_) { return }
+}
+
+// The proofs stop before the report, so this reads the printed advice back, and checks it against
+// the sheets with plain arithmetic of its own. Weights are in milligrams.
+data Row { minute: Int, batch: Int, nozzle: Int, setting: Int, weight: Int }
+
+// Returns the number that's printed in a word such as ±0.72, in milligrams.
+fn milligrams(word: Str) -> Int {
+  10 * (word.trim_prefix("±").replace(".", "").to_int() else panic("{word} isn't a weight"))
+}
+
+fn whole(word: Str) -> Int {
+  word.trim_suffix(",").to_int() else panic("{word} isn't a number")
+}
+
+fn check_correction(words: [Str], row: Row, target: Int, dial_max: Int) {
+  [_, setting, average, "g", off_by, "g", normal, "g", action, ..] =
+    words else panic("it isn't a verdict")
+  expect whole(setting) == row.setting and milligrams(average) == row.weight
+  expect milligrams(off_by) == row.weight - target
+
+  // The figure for scatter is printed to the nearest 10 mg, so a tie could go either way.
+  scatter = milligrams(normal)
+  if (row.weight - target).abs() == scatter { return }
+
+  if (row.weight - target).abs() < scatter {
+    expect words[8..] == ["leave"]
+  } else if row.weight < target {
+    needed = (target * row.setting).ceil_div(row.weight)
+    expect if needed > dial_max {
+      action == "DON'T"
+    } else {
+      action == "RAISE" and whole(words[10]) == needed
+    }
+  } else if action == "LOWER" {
+    lowered = whole(words[10])
+    expect lowered < row.setting <= lowered + max(1, row.setting / 20)
+    expect row.weight * lowered >= target * row.setting
+  } else {
+    expect action == "leave:"
+      and (row.weight - scatter - 5) * (row.setting - 1) < target * row.setting
+  }
+}
+
+test "the printed advice keeps the rules, in whatever order the rows are" (seed: Int) {
+  var rng = random.new(seed)
+  margin = rng.below(6)
+  dial_max = [420, 999][rng.below(2)]
+  densities = List.filled_by(3, _ => 90 + rng.below(20))
+
+  // B0 and B2 are 200 ml of shampoo, and B1 is 50 g of cream.
+  targets = [20 * densities[0], 500, 20 * densities[2]].map(label => label * (100 + margin))
+  var rows = List<Row>()
+  for minute in 0..1 + rng.below(40) {
+    batch = rng.below(2)
+    weight = (targets[batch] * (960 + rng.below(80)) / 1000).round_up(10)
+    setting = (if batch == 0 { 380 } else { 110 }) + rng.below(41)
+    rows.push(Row { minute, batch, nozzle: 1 + rng.below(12), setting, weight })
+  }
+
+  var sheets = Map.of(Sheet.all, kind => (kind, "{contents_of(kind).lines()[0]}\n"))
+  sheets[:plant] += "{margin},{dial_max},0.01\n"
+  sheets[:products] = contents_of(:products)
+  for at, product in ["Shampoo", "Cream", "Shampoo"] {
+    sheets[:batches] += "B{at},{product},{units.Hundredths.units(densities[at])},25\n"
+  }
+
+  var shuffled = copy rows
+  rng.shuffle(edit shuffled)
+  for row in shuffled {
+    weights = [-100, 0, 100].map(error => "{units.Thousandths.units(row.weight + error)}").join(" ")
+    sheets[:samples] += "2025-03-04 09:{row.minute.zero_pad(2)},B{row.batch},{row.nozzle},{row.setting},25,{weights}\n"
+  }
+
+  outcome = advise(records.read(Clock.now(), kind => copy sheets[kind].bytes), "B2")
+  expect outcome.is_out_of_reach == outcome.text.contains("DON'T RUN")
+  [starts, corrections, _] = outcome.text.split_text("\n\n").list() else panic("it has three parts")
+
+  for at, line in starts.lines().last_items(12) {
+    words = line.words().list()
+    expect whole(words[0]) == at + 1
+    if words[1] == "none" {
+      expect words[2] == "DON'T"
+    } else {
+      (setting, aim) = (whole(words[1]), milligrams(words[2]))
+      expect setting <= dial_max and aim >= targets[2]
+      expect (aim - 5) * (setting - 1) < targets[2] * setting
+    }
+  }
+
+  current = rows[rows.size - 1].batch
+  expect corrections.starts_with("Current batch: B{current},")
+  for at, line in corrections.lines().last_items(12) {
+    words = line.words().list()
+    expect whole(words[0]) == at + 1
+    if rows.last_where(row => row.batch == current and row.nozzle == at + 1) is some(row) {
+      check_correction(words, row, targets[current], dial_max)
+    } else {
+      expect line.ends_with("not weighed in this batch")
+    }
+  }
 }

@@ -37,6 +37,12 @@ expect_text out 'Nozzle 9 scatters 2.3 times'
 expect_exit 0 "$PROGRAM" "$example" --estimates
 expect_text out 'Temperature: +0.42% for each °C'
 
+# Advice that couldn't be written mustn't pass for advice that was given.
+if [ -w /dev/full ]; then
+  expect_exit 3 sh -c '"$0" line > /dev/full' "$PROGRAM"
+  expect_text err 'the output is incomplete'
+fi
+
 expect_exit 2 "$PROGRAM" missing
 expect_text err 'no such file or folder'
 
