@@ -50,6 +50,11 @@ test "one wild bottle causes no correction" {
   expect advice_after([204.0, 204.1, each(140.0, 240.0)]) == "within_scatter, disagree"
 }
 
+test "bottles are said to disagree only when they scatter about three times as much as usual" {
+  expect advice_after([202.6, 204.0, 205.4]) == "within_scatter"
+  expect advice_after([201.0, 204.0, 207.0]) == "within_scatter, disagree"
+}
+
 test "bottles that are all far short are corrected, even if they disagree" {
   expect advice_after([150.0, 160.0, 170.0]) == "510, disagree"
 }

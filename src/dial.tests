@@ -54,6 +54,8 @@ test "a shortfall is raised all the way to the target" {
 
 test "an overfill is cut with caution, and by at most 5%" {
   expect corrected(218.2, 400) == 394  // The bottles alone would allow 393.
+  expect corrected(218.2, 990) == 974  // They would allow 972.
+  expect corrected(216, 960) == 954
   expect corrected(300, 400) == 380
   expect corrected(300, 10) == 9
 }

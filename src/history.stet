@@ -22,9 +22,14 @@ pub fn learn(records: Records) -> Knowledge {
     if is_fresh_replacement(at, records) { identical(result.nozzles[note.nozzle - 1], Nozzle()) }
   }
 
-  // A batch is only ever given its own samples.
+  // A batch is given all of its own samples, and no others.
   claim before Knowledge.learn(_, batch, samples, _) {
     every sample in samples { records.batches.get(sample.batch) == batch }
+      and every row in 0..records.samples.size {
+        if samples.first()?.batch == records.samples[row].batch {
+          samples.has(records.samples[row])
+        }
+      }
   }
 
   // Each nozzle's notes wait until it's next sampled. These say how far each has got in the list.

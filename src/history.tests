@@ -66,7 +66,7 @@ test "a new nozzle that's sampled alone is compared with the product's history" 
   var records = with_worn_nozzle()
   note(edit records, 30, 7, :replaced)
   weigh(edit records, 49, 7, [205.55, 206.05, 206.55])
-  expect gap(learn(records)) == "1.0"
+  expect gap(learn(records)) == "1.0" and learn(records).nozzle(7).is_learned
 }
 
 test "what a nozzle taught in a batch is kept when it's worked on and sampled again" {
@@ -94,6 +94,9 @@ test "a nozzle that's replaced in the line's first batch starts by its own bottl
   known = learn(records)
   level = known.products["gel"].flow.plus(known.nozzle(1).bias).value
   expect (400.0 * level.exp() - 212.0).abs() < 0.05
+
+  // It's known no better than the old nozzle that it was compared with.
+  expect known.nozzle(1).bias.variance >= Nozzle().bias.variance
 }
 
 test "a product's flow stays tied to the temperature that the old nozzle saw" {
@@ -143,6 +146,17 @@ test "an odd batch doesn't confirm itself when a row of another batch interrupts
   gel = learn(records).products["gel"]
   expect gel.is_unsettled() and gel.batches == 2
   expect (gel.flow.value - uninterrupted.flow.value).abs() < 0.001
+}
+
+test "batches are taken as they ran, whatever their place in the sheet or one early row says" {
+  var records = gel_records()
+  for hour in [2, 3, 4] { weigh_all(edit records, hour, _ => 204.0) }
+  for edit sample in records.samples { sample.batch = 2 }
+  for hour in [25, 26] { weigh_all(edit records, hour, _ => 220.0) }
+  add_stray(edit records, 1, batch: 1, nozzle: 5, grams: 220.0)
+
+  gel = learn(records).products["gel"]
+  expect gel.is_unsettled() and 400.0 * gel.flow.value.exp() < 212.0
 }
 
 test "an old nozzle's bottles don't reach the new one, even in a batch that's learned from later" {

@@ -199,3 +199,31 @@ test "a nozzle that alone saw an untried temperature keeps its bias" {
   knowledge.run("gel", all_nozzles(200.0)[1..] + late + late)
   expect is_within(knowledge.grams("gel", 1), 200.0, 0.2)
 }
+
+test "a slow drift in a product or a nozzle is followed" {
+  var knowledge = Knowledge()
+  for batch in 1..=100 {
+    var samples = all_nozzles(200.0 + 0.1 * F64(batch))
+    samples[0] = sample(1, 200.0 + 0.12 * F64(batch))
+    knowledge.run("gel", samples)
+  }
+
+  expect is_within(knowledge.grams("gel", 2), 210.0, 0.5)
+  expect is_within(knowledge.grams("gel", 1) - knowledge.grams("gel", 2), 2.0, 0.2)
+}
+
+test "an odd batch casts doubt on the temperature effect, and doesn't move it" {
+  var knowledge = trained()
+  before = knowledge.temperature_effect
+  knowledge.run("gel", all_nozzles(220.0, 30))
+  expect knowledge.temperature_effect.value == before.value
+  expect knowledge.temperature_effect.variance > 2.0 * before.variance
+}
+
+test "a product's scatter goes on being learned after its first batch" {
+  var knowledge = trained(), samples = all_nozzles(200.0)
+  for edit each in samples { each.weights = Weights { grams: [198, 200, 202] } }
+  for _ in 0..20 { knowledge.run("gel", samples) }
+  expect 0.009 < knowledge.products["gel"].scatter.variance().sqrt() < 0.013
+  expect not knowledge.nozzles.any(nozzle => nozzle.scatter.needs_service())
+}

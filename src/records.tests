@@ -69,6 +69,23 @@ test "a sample that can't be right is refused" {
     == "nozzle 2 already has a sample at 2025-03-04 09:00"
 }
 
+// Reads one more sample, with a second batch whose target is 408 g.
+fn read_with_second_batch(sample: Str) -> List<Sample> {
+  first = read_with(:batches, "B2,Loção,2,25")
+  read_samples(concat([contents_of(:samples), sample]), first.plant, first.batches, Clock.now())
+}
+
+test "a weight may be from a fifth of its own batch's target to five times it" {
+  expect read_with_second_batch("2025-03-04 10:00,B2,1,400,25,81.6 2040").size == 2
+  expect read_with_second_batch(
+    "2025-03-04 10:00,B2,1,400,25,{each("81.599", "2040.001")}"
+  ) fails BadRecord { line: 3, .. }
+}
+
+test "a nozzle can't be sampled for two batches at once" {
+  expect read_with_second_batch("2025-03-04 09:00,B2,2,400,25,408") fails BadRecord { line: 3, .. }
+}
+
 test "a time in the future is refused, with a day's grace" {
   expect refusal(:samples, "2052-03-04 10:00,B1,1,400,25,214")
     == "2052-03-04 10:00 is in the future"

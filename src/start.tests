@@ -56,8 +56,22 @@ test "a nozzle that can't reach the target gets no setting" {
 
 test "a temperature that nothing is known about gets a warning" {
   var records = after_one_batch()
-  records.batches[1].temperature = 30
+  records.batches[1].temperature = each(24, 26, 30)
   expect next_start(records).basis == :untried_temperature
+}
+
+test "the plant's guess is for 25 degrees, and follows what's known of temperature" {
+  var records = gel_records()
+  records.batches[1].product.name = "toner"
+  for hour in [1, 2] {
+    weigh_all(edit records, hour, _ => if hour == 1 { 204.0 } else { 212.3 })
+  }
+
+  for edit sample in records.samples[12..] { sample.temperature = 35 }
+  records.batches[1].product.ml_per_step = 0.41
+  expect first_settings(records) == [498, 498, 498]
+  records.batches[1].temperature = 35
+  expect first_settings(records) == [479, 479, 479]
 }
 
 test "a forecast beyond any weight is refused" {
