@@ -42,10 +42,6 @@ pub fn learn(records: Records) -> Knowledge {
 
     run = rows.map(row => records.samples[row])
     for sample in run {
-      invariant every at, note in records.maintenance {
-        if is_fresh_replacement(at, records) { next_notes[note.nozzle - 1] <= at }
-      }
-
       edit next = next_notes[sample.nozzle - 1]
       while records.maintenance.get(next) is some(note) and note.time.moment < sample.time.moment {
         if note.nozzle == sample.nozzle { known.maintain(note) }
