@@ -206,9 +206,9 @@ test "a slow drift in a product or a nozzle is followed" {
     var samples = all_nozzles(200.0 + 0.1 * F64(batch))
     samples[0] = sample(1, 200.0 + 0.12 * F64(batch))
     knowledge.run("gel", samples)
+    expect is_within(knowledge.grams("gel", 2), 200.0 + 0.1 * F64(batch), 0.5)
   }
 
-  expect is_within(knowledge.grams("gel", 2), 210.0, 0.5)
   expect is_within(knowledge.grams("gel", 1) - knowledge.grams("gel", 2), 2.0, 0.2)
 }
 
