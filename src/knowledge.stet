@@ -150,18 +150,8 @@ pub fn Knowledge.learn(edit self, batch: Batch, samples: [Sample], scale_step: A
     other == batch.product.name or identical(@products.get(other), (old @products).get(other))
   }
 
-  var first_stints: [Size; nozzle_count] = [0; nozzle_count]
-  for sample in reverse samples { first_stints[sample.nozzle - 1] = @stint_of(sample) }
-
-  witnessed_temperatures = samples.filter_map(sample => {
-    if @stint_of(sample) == first_stints[sample.nozzle - 1] {
-      F64(sample.temperature)
-    } else {
-      none
-    }
-  })
-
-  temperature = median(witnessed_temperatures) else return
+  first_stints = @first_stints(samples)
+  temperature = @witnessed_temperature(samples, first_stints) else return
   conditions = Conditions {
     density: batch.density,
     scale_step,
@@ -173,31 +163,16 @@ pub fn Knowledge.learn(edit self, batch: Batch, samples: [Sample], scale_step: A
   var known = copy @products.get(batch.product.name)
   var scatter = known?.scatter else ProductScatter()
   scatter.learn(readings.flat_map(each => each.spreads))
-
   for own in readings { @source_of(own).scatter.learn(own.spreads, scatter) }
 
   // Temperature comes first, or a nozzle that was sampled late in a warming batch would look
   // generous.
   @temperature_effect = @temperature_effect.widened(effect_drift)
   @learn_from_warming(readings, scatter)
-  effect = @temperature_effect
-  for edit own in readings { own.allow_for(effect.value - conditions.temperature_effect) }
+  further_effect = @temperature_effect.value - conditions.temperature_effect
+  for edit own in readings { own.allow_for(further_effect) }
 
-  var evidence = List<Evidence>()
-  for own in take readings {
-    edit nozzle = @source_of(own)
-    nozzle.bias = nozzle.bias.widened(bias_drift)
-    nozzle.batches += 1
-    level = own.level(nozzle.scatter.normal_variance(scatter))
-      .widened(bias_wobble)
-      .widened(effect.variance.sqrt() * own.mean_warmer())
-
-    // With its bias taken out, a nozzle is a witness to the batch's own level.
-    is_witness = own.stint == first_stints[own.nozzle - 1]
-    witness = if is_witness { level.minus(nozzle.bias) } else { none }
-    evidence.push(Evidence { reading: own, level, witness })
-  }
-
+  evidence = @enter_evidence(readings, scatter, first_stints)
   level = consensus(evidence.filter_map(each => each.witness)) else panic("there's a sample")
   is_learned = (known?.is_learned else false) or @has_yardstick(evidence)
   if is_learned {
@@ -205,12 +180,52 @@ pub fn Knowledge.learn(edit self, batch: Batch, samples: [Sample], scale_step: A
   }
 
   @learn_biases(evidence, known?.expected(temperature, @temperature_effect))
-
   @products[batch.product.name] = if known is some(product) {
     @learn_flow(Product { ..product, scatter, is_learned }, level, temperature)
   } else {
     Product { flow: level.widened(flow_wobble), temperature, scatter, batches: 1, is_learned }
   }
+}
+
+// Returns the stint that each nozzle was in when it was first sampled.
+fn Knowledge.first_stints(self, samples: [Sample]) -> [Size; nozzle_count] {
+  var stints: [Size; nozzle_count] = [0; nozzle_count]
+  for sample in reverse samples { stints[sample.nozzle - 1] = @stint_of(sample) }
+  stints
+}
+
+// Returns the temperature at which the witnesses saw the batch.
+fn Knowledge.witnessed_temperature(self, samples: [Sample], first_stints: [Size]) -> F64? {
+  median(samples.filter_map(sample => {
+    is_witness = @stint_of(sample) == first_stints[sample.nozzle - 1]
+    if is_witness { F64(sample.temperature) } else { none }
+  }))
+}
+
+// Counts one more batch for each reading's nozzle, and returns its part in that batch.
+fn Knowledge.enter_evidence(
+  edit self,
+  take readings: List<Reading>,
+  scatter: ProductScatter,
+  first_stints: [Size],
+) -> List<Evidence> {
+  effect_doubt = @temperature_effect.variance.sqrt()
+  var evidence = List<Evidence>()
+  for own in take readings {
+    edit nozzle = @source_of(own)
+    nozzle.bias = nozzle.bias.widened(bias_drift)
+    nozzle.batches += 1
+    level = own.level(nozzle.scatter.normal_variance(scatter))
+      .widened(bias_wobble)
+      .widened(effect_doubt * own.mean_warmer())
+
+    // With its bias taken out, a nozzle is a witness to the batch's own level.
+    is_witness = own.stint == first_stints[own.nozzle - 1]
+    witness = if is_witness { level.minus(nozzle.bias) } else { none }
+    evidence.push(Evidence { reading: own, level, witness })
+  }
+
+  evidence
 }
 
 // Whether these nozzles can measure a product that isn't learned. A few new ones can't, since their
@@ -219,7 +234,7 @@ fn Knowledge.has_yardstick(self, evidence: [Evidence]) -> Bool {
   witnesses = evidence.count(each => each.witness is not none)
   @products.is_empty()
     or witnesses * 2 >= nozzle_count
-    or evidence.any(each => each.witness is not none and @source_of(each.reading).is_learned)
+    or evidence.any(each => @source_of(each.reading).is_learned)
 }
 
 // Compares each nozzle with the others. The product's history is one more witness, which matters
