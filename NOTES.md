@@ -10,6 +10,11 @@
 - **Where are the estimates kept?** Each run works them out again from the plant's records, batch by
   batch, and saves nothing. So mending a typo or adding a late note mends the estimates too, but old
   rows have to stay in the sheets.
+- **Can two batches overlap?** They're taken to be able to, as when one is paused. So a row with the
+  wrong batch's name, or a past date that's mistyped, isn't refused.
+- **Were a nozzle's bottles sound just before it was replaced?** They're taken to be, like any others.
+  If it had failed, and was the only one sampled on a new product, that product's flow is wrong until
+  more batches have been run. Removing that row mends it.
 
 ## Rules that must always hold
 1. A recommended setting is a whole step on the dial, and never aims below the labeled amount plus
@@ -46,6 +51,8 @@
 - A batch that's far from its product's history moves the estimate only a little, until the next one
   agrees. The same goes for a nozzle, unless two of its samples in the batch agree. Till then, its
   starting settings carry a warning. A second odd batch that's unlike the first confirms nothing.
+  "Far" is four standard deviations, which for a flow is about 3%, or 6% just after the line's first
+  batch.
 - A batch is learned from once, with all of its samples, even if another batch's rows come between
   them. Batches are taken in the order of their middle samples.
 - Names of products and batches match whatever their case.
