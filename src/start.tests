@@ -1,4 +1,4 @@
-import ./fixtures { gel_records, note, weigh_all }
+import ./fixtures { gel_records, note, weigh, weigh_all }
 import ./history
 
 fn next_start(records: Records) -> Start {
@@ -87,4 +87,50 @@ test "the next batch is the first unsampled one after the current batch" {
   expect next_batch(records)?.name == "B2"
   weigh_all(edit records, 73, _ => 204.0)
   expect next_batch(records) is none
+}
+
+// Whether the report gives this nozzle's next start with no warning.
+fn is_trusted(records: Records, nozzle: NozzleNumber) -> Bool {
+  known = history.learn(records)
+  next_start(records).basis == :learned
+    and known.nozzle(nozzle).is_learned
+    and not known.nozzle(nozzle).is_unsettled()
+}
+
+test "a new nozzle isn't learned from one sample with a mistyped bottle" {
+  var records = after_one_batch()
+  note(edit records, 2, 1, :replaced)
+  weigh(edit records, 25, 1, [196.0, 196.0, 296.0])
+  expect not is_trusted(records, 1)
+}
+
+test "a new product isn't learned from one sample with a mistyped bottle" {
+  var records = after_one_batch()
+  for at in [1, 2] { records.batches[at].product.name = "toner" }
+  weigh(edit records, 25, 3, [204.0, 204.0, 294.0])
+  expect not is_trusted(records, 4)
+}
+
+test "a new product isn't learned from a nozzle whose last sample was odd" {
+  var records = after_one_batch()
+  for at in [2, 3] { records.batches[at].product.name = "toner" }
+  weigh_all(edit records, 25, nozzle => [200.1, 210.0, 244.0].get(nozzle - 1) else 204.1)
+  weigh(edit records, 49, 3, [243.5, 244.0, 244.5])
+  expect not is_trusted(records, 4)
+}
+
+test "six new nozzles that have only met a new product aren't learned" {
+  var records = gel_records()
+  records.batches[1].product.name = "toner"
+  for nozzle in 1..=6 { weigh(edit records, 1, nozzle, [207.5, 208.0, 208.5]) }
+  for nozzle in 7..=12 { weigh(edit records, 25, nozzle, [199.5, 200.0, 200.5]) }
+  expect not is_trusted(records, 7)
+}
+
+test "a product that one nozzle measured stays right when the other nozzles are learned" {
+  var records = gel_records()
+  records.batches[1].product.name = "toner"
+  weigh(edit records, 1, 1, [203.6, 204.1, 204.6])
+  weigh_all(edit records, 25, nozzle => if nozzle == 1 { 204.1 } else { 212.3 })
+  expect first_settings(records) == [400, 385, 385]
 }
