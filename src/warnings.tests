@@ -1,0 +1,128 @@
+// An operator trusts a starting setting that has no warning. These tests run a made-up line whose
+// true behavior is known, and check that every such setting fills the bottle as it says.
+import random
+import ./fixtures { at_hour, gel_records, note, weight }
+import ./history
+import ./records { Batch, Records, Sample }
+import ./report
+import ./sheet { Weights }
+import ./start
+import ./units
+
+const products: List<Text> = ["gel", "toner", "cream"]
+
+// The bottles scatter by the same 0.2% in every sample, so any error is the program's own.
+type Line { rng: random.Rng, records: Records, biases: List<F64>, flows: List<F64>, hour: Int = 0 }
+
+fn Line.new(seed: Int) -> Line {
+  var rng = random.new(seed)
+  biases = List.filled_by(12, _ => 0.02 * rng.normal())
+  flows = List.filled_by(3, _ => 0.45 + 0.15 * rng.float())
+  Line { rng, records: Records { ..gel_records(), batches: [] }, biases, flows }
+}
+
+fn batch_of(product: Size, temperature: Int) -> Batch {
+  var batch = gel_records().batches[0]
+  (batch.product.name, batch.temperature) = (products[product], units.Hundredths(temperature))
+  batch
+}
+
+fn Line.begin(edit self, product: Size, temperature: Int = 25) {
+  @records.batches.push(batch_of(product, temperature))
+}
+
+// What a nozzle really delivers. Nozzles are counted from 0 here, and each degree adds 0.4%.
+fn Line.grams(self, batch: Batch, nozzle: Size, setting: Int) -> F64 {
+  flow = @flows[products.find(batch.product.name) else panic("it's one of the three")]
+  F64(setting) * flow * (@biases[nozzle] + 0.004 * (F64(batch.temperature) - 25.0)).exp()
+}
+
+fn Line.some_nozzles(edit self, count: Size) -> List<Size> {
+  var nozzles: List<Size> = List.filled_by(12, at => at)
+  @rng.shuffle(edit nozzles)
+  nozzles[..count].sorted()
+}
+
+fn Line.weigh(edit self, nozzles: [Size]) {
+  @hour += 1
+  at = @records.batches.size - 1
+  batch = @records.batches[at]
+  for nozzle in nozzles {
+    grams = [0.998, 1.0, 1.002].map(share => weight(share * @grams(batch, nozzle, 400)))
+    @records.samples.push(Sample {
+      time: at_hour(@hour),
+      batch: at,
+      nozzle: nozzle + 1,
+      setting: 400,
+      temperature: batch.temperature,
+      weights: Weights { grams },
+    })
+  }
+}
+
+fn Line.run_in_full(edit self, product: Size) {
+  @begin(product)
+  @weigh(@some_nozzles(12))
+}
+
+// Returns a factor that's from `least` to `most` away from 1, either way.
+fn Line.error(edit self, least: F64, most: F64) -> F64 {
+  size = least + (most - least) * @rng.float()
+  if @rng.below(2) == 0 { 1.0 - size } else { 1.0 + size }
+}
+
+// Mistypes one bottle in a sample, counting back from the latest.
+fn Line.mistype_bottle(edit self, back: Size) {
+  factor = @error(0.1, 0.6)
+  edit sample = @records.samples[@records.samples.size - 1 - back]
+  var grams = copy sample.weights.grams
+  grams[0] = weight(F64(grams[0]) * factor)
+  sample.weights = Weights { grams }
+}
+
+// Checks each printed start that has no warning, and returns how many of the 36 those are.
+fn Line.check_trusted_starts(self) -> Int {
+  known = history.learn(@records)
+  var trusted = 0
+  for product in 0..3 {
+    batch = batch_of(product, 25)
+    lines = report.starting_settings(start.plan(batch, @records.plant, known), known).lines()
+    if lines[2].ends_with("first bottles.") { continue }
+    for nozzle, row in lines.last_items(12) {
+      if row.ends_with("first bottles") { continue }
+      setting = row.words().get(1)?.to_int() else panic("the dial is long enough")
+
+      // The label is 2% below the target of 204 g.
+      expect (@grams(batch, nozzle, setting) / 204.0 - 1.0).abs() < 0.02
+      trusted += 1
+    }
+  }
+
+  trusted
+}
+
+// Warning about everything would pass that check, so the warnings also have to end.
+fn Line.check_recovery(edit self) {
+  for batch in 0..9 { @run_in_full(batch % 3) }
+  expect @check_trusted_starts() == 36
+}
+
+test "a start can be trusted, however few nozzles were sampled, and whichever were replaced" {
+  var line = Line(each(0..200))
+  most_nozzles = [2, 4, 12][line.rng.below(3)]
+  for _ in 0..12 {
+    line.begin(line.rng.below(3), temperature: 22 + 3 * line.rng.below(3))
+    nozzles = line.some_nozzles(1 + line.rng.below(most_nozzles))
+    line.weigh(nozzles)
+    if line.rng.below(4) == 0 { line.mistype_bottle(line.rng.below(nozzles.size)) }
+    if line.rng.below(4) == 0 {
+      nozzle = line.rng.below(12)
+      note(edit line.records, line.hour, nozzle + 1, :replaced)
+      line.biases[nozzle] = 0.02 * line.rng.normal()
+    }
+
+    _ = line.check_trusted_starts()
+  }
+
+  line.check_recovery()
+}
