@@ -39,8 +39,11 @@
   the average. The cut stops a third of that scatter short. A raise has no limit.
 - Starting settings have no allowance beyond the margin. A new product, an unlearned nozzle or an
   unfamiliar temperature gets a warning instead.
-- If a new product is sampled only on new nozzles, and on fewer than six, neither it nor they count as
-  learned, since a bias can't be told from the flow. The line's very first batch is an exception.
+- A nozzle or a product counts as learned once its estimate is sure, which means a standard deviation
+  of at most 1%. That takes a batch with a learned nozzle or a learned product in it, since otherwise
+  a bias can't be told from the flow.
+- Biases are measured from the average of the nozzles in the line's first batch, so sample all twelve
+  in it. If all twelve are new and are sampled on a new product, their average becomes the standard.
 - A nozzle is listed for servicing when it has lately scattered twice as much as a typical one does
   on the same products. If all twelve wear alike, none is listed.
 - `serviced` clears a nozzle's scatter and keeps its bias. `inspected` changes nothing.

@@ -94,9 +94,17 @@ test "a nozzle that's replaced in the line's first batch starts by its own bottl
   known = learn(records)
   level = known.products["gel"].flow.plus(known.nozzle(1).bias).value
   expect (400.0 * level.exp() - 212.0).abs() < 0.05
+}
 
-  // It's known no better than the old nozzle that it was compared with.
-  expect known.nozzle(1).bias.variance >= Nozzle().bias.variance
+test "a new nozzle is known no better than the old one that it was compared with" {
+  var records = with_worn_nozzle()
+  records.batches[2].product.name = "toner"
+  for hour in [48, 50] {
+    note(edit records, hour, 1, :replaced)
+    weigh(edit records, hour + 1, 1, [203.5, 204.0, 204.5])
+  }
+
+  expect learn(records).nozzle(1).bias.variance >= Nozzle().bias.variance
 }
 
 test "a product's flow stays tied to the temperature that the old nozzle saw" {
@@ -170,16 +178,16 @@ test "an old nozzle's bottles don't reach the new one, even in a batch that's le
   expect gap(known) == "1.0" and known.nozzle(7).batches == 1
 }
 
-test "half of the line can measure a new product, even if every nozzle is new" {
+test "only the whole line can measure a new product if every nozzle is new" {
   var records = with_worn_nozzle()
   records.batches[2].product.name = "toner"
   for nozzle in 1..=12 { note(edit records, 30, nozzle, :replaced) }
-  sampled = each(5, 6)
+  sampled = each(5, 6, 11, 12)
   for nozzle in 1..=sampled { weigh(edit records, 49, nozzle, [203.5, 204.0, 204.5]) }
 
   known = learn(records)
-  expect known.products["toner"].is_learned == (sampled == 6)
-  expect known.nozzles.count(nozzle => nozzle.is_learned) == if sampled == 6 { 6 } else { 0 }
+  expect known.products["toner"].is_learned == (sampled == 12)
+  expect known.nozzles.count(nozzle => nozzle.is_learned) == if sampled == 12 { 12 } else { 0 }
 }
 
 type Place = Int where 1 <= it <= 4

@@ -28,8 +28,7 @@ const effect_wobble = 0.001
 // How far the whole line may wander during a batch, for reasons other than temperature.
 const line_wander = 0.003
 
-// `is_learned`, here and in a product, says that it has been in a batch that could tell a nozzle's
-// bias from the product's flow.
+// `is_learned`, here and in a product, says that its estimate has been sure at some time.
 pub data Nozzle {
   bias: Estimate,
   scatter: NozzleScatter,
@@ -40,6 +39,9 @@ pub data Nozzle {
 
 // Whether the last batch disagreed with the estimate, and hasn't been believed yet.
 pub fn Nozzle.is_unsettled(self) -> Bool { @dispute is not none }
+
+// Whether a product or another nozzle can be measured against it.
+fn Nozzle.is_yardstick(self) -> Bool { @is_learned and not @is_unsettled() }
 
 pub fn Nozzle.new() -> Nozzle {
   Nozzle {
@@ -56,7 +58,7 @@ pub data Product {
   temperature: F64,
   scatter: ProductScatter,
   batches: Int,
-  is_learned: Bool,
+  is_learned: Bool = false,
   dispute: Dispute? = none,
 }
 
@@ -160,8 +162,8 @@ pub fn Knowledge.learn(edit self, batch: Batch, samples: [Sample], scale_step: A
   }
 
   var readings = reading.of_batch(samples, conditions, sample => @stint_of(sample))
-  var known = copy @products.get(batch.product.name)
-  var scatter = known?.scatter else ProductScatter()
+  known = copy @products.get(batch.product.name)
+  var scatter = copy known?.scatter else ProductScatter()
   scatter.learn(readings.flat_map(each => each.spreads))
   for own in readings { @source_of(own).scatter.learn(own.spreads, scatter) }
 
@@ -173,18 +175,34 @@ pub fn Knowledge.learn(edit self, batch: Batch, samples: [Sample], scale_step: A
   for edit own in readings { own.allow_for(further_effect) }
 
   evidence = @enter_evidence(readings, scatter, first_stints)
-  level = consensus(evidence.filter_map(each => each.witness)) else panic("there's a sample")
-  is_learned = (known?.is_learned else false) or @has_yardstick(evidence)
-  if is_learned {
-    for each in evidence { @source_of(each.reading).is_learned = true }
+  @products[batch.product.name] = @learn_levels(evidence, known, scatter, temperature)
+}
+
+// Shares out the batch's levels among the nozzles and the product, and returns the product.
+fn Knowledge.learn_levels(
+  edit self,
+  evidence: [Evidence],
+  known: Product?,
+  scatter: ProductScatter,
+  temperature: F64,
+) -> Product {
+  var level = consensus(evidence.filter_map(each => each.witness)) else panic("there's a sample")
+  var history = known?.expected(temperature, @temperature_effect)
+  var has_yardstick = @has_yardstick(evidence, history)
+  if not has_yardstick and @can_set_standard(evidence, known) {
+    level.variance = doubt_of_bottles(evidence)
+    (history, has_yardstick) = (level, true)
   }
 
-  @learn_biases(evidence, known?.expected(temperature, @temperature_effect))
-  @products[batch.product.name] = if known is some(product) {
-    @learn_flow(Product { ..product, scatter, is_learned }, level, temperature)
+  @learn_biases(evidence, history, has_yardstick)
+  var product = if known is some(before) {
+    @learn_flow(Product { ..before, scatter }, level, temperature, has_yardstick)
   } else {
-    Product { flow: level.widened(flow_wobble), temperature, scatter, batches: 1, is_learned }
+    Product { flow: level.widened(flow_wobble), temperature, scatter, batches: 1 }
   }
+
+  if product.flow.is_sure() { product.is_learned = true }
+  product
 }
 
 // Returns the stint that each nozzle was in when it was first sampled.
@@ -228,18 +246,34 @@ fn Knowledge.enter_evidence(
   evidence
 }
 
-// Whether these nozzles can measure a product that isn't learned. A few new ones can't, since their
-// bias would pass for its flow. The line's first batch sets the standard for all that follow.
-fn Knowledge.has_yardstick(self, evidence: [Evidence]) -> Bool {
-  witnesses = evidence.count(each => each.witness is not none)
-  @products.is_empty()
-    or witnesses * 2 >= nozzle_count
-    or evidence.any(each => @source_of(each.reading).is_learned)
+// Whether the batch has anything sure to be measured against. If not, a nozzle's bias could pass
+// for the product's flow, so it makes neither any surer, however often it's repeated.
+fn Knowledge.has_yardstick(self, evidence: [Evidence], history: Estimate?) -> Bool {
+  (history?.is_sure() else false)
+    or evidence.any(each => each.witness is not none and @source_of(each.reading).is_yardstick())
+}
+
+// Whether this batch's nozzles are to average no bias by definition, and so become the yardsticks.
+// The line's first batch does that. So does the whole line, if the product can't measure it either.
+fn Knowledge.can_set_standard(self, evidence: [Evidence], known: Product?) -> Bool {
+  if not @products.any((_, product) => product.is_learned) { return true }
+  if known is some(product) and product.is_learned and not product.is_unsettled() { return false }
+  evidence.count(each => each.witness is not none) == nozzle_count
+}
+
+// Returns the variance that the batch's level would have if the witnesses' biases were known.
+fn doubt_of_bottles(evidence: [Evidence]) -> F64 {
+  1.0 / evidence.sum(each => if each.witness is none { 0.0 } else { 1.0 / each.level.variance })
 }
 
 // Compares each nozzle with the others. The product's history is one more witness, which matters
 // when few nozzles were sampled, or when they're all new.
-fn Knowledge.learn_biases(edit self, evidence: [Evidence], history: Estimate?) {
+fn Knowledge.learn_biases(
+  edit self,
+  evidence: [Evidence],
+  history: Estimate?,
+  has_yardstick: Bool,
+) {
   witnesses = evidence.map(each => each.witness)
   for at, own in evidence {
     var others = (witnesses[..at] + witnesses[at + 1..]).filter_map(witness => witness)
@@ -252,13 +286,15 @@ fn Knowledge.learn_biases(edit self, evidence: [Evidence], history: Estimate?) {
     measured = own.level.minus(Estimate { ..rest, variance: rest.variance - unshared_doubt })
 
     edit nozzle = @source_of(own.reading)
+    least_doubt = if has_yardstick { 0.0 } else { nozzle.bias.variance }
     (nozzle.bias, nozzle.dispute) = match nozzle.bias.disputed_by(measured, nozzle.dispute) {
       none => (nozzle.bias.combined(measured), none)
       some(_) if own.reading.is_repeated() => (measured, none)  // The nozzle has really changed.
       some(dispute) => (dispute.estimate(), dispute)
     }
 
-    nozzle.bias.variance += unshared_doubt
+    nozzle.bias.variance = max(nozzle.bias.variance + unshared_doubt, least_doubt)
+    if nozzle.bias.is_sure() { nozzle.is_learned = true }
   }
 }
 
@@ -292,7 +328,13 @@ fn Knowledge.learn_from_warming(edit self, readings: [Reading], scatter: Product
 }
 
 // Returns the product after a batch that had this level.
-fn Knowledge.learn_flow(edit self, product: Product, level: Estimate, temperature: F64) -> Product {
+fn Knowledge.learn_flow(
+  edit self,
+  product: Product,
+  level: Estimate,
+  temperature: F64,
+  has_yardstick: Bool,
+) -> Product {
   flow = product.flow.widened(flow_drift)
   measured = level.widened(flow_wobble)
   warmer = temperature - product.temperature
@@ -304,13 +346,18 @@ fn Knowledge.learn_flow(edit self, product: Product, level: Estimate, temperatur
     return Product { ..product, flow: dispute.estimate(), batches, dispute }
   }
 
-  if warmer.abs() > 0.01 {
+  if has_yardstick and warmer.abs() > 0.01 {
     @temperature_effect = @temperature_effect.combined(measured.minus(flow).times(1.0 / warmer))
+  }
+
+  var learned = flow.combined(measured)
+  if not has_yardstick {
+    learned.variance = max(learned.variance, min(flow.variance, measured.variance))
   }
 
   Product {
     ..product,
-    flow: flow.combined(measured),
+    flow: learned,
     temperature: product.temperature + flow.gain(measured) * warmer,
     batches,
     dispute: none,

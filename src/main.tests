@@ -201,7 +201,7 @@ test "a nozzle that's replaced during a batch leaves the others' starts alone" w
       expect after[row].first_bytes(15) == before[row].first_bytes(15)
     }
 
-    expect run_command("line --estimates").stdout.contains("\nGel             0.4001 ")
+    expect run_command("line --estimates").stdout.contains("\nGel             0.4003 ")
   })
 }
 
@@ -213,7 +213,7 @@ test "a new product and a new nozzle that have only met each other get warnings"
     for row in ["16 08:00,L108", "17 08:00,L109"] {
       append("samples.csv", "2025-03-{row},1,515,25,212.1 212.2 212.0 212.1")
       expect run_command("line").stdout.lines()[2]
-        == "Only new nozzles have measured this product, so weigh the first bottles."
+        == "This product hasn't been measured well yet, so weigh the first bottles."
       expect run_command("line --next L107").stdout
         .lines()[3]
         .ends_with("not yet learned: weigh its first bottles")

@@ -17,8 +17,8 @@ pub fn starting_settings(plan: Start, known: Knowledge) -> Text {
   text += match plan.basis {
     :learned => ""
     :odd_last_batch => "This product's last batch was unusual, so weigh the first bottles.\n"
-    :unlearned_nozzles =>
-      "Only new nozzles have measured this product, so weigh the first bottles.\n"
+    :unlearned_product =>
+      "This product hasn't been measured well yet, so weigh the first bottles.\n"
     :untried_temperature => "Little is known about this temperature, so weigh the first bottles.\n"
     :untried_product => "This product is new, so these are a guess. Weigh the first bottles.\n"
   }

@@ -4,6 +4,9 @@ import sorted
 // A measurement this many standard deviations from what was expected isn't put down to chance.
 const surprise_limit = 4.0
 
+// An estimate of a level is sure if its standard deviation is at most this, which is about 1%.
+const sure_limit = 0.01
+
 pub fn square(x: F64) -> F64 { x * x }
 
 pub fn median(values: [F64]) -> F64? { (try sorted.quantiles(values, [0.5]))[0] }
@@ -25,6 +28,8 @@ pub fn Estimate.times(self, factor: F64) -> Estimate {
 pub fn Estimate.widened(self, deviation: F64) -> Estimate {
   Estimate { value: @value, variance: @variance + square(deviation) }
 }
+
+pub fn Estimate.is_sure(self) -> Bool { @variance <= square(sure_limit) }
 
 pub fn Estimate.agrees_with(self, other: Estimate) -> Bool {
   square(other.value - @value) <= square(surprise_limit) * (@variance + other.variance)

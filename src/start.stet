@@ -13,7 +13,7 @@ const temperature_doubt_limit = 0.005
 pub type Basis =
   | learned
   | odd_last_batch
-  | unlearned_nozzles
+  | unlearned_product
   | untried_temperature
   | untried_product
 
@@ -124,7 +124,7 @@ fn expected_level(batch: Batch, known: Knowledge) -> (F64, Basis) {
   basis: Basis = if product.is_unsettled() {
     :odd_last_batch
   } else if not product.is_learned {
-    :unlearned_nozzles
+    :unlearned_product
   } else if doubt > temperature_doubt_limit {
     :untried_temperature
   } else {
