@@ -227,3 +227,14 @@ test "a product's scatter goes on being learned after its first batch" {
   expect 0.009 < knowledge.products["gel"].scatter.variance().sqrt() < 0.013
   expect not knowledge.nozzles.any(nozzle => nozzle.scatter.needs_service())
 }
+
+test "a sample with a mistyped bottle doesn't settle an odd batch or an odd sample" {
+  var knowledge = trained(), samples = all_nozzles(200.0)
+  is_whole_batch = each(true, false)
+  if is_whole_batch { samples = all_nozzles(180.0) } else { samples[0] = sample(1, 180.0) }
+  knowledge.run("gel", samples)
+
+  knowledge.run("gel", [Sample { ..samples[0], weights: Weights { grams: [180, 180, 280] } }])
+  expect knowledge.products["gel"].is_unsettled() == is_whole_batch
+  expect knowledge.nozzle(1).is_unsettled() == not is_whole_batch
+}
