@@ -126,3 +126,34 @@ test "a start can be trusted, however few nozzles were sampled, and whichever we
 
   line.check_recovery()
 }
+
+fn trained_line(seed: Int) -> Line {
+  var line = Line(seed)
+  for batch in 0..9 { line.run_in_full(batch % 3) }
+  line
+}
+
+// Makes a lasting change of 5% to 15%, in the first product or in one of these nozzles.
+fn Line.change(edit self, nozzles: [Size]) {
+  factor = @error(0.05, 0.15)
+  if @rng.below(2) == 0 {
+    @flows[0] *= factor
+  } else {
+    @biases[nozzles[@rng.below(nozzles.size)]] += factor.ln()
+  }
+}
+
+test "a start can be trusted after a change, however vague the next batches are" {
+  var line = trained_line(each(0..100))
+  nozzles = line.some_nozzles(1 + line.rng.below(3))
+  line.change(nozzles)
+  line.run_in_full(0)
+  for _ in 0..2 {
+    line.begin(0)
+    line.weigh(nozzles)
+    for back in 0..nozzles.size { line.mistype_bottle(back) }
+    _ = line.check_trusted_starts()
+  }
+
+  line.check_recovery()
+}
