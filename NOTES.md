@@ -53,7 +53,8 @@
   itself, about scatter and about warming, but not about the product's flow.
 - A batch that's far from its product's history moves the estimate only a little, until the next one
   agrees. The same goes for a nozzle, unless two of its samples in the batch agree. Till then, its
-  starting settings carry a warning. A second odd batch that's unlike the first confirms nothing.
+  starting settings carry a warning. A second odd batch that's unlike the first confirms nothing,
+  and nor does one that's too vague to make the estimate sure.
   "Far" is four standard deviations, which for a flow is about 3%, or 6% just after the line's first
   batch.
 - A batch is learned from once, with all of its samples, even if another batch's rows come between

@@ -37,7 +37,8 @@ pub data Nozzle {
   dispute: Dispute? = none,
 }
 
-// Whether the last batch disagreed with the estimate, and hasn't been believed yet.
+// Whether a batch disagreed with the estimate, and none has made it sure again since. It isn't
+// enough that one has agreed, since a vague batch agrees with anything.
 pub fn Nozzle.is_unsettled(self) -> Bool { @dispute is not none }
 
 // Whether a product or another nozzle can be measured against it.
@@ -287,14 +288,18 @@ fn Knowledge.learn_biases(
 
     edit nozzle = @source_of(own.reading)
     least_doubt = if has_yardstick { 0.0 } else { nozzle.bias.variance }
-    (nozzle.bias, nozzle.dispute) = match nozzle.bias.disputed_by(measured, nozzle.dispute) {
-      none => (nozzle.bias.combined(measured), none)
-      some(_) if own.reading.is_repeated() => (measured, none)  // The nozzle has really changed.
-      some(dispute) => (dispute.estimate(), dispute)
+    match nozzle.bias.disputed_by(measured, nozzle.dispute) {
+      none => nozzle.bias = nozzle.bias.combined(measured)
+      // The nozzle has really changed.
+      some(_) if own.reading.is_repeated() => nozzle.bias = measured
+      some(dispute) => {
+        (nozzle.bias, nozzle.dispute) = (dispute.estimate(), dispute)
+        continue
+      }
     }
 
     nozzle.bias.variance = max(nozzle.bias.variance + unshared_doubt, least_doubt)
-    if nozzle.bias.is_sure() { nozzle.is_learned = true }
+    if nozzle.bias.is_sure() { (nozzle.is_learned, nozzle.dispute) = (true, none) }
   }
 }
 
@@ -360,7 +365,7 @@ fn Knowledge.learn_flow(
     flow: learned,
     temperature: product.temperature + flow.gain(measured) * warmer,
     batches,
-    dispute: none,
+    dispute: if learned.is_sure() { none } else { product.dispute },
   }
 }
 

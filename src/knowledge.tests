@@ -238,3 +238,17 @@ test "a sample with a mistyped bottle doesn't settle an odd batch or an odd samp
   expect knowledge.products["gel"].is_unsettled() == is_whole_batch
   expect knowledge.nozzle(1).is_unsettled() == not is_whole_batch
 }
+
+test "disputes still end when every nozzle and the only product are in one" {
+  var knowledge = trained(), samples = all_nozzles(200.0)
+  for at in 0..6 { samples[at] = sample(at + 1, 170.0) }
+  for at in 6..12 { samples[at] = sample(at + 1, 230.0) }
+  knowledge.run("gel", samples)
+  expect knowledge.products["gel"].is_unsettled()
+    and knowledge.nozzles.all(nozzle => nozzle.is_unsettled())
+
+  for _ in 0..2 { knowledge.run("gel", all_nozzles(200.0)) }
+  expect not knowledge.products["gel"].is_unsettled()
+    and not knowledge.nozzles.any(nozzle => nozzle.is_unsettled())
+  expect is_within(knowledge.grams("gel", 1), 200.0, 0.2)
+}
