@@ -252,3 +252,25 @@ test "disputes still end when every nozzle and the only product are in one" {
     and not knowledge.nozzles.any(nozzle => nozzle.is_unsettled())
   expect is_within(knowledge.grams("gel", 1), 200.0, 0.2)
 }
+
+test "two odd samples that are unlike each other don't confirm a change in their nozzle" {
+  var knowledge = trained(), samples = all_nozzles(200.0)
+  samples[0].setting = 320
+  knowledge.run("gel", samples + [sample(1, 200.0, setting: 300)])
+  expect knowledge.nozzle(1).is_unsettled()
+  expect is_within(knowledge.grams("gel", 1), 200.0, 0.6)
+}
+
+test "an odd batch isn't put down to the only nozzle that was sampled, even twice" {
+  var knowledge = trained()
+  knowledge.run("gel", [sample(1, 216.0), sample(1, 216.0)])
+  expect knowledge.nozzle(1).is_unsettled()
+  expect is_within(knowledge.nozzle(1).bias.value, 0.0, 0.003)
+}
+
+test "a change in one of two sampled nozzles isn't put down to the other too" {
+  var knowledge = trained()
+  samples: List<Sample> = [sample(1, 220.0), sample(2, 200.0)]
+  knowledge.run("gel", samples + samples)
+  expect is_within(knowledge.nozzle(2).bias.value, 0.0, 0.003)
+}
