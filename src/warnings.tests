@@ -157,3 +157,31 @@ test "a start can be trusted after a change, however vague the next batches are"
 
   line.check_recovery()
 }
+
+test "a start can be trusted after a change that only a few nozzles saw, however often" {
+  var line = trained_line(each(0..100))
+  nozzles = line.some_nozzles(1 + line.rng.below(4))
+  line.change(nozzles)
+  for _ in 0..3 {
+    line.begin(0)
+    for _ in 0..1 + line.rng.below(3) { line.weigh(nozzles) }
+    _ = line.check_trusted_starts()
+  }
+
+  line.check_recovery()
+}
+
+test "a start can be trusted after two settings that were mistyped differently" {
+  var line = trained_line(each(0..100))
+  line.run_in_full(0)
+  nozzle = line.records.samples[line.records.samples.size - 1].nozzle - 1
+  line.weigh([nozzle])
+  setting = 200 + line.rng.below(400)
+  typed = [setting, setting + 20 + line.rng.below(100)]
+  for at, edit sample in line.records.samples[line.records.samples.size - 2..] {
+    sample.setting = typed[at]
+  }
+
+  _ = line.check_trusted_starts()
+  line.check_recovery()
+}
