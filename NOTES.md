@@ -52,8 +52,9 @@
   nozzles, even if it's sampled again in that batch. Its later samples in that batch teach about
   itself, about scatter and about warming, but not about the product's flow.
 - A batch that's far from its product's history moves the estimate only a little, until the next one
-  agrees. The same goes for a nozzle, unless two of its samples in the batch agree. Till then, its
-  starting settings carry a warning. A second odd batch that's unlike the first confirms nothing,
+  agrees. The same goes for a nozzle, unless it has several samples in the batch that agree, and two
+  other nozzles, or one and the product's history, show that the batch was normal for them. Till then,
+  its starting settings carry a warning. A second odd batch that's unlike the first confirms nothing,
   and nor does one that's too vague to make the estimate sure.
   "Far" is four standard deviations, which for a flow is about 3%, or 6% just after the line's first
   batch.

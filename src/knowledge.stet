@@ -286,12 +286,18 @@ fn Knowledge.learn_biases(
     unshared_doubt = if own.witness is none { rest.variance } else { 0.0 }
     measured = own.level.minus(Estimate { ..rest, variance: rest.variance - unshared_doubt })
 
+    // A change is believed at once only if the nozzle's own samples agree on it, and two other
+    // witnesses agree on the batch. With just one, either of them might be what changed.
+    is_confirmed = own.reading.is_repeated()
+      and measured.is_sure()
+      and others.count(other => other.is_sure() and other.agrees_with(rest)) >= 2
+
     edit nozzle = @source_of(own.reading)
     least_doubt = if has_yardstick { 0.0 } else { nozzle.bias.variance }
     match nozzle.bias.disputed_by(measured, nozzle.dispute) {
       none => nozzle.bias = nozzle.bias.combined(measured)
       // The nozzle has really changed.
-      some(_) if own.reading.is_repeated() => nozzle.bias = measured
+      some(_) if is_confirmed => nozzle.bias = measured
       some(dispute) => {
         (nozzle.bias, nozzle.dispute) = (dispute.estimate(), dispute)
         continue

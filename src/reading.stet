@@ -111,7 +111,7 @@ fn Reading.level_near(self, time: Moment, reach: Duration) -> F64? {
   if (nearest.time - time).abs() < reach { nearest.level } else { none }
 }
 
-// Whether it rests on more than one row of the sheet, so that a single typo can't explain it.
+// Whether it rests on more than one row of the sheet. They needn't agree.
 pub fn Reading.is_repeated(self) -> Bool { @points.size > 1 }
 
 fn Reading.total(self, of: fn(Point) -> F64) -> F64 {
