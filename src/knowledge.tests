@@ -274,3 +274,22 @@ test "a change in one of two sampled nozzles isn't put down to the other too" {
   knowledge.run("gel", samples + samples)
   expect is_within(knowledge.nozzle(2).bias.value, 0.0, 0.003)
 }
+
+test "a nozzle that drops during a batch, and stays down, gets a warning" {
+  var knowledge = trained(), after = all_nozzles(200.0)
+  after[0] = sample(1, 180.0)
+  knowledge.run("gel", all_nozzles(200.0) + after + after + after)
+  expect knowledge.nozzle(1).is_unsettled()
+  expect knowledge.nozzles.count(nozzle => nozzle.is_unsettled()) == 1
+
+  knowledge.run("gel", after)
+  expect is_within(knowledge.grams("gel", 1), 180.0, 0.2)
+}
+
+test "a product that drops at the end of a batch gets a warning, and no nozzle does" {
+  var knowledge = trained()
+  before = all_nozzles(200.0)
+  knowledge.run("gel", before + before + before + all_nozzles(180.0))
+  expect knowledge.products["gel"].is_unsettled()
+  expect not knowledge.nozzles.any(nozzle => nozzle.is_unsettled())
+}
