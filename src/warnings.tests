@@ -185,3 +185,14 @@ test "a start can be trusted after two settings that were mistyped differently" 
   _ = line.check_trusted_starts()
   line.check_recovery()
 }
+
+test "a start can be trusted after a change at any point in a batch" {
+  var line = trained_line(each(0..200))
+  nozzles = line.some_nozzles(1 + line.rng.below(12))
+  line.begin(0)
+  for _ in 0..line.rng.below(6) { line.weigh(nozzles) }
+  line.change(nozzles)
+  for _ in 0..1 + line.rng.below(4) { line.weigh(nozzles) }
+  _ = line.check_trusted_starts()
+  line.check_recovery()
+}
