@@ -58,6 +58,8 @@
   and nor does one that's too vague to make the estimate sure.
   "Far" is four standard deviations, which for a flow is about 3%, or 6% just after the line's first
   batch.
+- A nozzle or a product also counts as odd if its last samples in a batch are far from what was
+  learned, as after a change partway through. It gets the same warning until the next batch.
 - A batch is learned from once, with all of its samples, even if another batch's rows come between
   them. Batches are taken in the order of their middle samples.
 - Names of products and batches match whatever their case.

@@ -142,8 +142,8 @@ fn Knowledge.source_of(self, own: Reading) -> edit Nozzle {
 
 // One nozzle's part in a batch. If it was worked on meanwhile, it has a part for each stint. Only
 // the first is a witness to the batch's level, so that what the work did is never put down to the
-// product.
-data Evidence { reading: Reading, level: Estimate, witness: Estimate? }
+// product. `last_level` goes by its last sample alone.
+data Evidence { reading: Reading, level: Estimate, last_level: Estimate, witness: Estimate? }
 
 // Learns from a batch's samples, which are in order of time. Any work that was done on a nozzle
 // before one of its samples has to have been taken account of.
@@ -203,6 +203,7 @@ fn Knowledge.learn_levels(
   }
 
   if product.flow.is_sure() { product.is_learned = true }
+  @dispute_late_changes(edit product, evidence, history, temperature)
   product
 }
 
@@ -234,14 +235,14 @@ fn Knowledge.enter_evidence(
     edit nozzle = @source_of(own)
     nozzle.bias = nozzle.bias.widened(bias_drift)
     nozzle.batches += 1
-    level = own.level(nozzle.scatter.normal_variance(scatter))
-      .widened(bias_wobble)
-      .widened(effect_doubt * own.mean_warmer())
+    normal = nozzle.scatter.normal_variance(scatter)
+    level = own.level(normal).widened(bias_wobble).widened(effect_doubt * own.mean_warmer())
+    last_level = own.last_level(normal, effect_doubt).widened(line_wander)
 
     // With its bias taken out, a nozzle is a witness to the batch's own level.
     is_witness = own.stint == first_stints[own.nozzle - 1]
     witness = if is_witness { level.minus(nozzle.bias) } else { none }
-    evidence.push(Evidence { reading: own, level, witness })
+    evidence.push(Evidence { reading: own, level, last_level, witness })
   }
 
   evidence
@@ -267,8 +268,15 @@ fn doubt_of_bottles(evidence: [Evidence]) -> F64 {
   1.0 / evidence.sum(each => if each.witness is none { 0.0 } else { 1.0 / each.level.variance })
 }
 
-// Compares each nozzle with the others. The product's history is one more witness, which matters
-// when few nozzles were sampled, or when they're all new.
+// Returns all but one. The product's history is one more witness, which matters when few nozzles
+// were sampled, or when they're all new.
+fn other_witnesses(witnesses: [Estimate?], at: Size, history: Estimate?) -> List<Estimate> {
+  var others = (witnesses[..at] + witnesses[at + 1..]).filter_map(witness => witness)
+  if history is some(expected) { others.push(expected) }
+  others
+}
+
+// Compares each nozzle with the others.
 fn Knowledge.learn_biases(
   edit self,
   evidence: [Evidence],
@@ -277,8 +285,7 @@ fn Knowledge.learn_biases(
 ) {
   witnesses = evidence.map(each => each.witness)
   for at, own in evidence {
-    var others = (witnesses[..at] + witnesses[at + 1..]).filter_map(witness => witness)
-    if history is some(expected) { others.push(expected) }
+    others = other_witnesses(witnesses, at, history)
     rest = consensus(others) else continue
 
     // Doubt about the rest's level makes a witness share the difference with the product's flow.
@@ -306,6 +313,38 @@ fn Knowledge.learn_biases(
 
     nozzle.bias.variance = max(nozzle.bias.variance + unshared_doubt, least_doubt)
     if nozzle.bias.is_sure() { (nozzle.is_learned, nozzle.dispute) = (true, none) }
+  }
+}
+
+// A change during a batch only blurs its average, so this checks what was learned against how the
+// batch ended. The next batch then settles whether the change has lasted.
+fn Knowledge.dispute_late_changes(
+  edit self,
+  edit product: Product,
+  evidence: [Evidence],
+  history: Estimate?,
+  temperature: F64,
+) {
+  endings: List<Estimate?> = evidence.map(each => if each.witness is none {
+    none
+  } else {
+    each.last_level.minus(@source_of(each.reading).bias)
+  })
+
+  for at, own in evidence {
+    rest = consensus(other_witnesses(endings, at, history)) else continue
+    edit nozzle = @source_of(own.reading)
+    if nozzle.is_unsettled() { continue }
+    dispute = nozzle.bias.disputed_by(own.last_level.minus(rest), none) else continue
+    (nozzle.bias, nozzle.dispute) = (dispute.estimate(), dispute)
+  }
+
+  if product.is_unsettled() { return }
+  ending = consensus(endings.filter_map(each => each)) else panic("there's a sample")
+  restated =
+    ending.widened(flow_wobble).minus(@temperature_effect.times(temperature - product.temperature))
+  if product.flow.disputed_by(restated, none) is some(dispute) {
+    (product.flow, product.dispute) = (dispute.estimate(), dispute)
   }
 }
 

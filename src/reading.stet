@@ -23,6 +23,7 @@ data Point {
   level: F64,
   warmer: F64,  // Degrees above the conditions' temperature.
   bottles: F64,
+  variance: F64,        // Between its bottles, or 0 for a lone one.
   least_variance: F64,  // Bottles that read the same may still differ by less than the scale shows.
 }
 
@@ -66,12 +67,13 @@ fn Reading.add(edit self, sample: Sample, conditions: Conditions) {
   level = (mean / F64(conditions.density) / F64(sample.setting)).ln()
     - conditions.temperature_effect * warmer
   least_variance = square(F64(conditions.scale_step) / 2.0 / mean)
-  @points.push(Point { time: sample.time.moment, level, warmer, bottles, least_variance })
-
+  var variance = 0.0
   if grams.size > 1 {
     variance = grams.sum(weight => square(weight / mean - 1.0)) / (bottles - 1.0)
     @spreads.push(Spread { variance: max(variance, least_variance), freedom: bottles - 1.0 })
   }
+
+  @points.push(Point { time: sample.time.moment, level, warmer, bottles, variance, least_variance })
 }
 
 // A lone bottle can only be compared with the sample before it. What the other nozzles did
@@ -135,6 +137,16 @@ pub fn Reading.level(self, normal_variance: F64) -> Estimate {
   }
 
   Estimate { value, variance: variance / @total(_ => 1.0) }
+}
+
+// Returns the level by its last sample alone. `effect_doubt` is the standard deviation of the
+// temperature effect.
+pub fn Reading.last_level(self, normal_variance: F64, effect_doubt: F64) -> Estimate {
+  last = @points[@points.size - 1]
+  Estimate {
+    value: last.level,
+    variance: max(normal_variance, last.variance) / last.bottles,
+  }.widened(effect_doubt * last.warmer)
 }
 
 // Restates the levels, for a temperature effect that's this much larger than the conditions had.
