@@ -140,3 +140,16 @@ test "a sample's own deviation counts, if it's larger than the usual one" {
   found = current_batch(records, history.learn(records)) else panic("there are samples")
   expect found.statuses[0] is :judged(verdict) and verdict.scatter == 6
 }
+
+test "a wild bottle on a new product doesn't excuse another nozzle's shortfall, or itself" {
+  var records = steady()
+  records.batches[1].product.name = "toner"
+  weigh(edit records, 25, 1, [150.0, 150.0, 204.0])
+  weigh(edit records, 25, 2, [197.0])
+  expect advice(records, nozzle: 2) == "415"
+  expect advice(records, nozzle: 1) == "within_scatter, disagree"
+}
+
+test "a shortfall that only the sample's own deviation excuses asks for a reweigh" {
+  expect advice_after([200.2, 202.4]) == "within_scatter, disagree"
+}
