@@ -153,3 +153,34 @@ test "a wild bottle on a new product doesn't excuse another nozzle's shortfall, 
 test "a shortfall that only the sample's own deviation excuses asks for a reweigh" {
   expect advice_after([200.2, 202.4]) == "within_scatter, disagree"
 }
+
+type Tenths = Int where 1000 <= it <= 3000
+type Bottles = List<Tenths> where 1 <= it.size <= 4
+
+fn grams_of(bottles: [Tenths]) -> List<F64> { bottles.map(tenths => F64(tenths) / 10.0) }
+
+// A product that's new has nothing but this batch to tell its scatter by.
+fn before_second_batch(is_new_product: Bool) -> Records {
+  var records = steady()
+  if is_new_product { records.batches[1].product.name = "toner" }
+  records
+}
+
+test "whatever one sample weighs, another nozzle that's 4% short is raised" (
+  bottles: Bottles,
+  is_new_product: Bool,
+) {
+  var records = before_second_batch(is_new_product)
+  weigh(edit records, 25, 1, grams_of(bottles))
+  weigh(edit records, 25, 2, [195.8])
+  expect advice(records, nozzle: 2) == "417"
+}
+
+test "two bottles that are well short are raised or weighed again, however they differ" {
+  is_new_product = each(false, true)
+  var records = before_second_batch(is_new_product)
+  average = (if is_new_product { 195.8 } else { 201.5 }) - F64(each(0..10))
+  spread = 0.3 * F64(each(0..60))
+  weigh(edit records, 25, 1, [average - spread, average + spread])
+  expect advice(records) != "within_scatter"
+}
