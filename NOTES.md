@@ -30,7 +30,8 @@
 - A correction goes by the nozzle's latest sample in the current batch.
 - Normal scatter is three standard errors of that sample's average, and never less than one bottle's
   standard deviation. The deviation is the larger of the learned one and the sample's own, so one
-  wild bottle asks for a reweigh and not for a correction.
+  wild bottle asks for a reweigh and not for a correction. A reweigh is also asked for whenever it's
+  only the sample's own deviation that excuses a difference.
 - A bottle's deviation is taken as 0.5% until it has been learned. No sample counts as scattering by
   less than half of the scale's step.
 - Single bottles teach about scatter only when at least four nozzles are sampled repeatedly in a

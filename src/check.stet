@@ -129,14 +129,19 @@ fn judge(sample: Sample, usual_deviation: F64, goal: Goal) -> Verdict {
 
   // Counting the sample's own deviation means that one wild bottle can never cause a correction.
   // However many bottles there are, a difference within one bottle's deviation is left alone.
-  limit = max(usual, own) * max(1.0, control_limit / F64(weights.size).sqrt())
-  scatter =
-    Thousandths.from_float(limit, :ceiling) else panic("scatter is of the order of a weight")
+  deviations = max(1.0, control_limit / F64(weights.size).sqrt())
+  scatter = Thousandths.from_float(max(usual, own) * deviations, :ceiling)
+    else panic("scatter is of the order of a weight")
+  correction = dial.correct(fill, scatter, goal)
+
+  // A difference that only the sample's own deviation excuses may well be real.
+  difference = F64((fill.weight - goal.target()).abs())
+  is_excused = own > usual and correction is :within_scatter and difference > usual * deviations
   Verdict {
     fill,
     scatter,
-    correction: dial.correct(fill, scatter, goal),
-    bottles_disagree: own > disagreement_limit * usual,
+    correction,
+    bottles_disagree: is_excused or own > disagreement_limit * usual,
   }
 }
 

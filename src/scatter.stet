@@ -29,7 +29,10 @@ pub fn ProductScatter.variance(self) -> F64 { @log_variance.value.exp() }
 // Learns from a batch's samples. It goes by their median, which a few bad nozzles don't move.
 pub fn ProductScatter.learn(edit self, spreads: [Spread]) {
   variances = spreads.map(spread => spread.variance / median_share(spread.freedom))
-  middle = median(variances) else return
+  var middle = median(variances) else return
+
+  // It takes three samples to outvote a wild one.
+  if spreads.size < 3 { middle = min(middle, square(wildest_ratio) * @variance()) }
 
   // A median tells about 40% as much as a mean would.
   @log_variance.add(middle.ln(), 0.4 * spreads.sum(spread => spread.freedom), product_memory)
