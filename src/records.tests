@@ -97,3 +97,7 @@ test "a time in the future is refused, with a day's grace" {
 test "an unknown action is refused, since it may have meant a replacement" {
   expect refusal(:maintenance, "2025-03-04 10:00,1,swapped,").starts_with("action ")
 }
+
+test "two batches can't be sampled at the same time, even on different nozzles" {
+  expect read_with_second_batch("2025-03-04 09:00,B2,12,400,25,408") fails BadRecord { line: 3, .. }
+}
