@@ -101,3 +101,19 @@ test "an unknown action is refused, since it may have meant a replacement" {
 test "two batches can't be sampled at the same time, even on different nozzles" {
   expect read_with_second_batch("2025-03-04 09:00,B2,12,400,25,408") fails BadRecord { line: 3, .. }
 }
+
+type Minute = Int where 0 <= it <= 5
+type Rows = List<(Minute, Bool)> where it.size <= 12
+
+test "samples are accepted just when they leave no doubt which batch was running" (rows: Rows) {
+  var text = ""
+  for at, (minute, is_second) in rows {
+    text += "2025-03-04 10:0{minute},B{if is_second { 2 } else { 1 }},{at + 1},400,25,300\n"
+  }
+
+  if rows.any(((minute, is_second)) => rows.has((minute, not is_second))) {
+    expect read_with_second_batch(text) fails BadRecord { .. }
+  } else {
+    expect read_with_second_batch(text).size == 1 + rows.size
+  }
+}
