@@ -66,4 +66,4 @@
 - Names of products and batches match whatever their case.
 - Besides malformed cells and unknown or repeated names, these are refused: a weight under a fifth of
   its target or over five times it, a setting above the dial, two samples from a nozzle at the same
-  time, and a time more than a day in the future.
+  time, samples from two batches at the same time, and a time more than a day in the future.

@@ -152,7 +152,7 @@ fn read_samples(contents: [u8], plant: Plant, batches: [Batch], now: Moment) -> 
   var positions = Map<Text, Size>()
   for at, batch in batches { positions[unicode.name_key(batch.name)] = at }
 
-  var samples = List<Sample>(), seen = Set<(Int, Int)>()
+  var samples = List<Sample>(), seen = Set<(Int, Int)>(), running = Map<Int, Size>()
   each_row<SampleRow>(:samples, contents, row => {
     SampleRow { time, nozzle, setting, temperature, weights, .. } = row
     batch = positions.get(unicode.name_key(row.batch))
@@ -166,6 +166,14 @@ fn read_samples(contents: [u8], plant: Plant, batches: [Batch], now: Moment) -> 
     // A row that's pasted twice would count as confirming itself.
     if not seen.add((time.moment.ms(), nozzle)) {
       fail BadRow { problem: "nozzle {nozzle} already has a sample at {time}" }
+    }
+
+    // The line fills one batch at a time, so one of two such rows has a wrong name or time.
+    other = running.get_or_insert(time.moment.ms(), batch)
+    if other != batch {
+      fail BadRow {
+        problem: "batch {batches[other].name} was running at {time}, by an earlier row",
+      }
     }
 
     samples.push(Sample { time, batch, nozzle, setting, temperature, weights })
