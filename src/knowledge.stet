@@ -45,6 +45,10 @@ pub fn Nozzle.is_unsettled(self) -> Bool { @dispute is not none }
 fn Nozzle.is_yardstick(self) -> Bool { @is_learned and not @is_unsettled() }
 
 pub fn Nozzle.new() -> Nozzle {
+  // The claims about a replacement compare with this, so it has to be unlearned itself.
+  claim not result.is_learned and result.dispute is none and result.batches == 0
+  claim result.bias.value == 0.0
+
   Nozzle {
     bias: Estimate { value: 0.0, variance: square(new_bias_doubt) },
     scatter: NozzleScatter(),
@@ -97,6 +101,14 @@ pub fn Knowledge.maintain(edit self, note: Maintenance) {
   // **A replacement resets that nozzle** to just what it was before anything was learned.
   claim if note.action == :replaced {
     identical(@nozzle(note.nozzle), Knowledge().nozzle(note.nozzle))
+  }
+
+  // A service keeps the bias, and any warning about it.
+  claim if note.action == :serviced {
+    (before, after) = ((old @nozzles)[note.nozzle - 1], @nozzles[note.nozzle - 1])
+    identical(after.bias.value, before.bias.value)
+      and after.is_learned == before.is_learned
+      and identical(after.dispute, before.dispute)
   }
 
   claim if note.action == :inspected { identical(@nozzles, old @nozzles) }
