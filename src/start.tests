@@ -136,3 +136,14 @@ test "a product that one nozzle measured stays right when the other nozzles are 
   // The exact settings are one step lower. Nozzle 1's bias still gives a little to the others'.
   expect first_settings(records) == [401, 386, 386]
 }
+
+test "the warnings end when a whole line of new nozzles runs a product at an untried temperature" {
+  var records = after_one_batch()
+  for edit sample in records.samples { sample.temperature = 20 }
+  for nozzle in 1..=12 { note(edit records, 2, nozzle, :replaced) }
+  for hour in [25, 49] { weigh_all(edit records, hour, _ => 212.3) }
+  expect is_trusted(records, 1) and first_settings(records) == [385, 385, 385]
+
+  // The new nozzles or the warmth may have made the difference, so it says nothing of the warmth.
+  expect history.learn(records).temperature_effect.value == 0.0
+}
