@@ -201,17 +201,21 @@ fn Knowledge.learn_levels(
 ) -> Product {
   var level = consensus(evidence.filter_map(each => each.witness)) else panic("there's a sample")
   var history = known?.expected(temperature, @temperature_effect)
-  var has_yardstick = @has_yardstick(evidence, history)
-  if not has_yardstick and @can_set_standard(evidence, known) {
+  has_yardstick = @has_yardstick(evidence, history)
+  sets_standard = not has_yardstick and @can_set_standard(evidence)
+  if sets_standard {
     level.variance = doubt_of_bottles(evidence)
-    (history, has_yardstick) = (level, true)
+    history = level
   }
 
-  @learn_biases(evidence, history, has_yardstick)
-  var product = if known is some(before) {
+  @learn_biases(evidence, history, has_yardstick or sets_standard)
+
+  // A flow that was measured by an earlier standard can't be compared with this one.
+  var product = if known is some(before) and not sets_standard {
     @learn_flow(Product { ..before, scatter }, level, temperature, has_yardstick)
   } else {
-    Product { flow: level.widened(flow_wobble), temperature, scatter, batches: 1 }
+    batches = (known?.batches else 0) + 1
+    Product { flow: level.widened(flow_wobble), temperature, scatter, batches }
   }
 
   if product.flow.is_sure() { product.is_learned = true }
@@ -268,11 +272,10 @@ fn Knowledge.has_yardstick(self, evidence: [Evidence], history: Estimate?) -> Bo
 }
 
 // Whether this batch's nozzles are to average no bias by definition, and so become the yardsticks.
-// The line's first batch does that. So does the whole line, if the product can't measure it either.
-fn Knowledge.can_set_standard(self, evidence: [Evidence], known: Product?) -> Bool {
-  if not @products.any((_, product) => product.is_learned) { return true }
-  if known is some(product) and product.is_learned and not product.is_unsettled() { return false }
-  evidence.count(each => each.witness is not none) == nozzle_count
+// The line's first batch does that. So does the whole line, since no other nozzle is left.
+fn Knowledge.can_set_standard(self, evidence: [Evidence]) -> Bool {
+  not @products.any((_, product) => product.is_learned)
+    or evidence.count(each => each.witness is not none) == nozzle_count
 }
 
 // Returns the variance that the batch's level would have if the witnesses' biases were known.
