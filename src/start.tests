@@ -147,3 +147,15 @@ test "the warnings end when a whole line of new nozzles runs a product at an unt
   // The new nozzles or the warmth may have made the difference, so it says nothing of the warmth.
   expect history.learn(records).temperature_effect.value == 0.0
 }
+
+test "a product gets a warning after twelve new nozzles have been learned on another" {
+  var records = after_one_batch()
+  records.batches[1].product.name = "toner"
+  for nozzle in 1..=12 { note(edit records, 2, nozzle, :replaced) }
+  weigh_all(edit records, 25, _ => 198.0)
+  expect not is_trusted(records, 1)
+
+  // One learned nozzle measures it again.
+  weigh(edit records, 49, 3, [197.5, 198.0, 198.5])
+  expect is_trusted(records, 1) and first_settings(records) == [413, 413, 413]
+}
