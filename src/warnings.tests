@@ -108,7 +108,7 @@ fn Line.check_recovery(edit self) {
 }
 
 test "a start can be trusted, however few nozzles were sampled, and whichever were replaced" {
-  var line = Line(each(0..2000))
+  var line = Line(each(0..6000))
   most_nozzles = [2, 4, 12][line.rng.below(3)]
   for _ in 0..12 {
     line.begin(line.rng.below(3), temperature: 22 + 3 * line.rng.below(3))
