@@ -43,9 +43,9 @@
 - A nozzle or a product counts as learned once its estimate is sure, which means a standard deviation
   of at most 1%. That takes a batch with a learned nozzle or a learned product in it, since otherwise
   a bias can't be told from the flow.
-- Biases are measured from the average of the nozzles in the line's first batch, so sample all twelve
-  in it. If all twelve are new, and are sampled on a new product or at an untried temperature, their
-  average becomes the standard, and that product's flow is measured afresh.
+- Biases are measured from the average of the nozzles in the line's first sure batch, so sample all
+  twelve in it. If all twelve are new, and are sampled on a new product or at an untried temperature, their
+  average becomes the standard. Each product's flow is then measured afresh, with a warning till then.
 - A nozzle is listed for servicing when it has lately scattered twice as much as a typical one does
   on the same products. If all twelve wear alike, none is listed.
 - `serviced` clears a nozzle's scatter and keeps its bias. `inspected` changes nothing.

@@ -57,10 +57,12 @@ pub fn Nozzle.new() -> Nozzle {
 }
 
 // `flow` is the level at `temperature`, which follows the temperatures that the product was run at.
-// So it stays true when more is learned about the temperature effect.
+// So it stays true when more is learned about the temperature effect. `standard` says which of the
+// line's standards it was measured by.
 pub data Product {
   flow: Estimate,
   temperature: F64,
+  standard: Int,
   scatter: ProductScatter,
   batches: Int,
   is_learned: Bool = false,
@@ -83,6 +85,7 @@ pub type Knowledge {
   ended_stints: [List<EndedStint>; nozzle_count],
   pub readonly products: Map<Text, Product>,
   pub readonly temperature_effect: Estimate,
+  pub readonly standard: Int = 0,  // How often a batch has set the standard for biases.
 }
 
 pub fn Knowledge.new() -> Knowledge {
@@ -200,27 +203,32 @@ fn Knowledge.learn_levels(
   temperature: F64,
 ) -> Product {
   var level = consensus(evidence.filter_map(each => each.witness)) else panic("there's a sample")
-  var history = known?.expected(temperature, @temperature_effect)
-  has_yardstick = @has_yardstick(evidence, history)
-  sets_standard = not has_yardstick and @can_set_standard(evidence)
-  if sets_standard {
-    level.variance = doubt_of_bottles(evidence)
-    history = level
+  var history = @comparable(known)?.expected(temperature, @temperature_effect)
+  var has_yardstick = @has_yardstick(evidence, history)
+
+  // A vague batch sets no standard, or the next would set another that didn't match it.
+  standard = Estimate { ..level, variance: doubt_of_bottles(evidence) }
+  if not has_yardstick and standard.widened(flow_wobble).is_sure() and @can_set_standard(evidence) {
+    @standard += 1
+    (level, history, has_yardstick) = (standard, standard, true)
   }
 
-  @learn_biases(evidence, history, has_yardstick or sets_standard)
-
-  // A flow that was measured by an earlier standard can't be compared with this one.
-  var product = if known is some(before) and not sets_standard {
+  @learn_biases(evidence, history, has_yardstick)
+  var product = if @comparable(known) is some(before) {
     @learn_flow(Product { ..before, scatter }, level, temperature, has_yardstick)
   } else {
     batches = (known?.batches else 0) + 1
-    Product { flow: level.widened(flow_wobble), temperature, scatter, batches }
+    Product { flow: level.widened(flow_wobble), temperature, standard: @standard, scatter, batches }
   }
 
   if product.flow.is_sure() { product.is_learned = true }
   @dispute_late_changes(edit product, evidence, history, temperature)
   product
+}
+
+// Returns none for a product that was measured by an earlier standard, which has to start afresh.
+fn Knowledge.comparable(self, product: Product?) -> Product? {
+  if product?.standard == @standard { product } else { none }
 }
 
 // Returns the stint that each nozzle was in when it was first sampled.
@@ -274,8 +282,7 @@ fn Knowledge.has_yardstick(self, evidence: [Evidence], history: Estimate?) -> Bo
 // Whether this batch's nozzles are to average no bias by definition, and so become the yardsticks.
 // The line's first batch does that. So does the whole line, since no other nozzle is left.
 fn Knowledge.can_set_standard(self, evidence: [Evidence]) -> Bool {
-  not @products.any((_, product) => product.is_learned)
-    or evidence.count(each => each.witness is not none) == nozzle_count
+  @standard == 0 or evidence.count(each => each.witness is not none) == nozzle_count
 }
 
 // Returns the variance that the batch's level would have if the witnesses' biases were known.

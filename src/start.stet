@@ -75,6 +75,7 @@ pub fn plan(batch: Batch, plant: Plant, known: Knowledge) -> Start {
   claim if succeeds and result.basis == :learned {
     known.products.get(batch.product.name) is some(product)
       and product.is_learned
+      and product.standard == known.standard
       and product.dispute is none
   }
 
@@ -123,7 +124,7 @@ fn expected_level(batch: Batch, known: Knowledge) -> (F64, Basis) {
   doubt = effect.times(temperature - product.temperature).variance.sqrt()
   basis: Basis = if product.is_unsettled() {
     :odd_last_batch
-  } else if not product.is_learned {
+  } else if not product.is_learned or product.standard != known.standard {
     :unlearned_product
   } else if doubt > temperature_doubt_limit {
     :untried_temperature
