@@ -159,3 +159,15 @@ test "a product gets a warning after twelve new nozzles have been learned on ano
   weigh(edit records, 49, 3, [197.5, 198.0, 198.5])
   expect is_trusted(records, 1) and first_settings(records) == [413, 413, 413]
 }
+
+test "new nozzles aren't learned against a learned one whose sample has a mistyped bottle" {
+  var records = gel_records()
+  for at in 1..4 { records.batches[at].product.name = "toner" }
+  weigh(edit records, 1, 1, [203.5, 204.0, 204.5])
+  weigh(edit records, 25, 1, [204.0, 204.0, 294.0])
+  for hour in [25, 49] {
+    for nozzle in 2..=12 { weigh(edit records, hour, nozzle, [211.5, 212.0, 212.5]) }
+  }
+
+  expect not is_trusted(records, 1)
+}
