@@ -275,14 +275,20 @@ fn Knowledge.enter_evidence(
 // Whether the batch has anything sure to be measured against. If not, a nozzle's bias could pass
 // for the product's flow, so it makes neither any surer, however often it's repeated.
 fn Knowledge.has_yardstick(self, evidence: [Evidence], history: Estimate?) -> Bool {
-  (history?.is_sure() else false)
-    or evidence.any(each => each.witness is not none and @source_of(each.reading).is_yardstick())
+  var yardsticks = evidence.filter_map(each => {
+    if @source_of(each.reading).is_yardstick() { each.witness } else { none }
+  })
+
+  if history is some(expected) { yardsticks.push(expected) }
+  consensus(yardsticks)?.is_sure() else false
 }
 
 // Whether this batch's nozzles are to average no bias by definition, and so become the yardsticks.
-// The line's first batch does that. So does the whole line, since no other nozzle is left.
+// The line's first batch does that. So does the whole line, if no yardstick is left on it.
 fn Knowledge.can_set_standard(self, evidence: [Evidence]) -> Bool {
-  @standard == 0 or evidence.count(each => each.witness is not none) == nozzle_count
+  newcomers =
+    evidence.count(each => each.witness is not none and not @source_of(each.reading).is_yardstick())
+  @standard == 0 or newcomers == nozzle_count
 }
 
 // Returns the variance that the batch's level would have if the witnesses' biases were known.
