@@ -11,10 +11,20 @@
   batch, and saves nothing. So mending a typo or adding a late note mends the estimates too, but old
   rows have to stay in the sheets.
 - **Can two batches overlap?** They're taken to be able to, as when one is paused. So a row with the
-  wrong batch's name, or a past date that's mistyped, isn't refused.
+  wrong batch's name isn't refused unless another batch has a row at that very time, and a mistyped
+  past date isn't either. If the latest row names an old batch, the other nozzles are judged by that
+  batch's old samples, and only the heading shows it. If batches never overlap, such rows could be
+  refused.
 - **Were a nozzle's bottles sound just before it was replaced?** They're taken to be, like any others.
-  If it had failed, and was the only one sampled on a new product, that product's flow is wrong until
-  more batches have been run. Removing that row mends it.
+  If it had failed, and was the only one sampled on a new product, that product's starts are off by
+  as much, with no warning, until more batches have been run. Removing that row mends it. The
+  alternative is a warning, but the spec has a replacement change nothing else.
+- **Can a service change a nozzle's bias?** It's taken to change it little. If a service mends a leak
+  that made the nozzle 5% generous, its next start is 5% short, with no warning. Noting that work as
+  `replaced` avoids it. The alternative is a warning after every service.
+- **Is the setting in a sample's row always right?** A correction takes it to be. If 400 is typed as
+  340 and the bottles are a little short, the advice is to raise it to 346. The alternative is to ask
+  for a check whenever a sample is far from what its setting should give.
 
 ## Rules that must always hold
 1. A recommended setting is a whole step on the dial, and never aims below the labeled amount plus
@@ -41,11 +51,11 @@
 - Starting settings have no allowance beyond the margin. A new product, an unlearned nozzle or an
   unfamiliar temperature gets a warning instead.
 - A nozzle or a product counts as learned once its estimate is sure, which means a standard deviation
-  of at most 1%. That takes a batch with a learned nozzle or a learned product in it, since otherwise
-  a bias can't be told from the flow.
+  of at most 1%. That takes a batch with a learned product or a good sample from a learned nozzle,
+  since otherwise a bias can't be told from the flow. So one nozzle to a batch teaches very slowly.
 - Biases are measured from the average of the nozzles in the line's first sure batch, so sample all
-  twelve in it. If all twelve are new, and are sampled on a new product or at an untried temperature, their
-  average becomes the standard. Each product's flow is then measured afresh, with a warning till then.
+  twelve in it. If all twelve are new, and are sampled on a new product or at an untried temperature,
+  their average becomes the standard. Each product is then measured afresh, with a warning till then.
 - A nozzle is listed for servicing when it has lately scattered twice as much as a typical one does
   on the same products. If all twelve wear alike, none is listed.
 - `serviced` clears a nozzle's scatter and keeps its bias. `inspected` changes nothing.
@@ -53,17 +63,17 @@
   samples are then not judged. They still count toward the product, the temperature and the other
   nozzles, even if it's sampled again in that batch. Its later samples in that batch teach about
   itself, about scatter and about warming, but not about the product's flow.
-- A batch that's far from its product's history moves the estimate only a little, until the next one
-  agrees. The same goes for a nozzle, unless it has several samples in the batch that agree, and two
-  other nozzles, or one and the product's history, show that the batch was normal for them. Till then,
-  its starting settings carry a warning. A second odd batch that's unlike the first confirms nothing,
-  and nor does one that's too vague to make the estimate sure.
-  "Far" is four standard deviations, which for a flow is about 3%, or 6% just after the line's first
-  batch.
+- A batch that's far from its product's history moves the estimate only a little, and its starts carry
+  a warning, until the next one agrees. A second odd batch that's unlike the first confirms nothing,
+  and nor does one that's too vague to make the estimate sure. "Far" is four standard deviations,
+  which for a flow is 2% to 3%. A smaller change is followed over several batches, with no warning.
+- The same goes for a nozzle, unless it has several samples in the batch that agree, and two other
+  nozzles, or one and the product's history, agree on how the batch ran.
 - A nozzle or a product also counts as odd if its last samples in a batch are far from what was
   learned, as after a change partway through. It gets the same warning until the next batch.
 - A batch is learned from once, with all of its samples, even if another batch's rows come between
   them. Batches are taken in the order of their middle samples.
+- A weight may have a decimal comma in any sheet, so a quoted `204,190` is one bottle and not two.
 - Names of products and batches match whatever their case.
 - Besides malformed cells and unknown or repeated names, these are refused: a weight under a fifth of
   its target or over five times it, a setting above the dial, two samples from a nozzle at the same
