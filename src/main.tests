@@ -412,3 +412,80 @@ test "the printed advice keeps the rules, in whatever order the rows are" (seed:
     }
   }
 }
+
+// The tests below have 200 g of gel or cream, which weighs 204.2 g at a setting of 500.
+const on_target = "204.1 204.2 204.3"
+
+// Returns the rows of samples.csv for the first `nozzles` nozzles, on a day in March.
+fn round_of(day_and_time: Str, batch: Str, nozzles: Int = 12, setting: Int = 500) -> Text {
+  List
+    .filled_by(nozzles, at => "2025-03-{day_and_time},{batch},{at + 1},{setting},25,{on_target}")
+    .join("\n")
+}
+
+// Starts with these rows in batches.csv, and a full round of samples from the first, L1.
+fn with_gel_line(batches: Str, scene: fn()) {
+  scenarios.run(main, autostart: false, () => {
+    for kind in Sheet.all {
+      write_file("line/{kind.file_name}", "{contents_of(kind).lines()[0]}\n")
+    }
+
+    append("plant.csv", "2,999,0.1")
+    append("products.csv", "Gel,200,g,0.4\nCreme,200,g,0.4")
+    append("batches.csv", batches)
+    append("samples.csv", round_of("10 08:00", "L1"))
+    scene()
+  })
+}
+
+// Returns a table's rows for a run of nozzles that all read the same.
+fn alike(first: Int, last: Int, rest: Str) -> Text {
+  List.filled_by(last - first + 1, at => "{"{first + at}".pad_start(6)}{rest}").join("\n")
+}
+
+fn advised(text: Str) -> CommandResult {
+  CommandResult { exit_code: 0, stdout: "{text}\n\nServicing: none is called for.\n" }
+}
+
+test "a product that only a failed nozzle has measured gets a warning" with scenarios {
+  expected = """
+    Next batch: L3, Creme, at 25 °C
+    Target: 204.00 g (200 g + 2%, density 1)
+    This product hasn't been measured well yet, so weigh the first bottles.
+    Nozzle  Setting   Aims at
+         1      460  204.42 g  not yet learned: weigh its first bottles
+    {alike(2, 12, "      460  204.42 g")}
+
+    Current batch: L2, Creme, last sampled 2025-03-11 08:00
+    Target: 204.00 g (200 g + 2%, density 1)
+    Nozzle  Setting  Average  Off by  Normal  Advice
+         1                                    weigh again: it has been worked on since
+    {alike(2, 12, "                                    not weighed in this batch")}
+    """
+
+  with_gel_line("L1,Gel,1,25\nL2,Creme,1,25\nL3,Creme,1,25", () => {
+    append("samples.csv", "2025-03-11 08:00,L2,1,500,25,222.1 222.2 222.3")
+    append("maintenance.csv", "2025-03-11 09:00,1,replaced,")
+    expect run_command("line") == advised(expected)
+  })
+}
+
+test "three nozzles measure a product, and a density that's just 3% off passes" with scenarios {
+  expected = """
+    Next batch: L3, Creme, at 25 °C
+    Target: 204.00 g (200 g + 2%, density 1.03)
+    Nozzle  Setting   Aims at
+    {alike(1, 12, "      485  204.02 g")}
+
+    Current batch: L2, Creme, last sampled 2025-03-11 08:00
+    Target: 204.00 g (200 g + 2%, density 1)
+    Nozzle  Setting   Average   Off by   Normal  Advice
+    {alike(1, 3, "      500  204.20 g  +0.20 g  ±0.39 g  leave")}
+    {alike(4, 12, "                                       not weighed in this batch")}
+    """
+
+  with_gel_line("L1,Gel,1,25\nL2,Creme,1,25\nL3,Creme,1.03,25", () => {
+    append("samples.csv", round_of("11 08:00", "L2", nozzles: 3))
+    expect run_command("line") == advised(expected)
+  })
+}
