@@ -196,3 +196,40 @@ test "a start can be trusted after a change at any point in a batch" {
   _ = line.check_trusted_starts()
   line.check_recovery()
 }
+
+// Runs two of the products until every nozzle is learned, and leaves the first product new.
+fn line_before_first_product(seed: Int) -> Line {
+  var line = Line(seed)
+  for batch in 0..6 { line.run_in_full(1 + batch % 2) }
+  line
+}
+
+test "a start can be trusted after a failed nozzle has helped to measure a new product" {
+  var line = line_before_first_product(each(0..400))
+  failed = line.rng.below(12)
+  sound_bias = line.biases[failed]
+  line.biases[failed] += line.error(0.05, 0.15).ln()
+  line.begin(0)
+  nozzles = line.some_nozzles(line.rng.below(5)).filter(nozzle => nozzle != failed) + [failed]
+  for _ in 0..1 + line.rng.below(3) { line.weigh(nozzles) }
+  note(edit line.records, line.hour, failed + 1, :replaced)
+  line.biases[failed] = sound_bias
+
+  _ = line.check_trusted_starts()
+  line.check_recovery()
+}
+
+test "a sound product has a warning just until three different nozzles have been sampled on it" {
+  var line = line_before_first_product(each(0..200)), sampled = Set<Size>()
+  for _ in 0..6 {
+    line.begin(0)
+    nozzle = line.rng.below(4)
+    for _ in 0..1 + line.rng.below(3) { line.weigh([nozzle]) }
+    _ = sampled.add(nozzle)
+    if line.rng.below(3) == 0 { note(edit line.records, line.hour, nozzle + 1, :replaced) }
+    if line.rng.below(3) == 0 { line.run_in_full(1) }
+
+    plan = start.plan(batch_of(0, 25), line.records.plant, history.learn(line.records))
+    expect plan.basis == if sampled.size < 3 { :unlearned_product } else { :learned }
+  }
+}
