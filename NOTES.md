@@ -15,10 +15,6 @@
   past date isn't either. If the latest row names an old batch, the other nozzles are judged by that
   batch's old samples, and only the heading shows it. If batches never overlap, such rows could be
   refused.
-- **Were a nozzle's bottles sound just before it was replaced?** They're taken to be, like any others.
-  If it had failed, and was the only one sampled on a new product, that product's starts are off by
-  as much, with no warning, until more batches have been run. Removing that row mends it. The
-  alternative is a warning, but the spec has a replacement change nothing else.
 - **Can a service change a nozzle's bias?** It's taken to change it little. If a service mends a leak
   that made the nozzle 5% generous, its next start is 5% short, with no warning. Noting that work as
   `replaced` avoids it. The alternative is a warning after every service.
@@ -35,6 +31,7 @@
 5. Replacing a nozzle resets what was learned about that nozzle, and nothing else.
 6. A nozzle's bias, a product's flow and the temperature aren't mistaken for one another.
 7. A record that can't be right is refused with its file and line, and never silently skipped.
+8. A start never goes without a warning if fewer than three nozzles have measured its product.
 
 ## Other rules
 - A correction goes by the nozzle's latest sample in the current batch.

@@ -16,10 +16,21 @@ spec fn is_fresh_replacement(at: Int, records: Records) -> Bool {
     }
 }
 
+spec fn is_sampled_on(nozzle: Int, product_name: Text, records: Records) -> Bool {
+  any sample in records.samples {
+    sample.nozzle == nozzle and records.batches.get(sample.batch)?.product.name == product_name
+  }
+}
+
 pub fn learn(records: Records) -> Knowledge {
   // **Nothing of an old nozzle is left on a new one,** whatever came before the replacement.
   claim every at, note in records.maintenance {
     if is_fresh_replacement(at, records) { identical(result.nozzles[note.nozzle - 1], Nozzle()) }
+  }
+
+  // A nozzle counts as having measured a product only if it was sampled on that product.
+  claim every name, product in result.products {
+    every number in product.measured_by { is_sampled_on(number, name, records) }
   }
 
   // A batch is given all of its own samples, and no others.

@@ -58,13 +58,14 @@ pub fn Nozzle.new() -> Nozzle {
 
 // `flow` is the level at `temperature`, which follows the temperatures that the product was run at.
 // So it stays true when more is learned about the temperature effect. `standard` says which of the
-// line's standards it was measured by.
+// line's standards it was measured by, and `measured_by` has the nozzles sampled on it since then.
 pub data Product {
   flow: Estimate,
   temperature: F64,
   standard: Int,
   scatter: ProductScatter,
   batches: Int,
+  measured_by: Set<NozzleNumber> = Set(),
   is_learned: Bool = false,
   dispute: Dispute? = none,
 }
@@ -98,6 +99,10 @@ pub fn Knowledge.new() -> Knowledge {
 }
 
 pub fn Knowledge.nozzle(self, number: NozzleNumber) -> Nozzle { @nozzles[number - 1] }
+
+pub spec fn Knowledge.has_measured(self, number: NozzleNumber, product_name: Text) -> Bool {
+  @products.get(product_name) is some(product) and product.measured_by.has(number)
+}
 
 // Takes account of work that was done on one nozzle. A nozzle's notes come in order of time.
 pub fn Knowledge.maintain(edit self, note: Maintenance) {
@@ -168,6 +173,14 @@ pub fn Knowledge.learn(edit self, batch: Batch, samples: [Sample], scale_step: A
     other == batch.product.name or identical(@products.get(other), (old @products).get(other))
   }
 
+  // A nozzle only comes to count as having measured the product by being sampled on it.
+  claim every number: NozzleNumber {
+    if @has_measured(number, batch.product.name) {
+      (old self).has_measured(number, batch.product.name)
+        or any sample in samples { sample.nozzle == number }
+    }
+  }
+
   first_stints = @first_stints(samples)
   temperature = @witnessed_temperature(samples, first_stints) else return
   conditions = Conditions {
@@ -191,7 +204,9 @@ pub fn Knowledge.learn(edit self, batch: Batch, samples: [Sample], scale_step: A
   for edit own in readings { own.allow_for(further_effect) }
 
   evidence = @enter_evidence(readings, scatter, first_stints)
-  @products[batch.product.name] = @learn_levels(evidence, known, scatter, temperature)
+  var product = @learn_levels(evidence, known, scatter, temperature)
+  product.measured_by.extend(samples.map(sample => sample.nozzle))
+  @products[batch.product.name] = product
 }
 
 // Shares out the batch's levels among the nozzles and the product, and returns the product.
@@ -202,6 +217,10 @@ fn Knowledge.learn_levels(
   scatter: ProductScatter,
   temperature: F64,
 ) -> Product {
+  claim every number in result.measured_by {
+    known is some(before) and before.measured_by.has(number)
+  }
+
   var level = consensus(evidence.filter_map(each => each.witness)) else panic("there's a sample")
   var history = @comparable(known)?.expected(temperature, @temperature_effect)
   var has_yardstick = @has_yardstick(evidence, history)

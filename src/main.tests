@@ -191,13 +191,13 @@ test "a nozzle that's replaced during a batch leaves the others' starts alone" w
     append("batches.csv", "L108,Gel,1,25\nL109,Gel,1,25")
     append("samples.csv", "2025-03-16 08:00,L108,1,515,25,204.0 204.1 203.9 204.0")
     before = run_command("line").stdout.lines().map(line => copy line)
-    expect before[4].starts_with("     2      515 ")
+    expect before[5].starts_with("     2      515 ")
 
     append("maintenance.csv", "2025-03-16 09:00,1,replaced,")
     append("samples.csv", "2025-03-16 10:00,L108,1,515,25,212.1 212.2 212.0 212.1")
     after = run_command("line").stdout.lines().map(line => copy line)
-    expect after[3].starts_with("     1      496 ")
-    for row in 4..15 {
+    expect after[4].starts_with("     1      496 ")
+    for row in 5..16 {
       expect after[row].first_bytes(15) == before[row].first_bytes(15)
     }
 
@@ -221,6 +221,11 @@ test "a new product and a new nozzle that have only met each other get warnings"
 
     // One learned nozzle tells them apart.
     append("samples.csv", "2025-03-17 08:05,L109,2,515,25,204.3 204.4 204.2 204.3")
+    expect not run_command("line").stdout.contains("not yet learned")
+
+    // The product's warning lasts until a third nozzle has been sampled.
+    expect run_command("line").stdout.contains("hasn't been measured well yet")
+    append("samples.csv", "2025-03-17 08:05,L109,3,504,25,204.3 204.4 204.2 204.3")
     advice = run_command("line").stdout
     expect not advice.contains("first bottles")
       and advice.lines()[4].starts_with("     2      515 ")

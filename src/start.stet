@@ -10,6 +10,9 @@ pub const usual_temperature = 25.0
 // A forecast gets a warning if the temperature alone could put it off by this share.
 const temperature_doubt_limit = 0.005
 
+// It takes this many nozzles to outvote one that has failed.
+const fewest_nozzles = 3
+
 pub type Basis =
   | learned
   | odd_last_batch
@@ -71,12 +74,13 @@ pub fn plan(batch: Batch, plant: Plant, known: Knowledge) -> Start {
     any nozzle in known.nozzles { forecast(batch, plant, known, nozzle.bias.value) is none }
   }
 
-  // A product that's new, unlearned or unsettled always gets a warning.
+  // A product that's new, unlearned, unsettled or measured by few nozzles always gets a warning.
   claim if succeeds and result.basis == :learned {
     known.products.get(batch.product.name) is some(product)
       and product.is_learned
       and product.standard == known.standard
       and product.dispute is none
+      and product.measured_by.size >= 3
   }
 
   (level, basis) = expected_level(batch, known)
@@ -122,9 +126,12 @@ fn expected_level(batch: Batch, known: Knowledge) -> (F64, Basis) {
   }
 
   doubt = effect.times(temperature - product.temperature).variance.sqrt()
+  is_well_measured = product.is_learned
+    and product.standard == known.standard
+    and product.measured_by.size >= fewest_nozzles
   basis: Basis = if product.is_unsettled() {
     :odd_last_batch
-  } else if not product.is_learned or product.standard != known.standard {
+  } else if not is_well_measured {
     :unlearned_product
   } else if doubt > temperature_doubt_limit {
     :untried_temperature

@@ -108,7 +108,7 @@ test "a new product isn't learned from one sample with a mistyped bottle" {
   var records = after_one_batch()
   for at in [1, 2] { records.batches[at].product.name = "toner" }
   weigh(edit records, 25, 3, [204.0, 204.0, 294.0])
-  expect not is_trusted(records, 4)
+  expect not is_trusted(records, 4) and not history.learn(records).products["toner"].is_learned
 }
 
 test "a new product isn't learned from a nozzle whose last sample was odd" {
@@ -116,7 +116,7 @@ test "a new product isn't learned from a nozzle whose last sample was odd" {
   for at in [2, 3] { records.batches[at].product.name = "toner" }
   weigh_all(edit records, 25, nozzle => [200.1, 210.0, 244.0].get(nozzle - 1) else 204.1)
   weigh(edit records, 49, 3, [243.5, 244.0, 244.5])
-  expect not is_trusted(records, 4)
+  expect not is_trusted(records, 4) and not history.learn(records).products["toner"].is_learned
 }
 
 test "six new nozzles that have only met a new product aren't learned" {
@@ -155,9 +155,12 @@ test "a product gets a warning after twelve new nozzles have been learned on ano
   weigh_all(edit records, 25, _ => 198.0)
   expect not is_trusted(records, 1)
 
-  // One learned nozzle measures it again.
-  weigh(edit records, 49, 3, [197.5, 198.0, 198.5])
-  expect is_trusted(records, 1) and first_settings(records) == [413, 413, 413]
+  // One learned nozzle measures it again, but the count of nozzles starts afresh too.
+  for nozzle in 1..=3 {
+    weigh(edit records, 49, nozzle, [197.5, 198.0, 198.5])
+    expect history.learn(records).products["gel"].is_learned
+    expect is_trusted(records, 1) == (nozzle == 3) and first_settings(records) == [413, 413, 413]
+  }
 }
 
 test "new nozzles aren't learned against a learned one whose sample has a mistyped bottle" {
