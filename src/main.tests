@@ -494,3 +494,24 @@ test "three nozzles measure a product, and a density that's just 3% off passes" 
     expect run_command("line") == advised(expected)
   })
 }
+
+test "a density that's unlike the product's last is pointed out, for both batches" with scenarios {
+  expected = """
+    Next batch: L3, Gel, at 25 °C
+    Target: 204.00 g (200 g + 2%, density 1.31)
+    Check the density: batch L2 of this product had 1.031.
+    Nozzle  Setting   Aims at
+    {alike(1, 12, "      382  204.36 g")}
+
+    Current batch: L2, Gel, last sampled 2025-03-11 08:00
+    Target: 204.00 g (200 g + 2%, density 1.031)
+    Check the density: batch L1 of this product had 1.
+    Nozzle  Setting   Average   Off by   Normal  Advice
+    {alike(1, 12, "      485  204.20 g  +0.20 g  ±0.23 g  leave")}
+    """
+
+  with_gel_line("L1,Gel,1,25\nL2,Gel,1.031,25\nL3,Gel,1.31,25", () => {
+    append("samples.csv", round_of("11 08:00", "L2", setting: 485))
+    expect run_command("line") == advised(expected)
+  })
+}
