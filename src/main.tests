@@ -515,3 +515,50 @@ test "a density that's unlike the product's last is pointed out, for both batche
     expect run_command("line") == advised(expected)
   })
 }
+
+// Returns the five sheets, with a plant, the gel and the cream, and no other rows.
+fn gel_sheets() -> Map<Sheet, Text> {
+  var sheets = Map.of(Sheet.all, kind => (kind, "{contents_of(kind).lines()[0]}\n"))
+  sheets[:plant] += "2,999,0.1\n"
+  sheets[:products] += "Gel,200,g,0.4\nCreme,200,g,0.4\n"
+  sheets
+}
+
+// Returns the printed starts, corrections and servicing.
+fn sections_of(sheets: Map<Sheet, Text>, next: Text) -> List<Text> {
+  read = records.read(Clock.now(), kind => copy sheets[kind].bytes)
+  advise(read, next).text.split_text("\n\n").map(section => copy section)
+}
+
+test "a density is doubted just when it's over 3% from its product's nearest one above" (
+  seed: Int,
+) {
+  var rng = random.new(seed), sheets = gel_sheets()
+
+  // Several pairs of these are at the limit, or just beyond it.
+  densities = ["0.9699", "0.97", "1", "1.03", "1.0301", "1.0609", "1.31"]
+  batches = List.filled_by(6, _ => (["Gel", "gel", "Creme"][rng.below(3)], densities[rng.below(7)]))
+  for at, (product, density) in batches { sheets[:batches] += "L{at},{product},{density},25\n" }
+  (next, current) = (rng.below(6), rng.below(6))
+  sheets[:samples] += round_of("10 08:00", "L{current}", nozzles: 1 + rng.below(4))
+
+  sections = sections_of(sheets, "L{next}")
+  for section, at in [next, current] {
+    (product, density) = batches[at]
+    var expected = ""
+    for above, (other_product, other) in batches[..at] {
+      if not other_product.equals_no_case_ascii(product) { continue }
+      ratio = (density.to_float() else panic("it's a number"))
+        / (other.to_float() else panic("it's a number"))
+      is_far = (ratio - 1.0).abs() > 0.030001
+      expected = if is_far {
+        "Check the density: batch L{above} of this product had {other}."
+      } else {
+        ""
+      }
+    }
+
+    expect sections[section].count("Check the density") == if expected.is_empty() { 0 } else { 1 }
+    expect sections[section].lines()[2].starts_with(expected)
+  }
+}
