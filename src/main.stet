@@ -40,14 +40,17 @@ fn advise(plant_records: Records, next: Text?) -> Outcome {
   var sections = List<Text>(), is_out_of_reach = false
   if batch_to_start(plant_records, next) is some(batch) {
     plan = start.plan(batch, plant_records.plant, known)
-    sections.push(report.starting_settings(plan, known))
+    at = plant_records.batches.find(batch) else panic("it came from that list")
+    conflict = records.conflicting_density(plant_records.batches, at)
+    sections.push(report.starting_settings(plan, known, conflict))
     if plan.settings.any(setting => setting is none) { is_out_of_reach = true }
   } else {
     sections.push(report.no_next_batch)
   }
 
   if check.current_batch(plant_records, known) is some(current) {
-    sections.push(report.corrections(current))
+    conflict = records.conflicting_density(plant_records.batches, current.latest.batch)
+    sections.push(report.corrections(current, conflict))
     if current.statuses.any(
       status => status is :judged(verdict) and verdict.correction is :out_of_reach
     ) {

@@ -11,9 +11,10 @@ import ./units { Thousandths }
 pub const no_current_batch = "Current batch: none has been sampled.\n"
 pub const no_next_batch = "Next batch: none is planned. Add it at the end of batches.csv.\n"
 
-pub fn starting_settings(plan: Start, known: Knowledge) -> Text {
+pub fn starting_settings(plan: Start, known: Knowledge, density_conflict: Batch?) -> Text {
   batch = plan.batch
   var text = "Next batch: {title(batch)}, at {short("{batch.temperature}")} °C\n{target(plan.goal)}"
+  text += density_warning(density_conflict)
   text += match plan.basis {
     :learned => ""
     :odd_last_batch => "This product's last batch was unusual, so weigh the first bottles.\n"
@@ -42,11 +43,12 @@ fn caution(nozzle: Nozzle) -> Text {
   if nozzle.is_unsettled() { "its last sample was unusual: weigh its first bottles" } else { "" }
 }
 
-pub fn corrections(current: Check) -> Text {
+pub fn corrections(current: Check, density_conflict: Batch?) -> Text {
   goal = current.goal
   var rows: List<List<Text>> = [["Nozzle", "Setting", "Average", "Off by", "Normal", "Advice"]]
   for at, status in current.statuses { rows.push(status_row(at + 1, status, goal)) }
   "Current batch: {title(current.batch)}, last sampled {current.latest.time}\n{target(goal)}"
+    + density_warning(density_conflict)
     + unicode.format_table(rows, [:right, :right, :right, :right, :right])
 }
 
@@ -152,6 +154,12 @@ fn title(batch: Batch) -> Text {
 fn target(goal: Goal) -> Text {
   label = "{short("{goal.label.amount}")} {goal.label.unit} + {short("{goal.margin}")}%"
   "Target: {grams(goal.target())} ({label}, density {short("{goal.density}")})\n"
+}
+
+fn density_warning(conflict: Batch?) -> Text {
+  previous = conflict else return ""
+  name = printf.replace_control_chars(previous.name)
+  "Check the density: batch {name} of this product had {short("{previous.density}")}.\n"
 }
 
 fn short(number: Str) -> Text { number.without_trailing_zeros() }

@@ -86,7 +86,7 @@ fn Line.check_trusted_starts(self) -> Int {
   var trusted = 0
   for product in 0..3 {
     batch = batch_of(product, 25)
-    lines = report.starting_settings(start.plan(batch, @records.plant, known), known).lines()
+    lines = report.starting_settings(start.plan(batch, @records.plant, known), known, none).lines()
     if lines[2].ends_with("first bottles.") { continue }
     for nozzle, row in lines.last_items(12) {
       if row.ends_with("first bottles") { continue }
