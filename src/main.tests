@@ -562,3 +562,31 @@ test "a density is doubted just when it's over 3% from its product's nearest one
     expect sections[section].lines()[2].starts_with(expected)
   }
 }
+
+test "a correction from a setting that may be mistyped asks for a check" with scenarios {
+  expected = """
+    Next batch: L3, Gel, at 25 °C
+    Target: 204.00 g (200 g + 2%, density 1)
+    Nozzle  Setting   Aims at
+         1      499  204.14 g  its last sample was unusual: weigh its first bottles
+         2      500  204.14 g
+    {alike(3, 12, "      500  204.20 g")}
+
+    Current batch: L2, Gel, last sampled 2025-03-11 09:00
+    Target: 204.00 g (200 g + 2%, density 1)
+    Nozzle  Setting   Average    Off by   Normal  Advice
+         1      440  202.20 g   -1.80 g  ±0.22 g  RAISE to 444 (+4) (check that the dial was at 440)
+         2      500  202.20 g   -1.80 g  ±0.22 g  RAISE to 505 (+5)
+         3      440  179.70 g  -24.30 g  ±0.22 g  RAISE to 500 (+60), and find out why it's so short
+    {alike(4, 12, "      500  204.20 g   +0.20 g  ±0.22 g  leave")}
+    """
+
+  with_gel_line("L1,Gel,1,25\nL2,Gel,1,25\nL3,Gel,1,25", () => {
+    append("samples.csv", round_of("11 08:00", "L2"))
+    append("samples.csv", "2025-03-11 09:00,L2,1,440,25,202.1 202.2 202.3")
+    append("samples.csv", "2025-03-11 09:00,L2,2,500,25,202.1 202.2 202.3")
+    append("samples.csv", "2025-03-11 09:00,L2,3,440,25,179.6 179.7 179.8")
+    append("samples.csv", round_of("11 09:00", "L2").lines()[3..].join("\n"))
+    expect run_command("line") == advised(expected)
+  })
+}
