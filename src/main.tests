@@ -590,3 +590,56 @@ test "a correction from a setting that may be mistyped asks for a check" with sc
     expect run_command("line") == advised(expected)
   })
 }
+
+test "a correction asks for a check just when its sample calls for a setting far from the start" (
+  seed: Int,
+) {
+  var rng = random.new(seed), sheets = gel_sheets()
+
+  // On the coarsest dial one step is over 5%, and on a short one some nozzles have no start.
+  usual = [8, 30, 500][rng.below(3)]
+  dial_max = [usual, 999][rng.below(2)]
+  sheets[:plant] = sheets[:plant].replace("999", "{dial_max}")
+  sheets[:batches] += "L1,Gel,1,25\nL2,Gel,1,25\nL3,Creme,1,25\n"
+  sheets[:samples] += "{round_of("10 08:00", "L1", setting: usual)}\n"
+  sheets[:samples] += "{round_of("11 08:00", "L2", setting: usual)}\n"
+  var rows = List<Row>()
+  for nozzle in 1..=12 {
+    setting = min(dial_max, usual * (85 + rng.below(31)) / 100)
+    weight = 180_000 + 100 * rng.below(480)
+    spread = [100, 3000][rng.below(2)]
+    weights = [-spread, 0, spread].map(error => "{units.Thousandths.units(weight + error)}")
+    sheets[:samples] += "2025-03-11 09:00,L2,{nozzle},{setting},25,{weights.join(" ")}\n"
+    rows.push(Row { minute: 0, batch: 1, nozzle, setting, weight })
+  }
+
+  starts = sections_of(sheets, "L2")
+  advice = sections_of(sheets, "L3")
+  for at, line in advice[1].lines().last_items(12) {
+    row = rows[at]
+    called_for = F64(row.setting) * 204_000.0 / F64(row.weight)
+    is_far = starts[0].lines().last_items(12)[at].words().get(1)?.to_float() is some(start_setting)
+      and (called_for - start_setting).abs() > max(1.0, 0.05 * start_setting) + 1e-9
+    is_change = line.contains("RAISE") or line.contains("LOWER")
+    expect line.contains("check that") == (is_change and is_far)
+    expect line.ends_with(" (check that the dial was at {row.setting})") == (is_change and is_far)
+  }
+}
+
+test "a correction with no check stays near the true dial, whatever setting was typed" {
+  var sheets = gel_sheets()
+  typed = 5 * each(60..=140)
+  grams = each(190, 202, 207, 220)
+
+  // The dial is really at 500.
+  sheets[:batches] += "L1,Gel,1,25\nL2,Gel,1,25\n"
+  sheets[:samples] += "{round_of("10 08:00", "L1")}\n{round_of("11 08:00", "L2")}\n"
+  sheets[:samples] += "2025-03-11 09:00,L2,1,{typed},25,{grams}.0 {grams}.1 {grams}.2\n"
+  sections = sections_of(sheets, "L2")
+  line = sections[1].lines()[3]
+  if line.ends_with("(check that the dial was at {typed})") { return }
+
+  // It's within 5% of what the nozzle has needed so far, unless it's a cut that stops short.
+  setting = whole(line.words().list()[10])
+  expect setting >= 474 and (setting <= 526 or line.ends_with("and weigh again"))
+}
