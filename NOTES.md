@@ -18,9 +18,6 @@
 - **Can a service change a nozzle's bias?** It's taken to change it little. If a service mends a leak
   that made the nozzle 5% generous, its next start is 5% short, with no warning. Noting that work as
   `replaced` avoids it. The alternative is a warning after every service.
-- **Is the setting in a sample's row always right?** A correction takes it to be. If 400 is typed as
-  340 and the bottles are a little short, the advice is to raise it to 346. The alternative is to ask
-  for a check whenever a sample is far from what its setting should give.
 
 ## Rules that must always hold
 1. A recommended setting is a whole step on the dial, and never aims below the labeled amount plus

@@ -1,9 +1,10 @@
 // Judges the latest sample from each nozzle in the batch that's running.
 import ./dial { Correction, Fill, Goal }
 import ./knowledge { Knowledge }
-import ./records { Batch, Records, Sample, is_goal_of, is_in_order }
+import ./records { Batch, Plant, Records, Sample, is_goal_of, is_in_order }
 import ./running { square }
-import ./units { Amount, Grams, NozzleNumber, Thousandths, nozzle_count }
+import ./start { WildForecast }
+import ./units { Amount, Grams, NozzleNumber, Steps, Thousandths, nozzle_count }
 
 // As on a control chart, an average may stray by this many of its standard errors.
 const control_limit = 3.0
@@ -11,8 +12,17 @@ const control_limit = 3.0
 // Bottles that differ by this many times the usual scatter suggest a typo or a misfire.
 const disagreement_limit = 3.0
 
+// A sample that calls for a setting this many percent from the start may have the wrong setting.
+const setting_limit = 5
+
 // `scatter` is how far the average in `fill` could be from the target by chance.
-pub data Verdict { fill: Fill, scatter: Grams, correction: Correction, bottles_disagree: Bool }
+pub data Verdict {
+  fill: Fill,
+  scatter: Grams,
+  correction: Correction,
+  bottles_disagree: Bool,
+  is_setting_doubtful: Bool,
+}
 
 pub type Status = not_weighed | maintained_since | judged(Verdict)
 
@@ -94,18 +104,29 @@ pub fn current_batch(records: Records, known: Knowledge) -> Check? {
   batch = records.batches[latest.batch]
   goal = records.plant.goal(batch)
   product = known.products.get(batch.product.name) else panic("the batch has been learned from")
+  starts = starting_settings(batch, records.plant, known)
   statuses = List.filled_by(nozzle_count, at => {
     usual_deviation = known.nozzles[at].scatter.normal_variance(product.scatter).sqrt()
-    status_of(at + 1, latest.batch, usual_deviation, goal, records)
+    status_of(at + 1, latest.batch, usual_deviation, starts[at], goal, records)
   })
 
   Check { batch, goal, latest, statuses }
+}
+
+// Returns the setting that each nozzle would start this batch at now, if it would get one.
+fn starting_settings(batch: Batch, plant: Plant, known: Knowledge) -> List<Steps?> {
+  plan = start.plan(batch, plant, known) catch WildForecast(_) {
+    return List.filled(nozzle_count, none)
+  }
+
+  plan.settings.map(chosen => chosen?.setting)
 }
 
 fn status_of(
   nozzle: NozzleNumber,
   batch_at: Size,
   usual_deviation: F64,
+  starting_setting: Steps?,
   goal: Goal,
   records: Records,
 ) -> Status {
@@ -115,11 +136,11 @@ fn status_of(
   sample = records.samples.last_where(each => each.batch == batch_at and each.nozzle == nozzle)
     else return :not_weighed
   if records.maintenance.any(note => note.outdates(sample)) { return :maintained_since }
-  :judged(judge(sample, usual_deviation, goal))
+  :judged(judge(sample, usual_deviation, starting_setting, goal))
 }
 
 // `usual_deviation` is one bottle's standard deviation, as a share of its weight.
-fn judge(sample: Sample, usual_deviation: F64, goal: Goal) -> Verdict {
+fn judge(sample: Sample, usual_deviation: F64, starting_setting: Steps?, goal: Goal) -> Verdict {
   claim is_verdict_on(result, sample, goal)
 
   weights = sample.weights.grams
@@ -142,7 +163,18 @@ fn judge(sample: Sample, usual_deviation: F64, goal: Goal) -> Verdict {
     scatter,
     correction,
     bottles_disagree: is_excused or own > disagreement_limit * usual,
+    is_setting_doubtful: starting_setting is some(setting) and is_far_from(sample, setting, goal),
   }
+}
+
+// Whether the setting that the sample calls for is far from this one, and over a step from it.
+fn is_far_from(sample: Sample, setting: Steps, goal: Goal) -> Bool {
+  // Both settings are multiplied by the bottles' total weight, so that nothing is rounded.
+  weights = sample.weights.grams
+  one_step = i128(weights.sum().units)
+  called_for = i128(sample.setting) * goal.target().units * weights.size
+  difference = (called_for - one_step * setting).abs()
+  difference > one_step and difference * 100 > one_step * setting * setting_limit
 }
 
 fn deviation_of(weights: [Amount], mean: Grams) -> F64 {

@@ -184,3 +184,14 @@ test "two bottles that are well short are raised or weighed again, however they 
   weigh(edit records, 25, 1, [average - spread, average + spread])
   expect advice(records) != "within_scatter"
 }
+
+test "a setting is far from the start only beyond both 5% and one step, with nothing rounded" {
+  // Each sample calls for a setting that's just at the limit, and a milligram takes it past.
+  (setting, start_setting, nudge) =
+    each((525, 500, -0.001), (475, 500, 0.001), (11, 10, -0.001), (9, 10, 0.001))
+  var records = gel_records()
+  weigh(edit records, 1, 1, [204.0, 204.0, 204.0], setting)
+  weigh(edit records, 2, 1, [204.0, 204.0, 204.0 + nudge], setting)
+  goal = records.plant.goal(records.batches[0])
+  expect records.samples.map(sample => is_far_from(sample, start_setting, goal)) == [false, true]
+}

@@ -643,3 +643,15 @@ test "a correction with no check stays near the true dial, whatever setting was 
   setting = whole(line.words().list()[10])
   expect setting >= 474 and (setting <= 526 or line.ends_with("and weigh again"))
 }
+
+test "a current batch whose own start would be refused is still corrected" with scenarios {
+  with_gel_line("L1,Gel,1,25\nL2,Vat,1,25\nL3,Gel,1,25", () => {
+    write_file("line/plant.csv", contents_of(:plant).replace("999", "1000000"))
+    append("products.csv", "Vat,20000,g,1")
+    append("samples.csv", "2025-03-11 08:00,L2,1,10,25,18000")
+    expect run_command("line --next L2").exit_code == 2
+    outcome = run_command("line")
+    expect outcome.exit_code == 0 and outcome.stdout.contains("RAISE to 12 (+2)")
+    expect not outcome.stdout.contains("check that")
+  })
+}

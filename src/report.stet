@@ -73,14 +73,19 @@ fn status_row(nozzle: Int, status: Status, goal: Goal) -> List<Text> {
 }
 
 fn advice(verdict: Verdict) -> Text {
-  action: Text = match verdict.correction {
+  var text: Text = match verdict.correction {
     :within_scatter => "leave"
     :nearest_step => "leave: one step less might be short"
     :out_of_reach => out_of_reach
     :change(to) => change(to)
   }
 
-  if verdict.bottles_disagree { "{action} (the bottles disagree, so weigh again)" } else { action }
+  if verdict.bottles_disagree { text += " (the bottles disagree, so weigh again)" }
+  if verdict.is_setting_doubtful and verdict.correction is :change(_) {
+    text += " (check that the dial was at {verdict.fill.setting})"
+  }
+
+  text
 }
 
 fn change(to: dial.Recommendation) -> Text {
