@@ -655,3 +655,34 @@ test "a current batch whose own start would be refused is still corrected" with 
     expect not outcome.stdout.contains("check that")
   })
 }
+
+test "a nozzle that hasn't been weighed since a service gets a warning" with scenarios {
+  judged = "      500  204.20 g  +0.20 g  ±0.23 g  leave"
+  expected = """
+    Next batch: L3, Gel, at 25 °C
+    Target: 204.00 g (200 g + 2%, density 1)
+    Nozzle  Setting   Aims at
+    {alike(1, 4, "      500  204.20 g")}
+         5      500  204.20 g  not yet learned: weigh its first bottles
+    {alike(6, 8, "      500  204.20 g")}
+         9      500  204.20 g  serviced since it was last weighed: weigh its first bottles
+    {alike(10, 12, "      500  204.20 g")}
+
+    Current batch: L2, Gel, last sampled 2025-03-11 08:00
+    Target: 204.00 g (200 g + 2%, density 1)
+    Nozzle  Setting   Average   Off by   Normal  Advice
+    {alike(1, 4, judged)}
+         5                                       weigh again: it has been worked on since
+    {alike(6, 8, judged)}
+         9                                       weigh again: it has been worked on since
+    {alike(10, 12, judged)}
+    """
+
+  with_gel_line("L1,Gel,1,25\nL2,Gel,1,25\nL3,Gel,1,25", () => {
+    append("samples.csv", round_of("11 08:00", "L2"))
+    append("maintenance.csv", "2025-03-10 12:00,4,serviced,\n2025-03-11 08:00,9,serviced,")
+    append("maintenance.csv", "2025-03-11 09:00,5,replaced,\n2025-03-11 10:00,5,serviced,")
+    append("maintenance.csv", "2025-03-11 10:00,6,inspected,")
+    expect run_command("line") == advised(expected)
+  })
+}
