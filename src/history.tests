@@ -1,6 +1,8 @@
 import ./fixtures { gel_records, note, weigh, weigh_all }
 import ./knowledge { Nozzle }
 import ./records { Action }
+import ./report
+import ./start
 import ./units { NozzleNumber }
 
 // Two batches, in which nozzle 7 gives 3% less than the others, and scatters widely.
@@ -303,5 +305,28 @@ test "each batch counts once, however the rows are mixed" (events: Events) {
   for name, product in known.products {
     own = records.samples.filter(sample => records.batches[sample.batch].product.name == name)
     expect product.batches == Set.of(own.map(sample => sample.batch)).size
+  }
+}
+
+test "after any history, a start has a remark while its nozzle is unweighed since a service" (
+  events: Events,
+) {
+  records = records_of(events)
+  known = learn(records)
+  plan = start.plan(records.batches[0], records.plant, known)
+  for at, row in report.starting_settings(plan, known, none).lines().last_items(12) {
+    is_unweighed = records.maintenance.any(
+      work => work.nozzle == at + 1
+        and work.action == :serviced
+        and not records.samples.any(
+          sample => sample.nozzle == at + 1 and sample.time.moment > work.time.moment
+        )
+    )
+
+    // Any other remark comes first.
+    nozzle = known.nozzles[at]
+    is_plain = nozzle.is_learned and not nozzle.is_unsettled()
+    expect row.contains("serviced since") == (is_unweighed and is_plain)
+    expect row.ends_with("weigh its first bottles") == (is_unweighed or not is_plain)
   }
 }

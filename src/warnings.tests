@@ -233,3 +233,20 @@ test "a sound product has a warning just until three different nozzles have been
     expect plan.basis == if sampled.size < 3 { :unlearned_product } else { :learned }
   }
 }
+
+test "a start can be trusted after services that change the fill" {
+  var line = trained_line(each(0..200))
+  for _ in 0..3 {
+    nozzle = line.rng.below(12)
+    note(edit line.records, line.hour, nozzle + 1, :serviced)
+    line.biases[nozzle] += line.error(0.02, 0.15).ln()
+    _ = line.check_trusted_starts()
+
+    // The next samples may miss that nozzle, and may be in the same batch.
+    if line.rng.below(2) == 0 { line.begin(line.rng.below(3)) }
+    line.weigh(line.some_nozzles(4 + line.rng.below(9)))
+    _ = line.check_trusted_starts()
+  }
+
+  line.check_recovery()
+}
