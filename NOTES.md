@@ -15,9 +15,6 @@
   past date isn't either. If the latest row names an old batch, the other nozzles are judged by that
   batch's old samples, and only the heading shows it. If batches never overlap, such rows could be
   refused.
-- **Can a service change a nozzle's bias?** It's taken to change it little. If a service mends a leak
-  that made the nozzle 5% generous, its next start is 5% short, with no warning. Noting that work as
-  `replaced` avoids it. The alternative is a warning after every service.
 
 ## Rules that must always hold
 1. A recommended setting is a whole step on the dial, and never aims below the labeled amount plus
@@ -28,7 +25,8 @@
 5. Replacing a nozzle resets what was learned about that nozzle, and nothing else.
 6. A nozzle's bias, a product's flow and the temperature aren't mistaken for one another.
 7. A record that can't be right is refused with its file and line, and never silently skipped.
-8. A start never goes without a warning if fewer than three nozzles have measured its product.
+8. A start never goes without a warning if fewer than three nozzles have measured its product, or
+   its nozzle hasn't been weighed since a service.
 
 ## Other rules
 - A correction goes by the nozzle's latest sample in the current batch.

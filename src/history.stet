@@ -16,6 +16,19 @@ spec fn is_fresh_replacement(at: Int, records: Records) -> Bool {
     }
 }
 
+// Whether this note services its nozzle, which hasn't been sampled since.
+spec fn is_unweighed_service(at: Int, records: Records) -> Bool {
+  notes = records.maintenance
+  0 <= at < notes.size and notes[at].action == :serviced and every sample in records.samples {
+    sample.nozzle != notes[at].nozzle or sample.time.moment <= notes[at].time.moment
+  }
+}
+
+// Either of these puts a remark on the nozzle's start.
+spec fn is_marked(nozzle: Nozzle) -> Bool {
+  nozzle.is_serviced_since_weighed or not nozzle.is_learned
+}
+
 spec fn is_sampled_on(nozzle: Int, product_name: Text, records: Records) -> Bool {
   any sample in records.samples {
     sample.nozzle == nozzle and records.batches.get(sample.batch)?.product.name == product_name
@@ -26,6 +39,11 @@ pub fn learn(records: Records) -> Knowledge {
   // **Nothing of an old nozzle is left on a new one,** whatever came before the replacement.
   claim every at, note in records.maintenance {
     if is_fresh_replacement(at, records) { identical(result.nozzles[note.nozzle - 1], Nozzle()) }
+  }
+
+  // **A nozzle that hasn't been weighed since a service is marked for a warning.**
+  claim every at, note in records.maintenance {
+    if is_unweighed_service(at, records) { is_marked(result.nozzles[note.nozzle - 1]) }
   }
 
   // A nozzle counts as having measured a product only if it was sampled on that product.
@@ -48,7 +66,9 @@ pub fn learn(records: Records) -> Knowledge {
   var known = Knowledge()
   for rows in rows_by_batch(records.samples) {
     invariant every at, note in records.maintenance {
-      if is_fresh_replacement(at, records) { next_notes[note.nozzle - 1] <= at }
+      if is_fresh_replacement(at, records) or is_unweighed_service(at, records) {
+        next_notes[note.nozzle - 1] <= at
+      }
     }
 
     run = rows.map(row => records.samples[row])
@@ -67,6 +87,12 @@ pub fn learn(records: Records) -> Knowledge {
     invariant every at in 0..done {
       if is_fresh_replacement(at, records) {
         identical(known.nozzles[records.maintenance[at].nozzle - 1], Nozzle())
+      }
+    }
+
+    invariant every at in 0..done {
+      if is_unweighed_service(at, records) {
+        is_marked(known.nozzles[records.maintenance[at].nozzle - 1])
       }
     }
 

@@ -35,6 +35,7 @@ pub data Nozzle {
   batches: Int,
   is_learned: Bool = false,
   dispute: Dispute? = none,
+  is_serviced_since_weighed: Bool = false,
 }
 
 // Whether a batch disagreed with the estimate, and none has made it sure again since. It isn't
@@ -119,6 +120,7 @@ pub fn Knowledge.maintain(edit self, note: Maintenance) {
       and identical(after.dispute, before.dispute)
   }
 
+  claim if note.action == :serviced { @nozzles[note.nozzle - 1].is_serviced_since_weighed }
   claim if note.action == :inspected { identical(@nozzles, old @nozzles) }
 
   // **And nothing else.**
@@ -140,6 +142,7 @@ pub fn Knowledge.maintain(edit self, note: Maintenance) {
     :serviced => {
       nozzle.scatter = NozzleScatter()
       nozzle.bias = nozzle.bias.widened(serviced_bias_doubt)
+      nozzle.is_serviced_since_weighed = true
     }
     :inspected => {}
   }
@@ -278,6 +281,7 @@ fn Knowledge.enter_evidence(
     edit nozzle = @source_of(own)
     nozzle.bias = nozzle.bias.widened(bias_drift)
     nozzle.batches += 1
+    nozzle.is_serviced_since_weighed = false
     normal = nozzle.scatter.normal_variance(scatter)
     level = own.level(normal).widened(bias_wobble).widened(effect_doubt * own.mean_warmer())
     last_level = own.last_level(normal, effect_doubt).widened(line_wander)

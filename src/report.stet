@@ -40,7 +40,15 @@ pub fn starting_settings(plan: Start, known: Knowledge, density_conflict: Batch?
 
 fn caution(nozzle: Nozzle) -> Text {
   if not nozzle.is_learned { return "not yet learned: weigh its first bottles" }
-  if nozzle.is_unsettled() { "its last sample was unusual: weigh its first bottles" } else { "" }
+  if nozzle.is_unsettled() {
+    return "its last sample was unusual: weigh its first bottles"
+  }
+
+  if nozzle.is_serviced_since_weighed {
+    return "serviced since it was last weighed: weigh its first bottles"
+  }
+
+  ""
 }
 
 pub fn corrections(current: Check, density_conflict: Batch?) -> Text {
