@@ -686,3 +686,45 @@ test "a nozzle that hasn't been weighed since a service gets a warning" with sce
     expect run_command("line") == advised(expected)
   })
 }
+
+test "a row with an old batch's name doesn't bring back that batch's samples" with scenarios {
+  expected = """
+    Next batch: L3, Gel, at 25 °C
+    Target: 204.00 g (200 g + 2%, density 1)
+    Nozzle  Setting   Aims at
+         1      500  204.20 g
+         2      505  204.21 g
+    {alike(3, 12, "      500  204.20 g")}
+
+    Current batch: L1, Gel, last sampled 2025-03-11 09:00
+    Target: 204.00 g (200 g + 2%, density 1)
+    Nozzle  Setting   Average   Off by   Normal  Advice
+         1      500  204.20 g  +0.20 g  ±0.23 g  leave
+    {alike(2, 12, "                                       weigh again: another batch has run since")}
+    """
+
+  with_gel_line("L1,Gel,1,25\nL2,Gel,1,25\nL3,Gel,1,25", () => {
+    first_round = read_file("line/samples.csv") else panic("it's there")
+    write_file(
+      "line/samples.csv",
+      first_round.replace("L1,2,500,25,{on_target}", "L1,2,500,25,202.1 202.2 202.3"),
+    )
+    append("samples.csv", round_of("11 08:00", "L2").replace("L2,2,500", "L2,2,505"))
+    append("samples.csv", round_of("11 09:00", "L1", nozzles: 1))
+    expect run_command("line") == advised(expected)
+  })
+}
+
+test "a sample from before another batch doesn't cause exit code 1" with scenarios {
+  with_gel_line("L1,Gel,1,25\nL2,Gel,1,25", () => {
+    append("samples.csv", "2025-03-10 09:00,L1,2,990,25,180.0 180.1 180.2")
+    expect run_command("line").exit_code == 1
+    append("samples.csv", round_of("11 08:00", "L2", nozzles: 1))
+    append("samples.csv", round_of("11 09:00", "L1", nozzles: 1))
+    append("maintenance.csv", "2025-03-10 12:00,3,serviced,")
+    outcome = run_command("line")
+    expect outcome.exit_code == 0
+    expect outcome.stdout.count("another batch has run since") == 10
+    expect outcome.stdout.count("it has been worked on since") == 1
+  })
+}
