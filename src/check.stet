@@ -46,6 +46,12 @@ spec fn is_worked_on_since(sample: Sample, records: Records) -> Bool {
   }
 }
 
+spec fn has_other_batch_run_since(sample: Sample, records: Records) -> Bool {
+  any other in records.samples {
+    other.batch != sample.batch and other.time.moment > sample.time.moment
+  }
+}
+
 // Whether the verdict is what `dial.correct` makes of this sample's setting and average weight.
 spec fn is_verdict_on(verdict: Verdict, sample: Sample, goal: Goal) -> Bool {
   grams = sample.weights.grams
@@ -72,6 +78,7 @@ spec fn is_status_of(
     :judged(verdict) => any sample in records.samples {
       is_latest_of(sample, nozzle, batch_at, records)
         and not is_worked_on_since(sample, records)
+        and not has_other_batch_run_since(sample, records)
         and is_verdict_on(verdict, sample, goal)
     }
   }
@@ -92,8 +99,8 @@ pub fn current_batch(records: Records, known: Knowledge) -> Check? {
       and is_goal_of(current.goal, current.batch, records.plant)
   }
 
-  // **Each nozzle is judged by its own latest sample,** unless there's none or it has been worked
-  // on since.
+  // **Each nozzle is judged by its own latest sample,** unless there's none, or it has been worked
+  // on or another batch has run since.
   claim if result is some(current) {
     current.statuses.size == nozzle_count and every at, status in current.statuses {
       is_status_of(status, at + 1, current.latest.batch, current.goal, records)

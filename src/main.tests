@@ -367,9 +367,10 @@ test "the printed advice keeps the rules, in whatever order the rows are" (seed:
 
   // B0 and B2 are 200 ml of shampoo, and B1 is 50 g of cream.
   targets = [20 * densities[0], 500, 20 * densities[2]].map(label => label * (100 + margin))
-  var rows = List<Row>()
+  var rows = List<Row>(), batch = rng.below(2)
+  run_length = [2, 30][rng.below(2)]
   for minute in 0..1 + rng.below(40) {
-    batch = rng.below(2)
+    if rng.below(run_length) == 0 { batch = 1 - batch }
     weight = (targets[batch] * (960 + rng.below(80)) / 1000).round_up(10)
     setting = (if batch == 0 { 380 } else { 110 }) + rng.below(41)
     rows.push(Row { minute, batch, nozzle: 1 + rng.below(12), setting, weight })
@@ -411,7 +412,11 @@ test "the printed advice keeps the rules, in whatever order the rows are" (seed:
     words = line.words().list()
     expect whole(words[0]) == at + 1
     if rows.last_where(row => row.batch == current and row.nozzle == at + 1) is some(row) {
-      check_correction(words, row, targets[current], dial_max)
+      if rows.any(other => other.batch != current and other.minute > row.minute) {
+        expect words[1..].join(" ") == "weigh again: another batch has run since"
+      } else {
+        check_correction(words, row, targets[current], dial_max)
+      }
     } else {
       expect line.ends_with("not weighed in this batch")
     }
