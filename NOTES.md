@@ -10,11 +10,6 @@
 - **Where are the estimates kept?** Each run works them out again from the plant's records, batch by
   batch, and saves nothing. So mending a typo or adding a late note mends the estimates too, but old
   rows have to stay in the sheets.
-- **Can two batches overlap?** They're taken to be able to, as when one is paused. So a row with the
-  wrong batch's name isn't refused unless another batch has a row at that very time, and a mistyped
-  past date isn't either. If the latest row names an old batch, the other nozzles are judged by that
-  batch's old samples, and only the heading shows it. If batches never overlap, such rows could be
-  refused.
 
 ## Rules that must always hold
 1. A recommended setting is a whole step on the dial, and never aims below the labeled amount plus
@@ -27,6 +22,8 @@
 7. A record that can't be right is refused with its file and line, and never silently skipped.
 8. A start never goes without a warning if fewer than three nozzles have measured its product, or
    its nozzle hasn't been weighed since a service.
+9. I'm never told to correct a nozzle by a sample taken before another batch's sample, or before work
+   that changed that nozzle.
 
 ## Other rules
 - A correction goes by the nozzle's latest sample in the current batch.
@@ -63,6 +60,8 @@
   nozzles, or one and the product's history, agree on how the batch ran.
 - A nozzle or a product also counts as odd if its last samples in a batch are far from what was
   learned, as after a change partway through. It gets the same warning until the next batch.
+- Batches may overlap. So a row with the wrong batch's name isn't refused unless another batch has a
+  row at that very time, and a mistyped past date isn't either.
 - A batch is learned from once, with all of its samples, even if another batch's rows come between
   them. Batches are taken in the order of their middle samples.
 - A weight may have a decimal comma in any sheet, so a quoted `204,190` is one bottle and not two.

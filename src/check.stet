@@ -24,7 +24,7 @@ pub data Verdict {
   is_setting_doubtful: Bool,
 }
 
-pub type Status = not_weighed | maintained_since | judged(Verdict)
+pub type Status = not_weighed | maintained_since | other_batch_since | judged(Verdict)
 
 // `statuses` has an entry for each nozzle.
 pub data Check { batch: Batch, goal: Goal, latest: Sample, statuses: List<Status> }
@@ -74,6 +74,11 @@ spec fn is_status_of(
     }
     :maintained_since => any sample in records.samples {
       is_latest_of(sample, nozzle, batch_at, records) and is_worked_on_since(sample, records)
+    }
+    :other_batch_since => any sample in records.samples {
+      is_latest_of(sample, nozzle, batch_at, records)
+        and not is_worked_on_since(sample, records)
+        and has_other_batch_run_since(sample, records)
     }
     :judged(verdict) => any sample in records.samples {
       is_latest_of(sample, nozzle, batch_at, records)
@@ -143,6 +148,13 @@ fn status_of(
   sample = records.samples.last_where(each => each.batch == batch_at and each.nozzle == nozzle)
     else return :not_weighed
   if records.maintenance.any(note => note.outdates(sample)) { return :maintained_since }
+
+  // The dials get reset between batches.
+  if records.samples.last_where(each => each.batch != batch_at) is some(other)
+      and other.time.moment > sample.time.moment {
+    return :other_batch_since
+  }
+
   :judged(judge(sample, usual_deviation, starting_setting, goal))
 }
 

@@ -13,6 +13,7 @@ fn advice(records: Records, nozzle: NozzleNumber = 1) -> Text {
   match found.statuses[nozzle - 1] {
     :not_weighed => "not weighed"
     :maintained_since => "maintained"
+    :other_batch_since => "other batch"
     :judged(verdict) => {
       action = match verdict.correction {
         :change(to) => "{to.setting}"

@@ -64,6 +64,7 @@ fn status_row(nozzle: Int, status: Status, goal: Goal) -> List<Text> {
   match status {
     :not_weighed => ["{nozzle}", "", "", "", "", "not weighed in this batch"]
     :maintained_since => ["{nozzle}", "", "", "", "", "weigh again: it has been worked on since"]
+    :other_batch_since => ["{nozzle}", "", "", "", "", "weigh again: another batch has run since"]
     :judged(verdict) => {
       weight = verdict.fill.weight
       sign = if weight < goal.target() { "-" } else { "+" }
