@@ -733,3 +733,35 @@ test "a sample from before another batch doesn't cause exit code 1" with scenari
     expect outcome.stdout.count("it has been worked on since") == 1
   })
 }
+
+test "a one-digit hour, and an action and a unit in capitals, are accepted" with scenarios {
+  expected = """
+    Next batch: L3, Gel, at 25 °C
+    Target: 204.00 g (200 ml + 2%, density 1)
+    Nozzle  Setting   Aims at
+         1      500  204.20 g  not yet learned: weigh its first bottles
+    {alike(2, 12, "      500  204.20 g")}
+
+    Current batch: L2, Gel, last sampled 2025-03-11 08:00
+    Target: 204.00 g (200 ml + 2%, density 1)
+    Nozzle  Setting   Average   Off by   Normal  Advice
+         1                                       weigh again: it has been worked on since
+    {alike(2, 12, "      500  204.20 g  +0.20 g  ±0.23 g  leave")}
+    """
+
+  with_gel_line("L1,Gel,1,25\nL2,Gel,1,25\nL3,Gel,1,25", () => {
+    write_file("line/products.csv", "product,label,unit,ml_per_step\nGel,200,mL,0.4\n")
+    append("samples.csv", round_of("11 08:00", "L2"))
+    append("maintenance.csv", "11/03/2025 9:30,1,Replaced,")
+    expect run_command("line") == advised(expected)
+  })
+}
+
+test "an unknown action is refused with the allowed words" with scenarios {
+  with_gel_line("L1,Gel,1,25\nL2,Gel,1,25\nL3,Gel,1,25", () => {
+    append("samples.csv", round_of("11 08:00", "L2"))
+    append("maintenance.csv", "2025-03-11 09:30,1,cleaned,")
+    expect run_command("line")
+      == refused("maintenance.csv, line 2: action must be replaced, serviced or inspected")
+  })
+}
