@@ -117,3 +117,29 @@ test "samples are accepted just when they leave no doubt which batch was running
     expect read_with_second_batch(text).size == 1 + rows.size
   }
 }
+
+// Returns the word with a capital wherever `capitals` has a bit set.
+fn in_mixed_case(word: Str, capitals: u16) -> Text {
+  var mixed = ""
+  for at in 0..word.size {
+    letter = word[at..at + 1]
+    mixed += if ((capitals >> at) & 1) == 1 { letter.upper_ascii() } else { letter }
+  }
+
+  mixed
+}
+
+test "every action and every unit is read in any case" (action: Action, unit: Unit, capitals: u16) {
+  note = "2025-03-05 10:00,1,{in_mixed_case(action.name, capitals)},"
+  expect read_with(:maintenance, note).maintenance[1].action == action
+  products = concat([contents_of(:products), "Gel,100,{in_mixed_case(unit.name, capitals)},0.5"])
+  expect read_products(products)["gel"].label.unit == unit
+}
+
+test "refusing an action or a unit names every allowed word" {
+  word = each("cleaned", "oz", "replace", "m l", "1", "", " ")
+  of_action = refusal(:maintenance, "2025-03-04 10:00,1,{word},")
+  expect Action.all.all(action => of_action.contains(" {action.name}"))
+  of_unit = refusal(:products, "Gel,100,{word},0.5")
+  expect Unit.all.all(unit => of_unit.words().has(unit.name))
+}

@@ -47,3 +47,14 @@ test "a time has its year first or its day first, and always has a time of day" 
   expect PlantTime.read(written)?.text() == "2025-03-04 14:30"
   expect PlantTime.read(each("2025-03-04", "04/03/25 14:30", "03/31/2025 14:30")) is none
 }
+
+test "every hour reads the same with or without a leading zero, in both forms of time" {
+  hour = each(0..24)
+  written = "{each("2025-03-04", "04/03/2025")} {hour.zero_pad(each(1, 2))}:05{each("", ":00")}"
+  expect PlantTime.read(written)?.text() == "2025-03-04 {hour.zero_pad(2)}:05"
+}
+
+test "only the hour may have one digit" {
+  time_of_day = each("9", "930", ":30", "9:3", "9:30:0", "009:30", "-9:30", "9:60", "24:00")
+  expect PlantTime.read("2025-03-04 {time_of_day}") is none
+}
