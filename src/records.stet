@@ -33,6 +33,13 @@ pub table Action | changes_nozzle: Bool {
   inspected      | false
 }
 
+pub Action is Shown, FromText {
+  misfit = "must be replaced, serviced or inspected"
+
+  fn text(self) -> Text { @name }
+  fn read(text: Str) -> Action? { Action.from_name(text.lower_ascii()) }
+}
+
 pub data Maintenance is csv.Csv { time: PlantTime, nozzle: NozzleNumber, action: Action }
 
 // Whether the sample's bottles were filled before this work changed their nozzle. A tie counts as

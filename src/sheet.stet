@@ -66,7 +66,8 @@ pub PlantTime is FromText {
   fn read(text: Str) -> PlantTime? {
     (day, some(hour)) = text.cut(' ') else return none
     date = try (time.Date.parse(day) else parse_day_first(day))
-    PlantTime { moment: date.at(try time.TimeOfDay.parse(hour)) }
+    zero = if hour.find(':') == 1 { "0" } else { "" }
+    PlantTime { moment: date.at(try time.TimeOfDay.parse("{zero}{hour}")) }
   }
 }
 

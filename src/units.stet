@@ -19,4 +19,12 @@ pub type Density = TenThousandths where 0.1 <= it <= 5        // In grams for ea
 pub type Flow = TenThousandths where 0.0001 <= it <= 100_000  // In milliliters for each dial step.
 
 pub type Unit = ml | g
+
+pub Unit is Shown, FromText {
+  misfit = "must be ml or g"
+
+  fn text(self) -> Text { @name }
+  fn read(text: Str) -> Unit? { Unit.from_name(text.lower_ascii()) }
+}
+
 pub data Label { amount: Amount, unit: Unit }
