@@ -1,15 +1,11 @@
 # Notes
 
 ## Open questions
-- **Two of the spec's rules meet when a nozzle weighs a little under the target, but within normal
-  scatter.** It's left alone, since those bottles don't show that it's short. "Never aim below"
-  applies to every setting that the command tells someone to dial.
-- **Is the fill proportional to the dial?** It's taken to be, as on a timed or a piston filler.
-- **Is the margin a percentage of the label?** It's taken to be, and the same for every product.
-- **Does temperature affect all products alike?** The spec names one effect, so one is learned.
-- **Where are the estimates kept?** Each run works them out again from the plant's records, batch by
-  batch, and saves nothing. So mending a typo or adding a late note mends the estimates too, but old
-  rows have to stay in the sheets.
+- **Must the three nozzles that measure a product agree?** They're only counted. Say that a failed
+  nozzle, 9% heavy, is sampled alone on a new product, then two sound ones, and then the failed one
+  alone again. The sound batch is taken for the odd one, and the product starts 8% short with no
+  warning. Sampling three nozzles in a product's first batch avoids it. The alternative is to keep the
+  warning until three have agreed in one batch.
 
 ## Rules that must always hold
 1. A recommended setting is a whole step on the dial, and never aims below the labeled amount plus
@@ -26,6 +22,13 @@
    that changed that nozzle.
 
 ## Other rules
+- A nozzle that weighs a little under the target, but within normal scatter, is left alone. "Never aim
+  below" applies to every setting that the command tells someone to dial.
+- The fill is proportional to the dial.
+- The margin is one percentage of the label, the same for every product.
+- There's one temperature effect for all products, for now.
+- Nothing is saved. Each run works the estimates out again from the records, so mending a typo or
+  adding a late note mends them too.
 - A correction goes by the nozzle's latest sample in the current batch.
 - Normal scatter is three standard errors of that sample's average, and never less than one bottle's
   standard deviation. The deviation is the larger of the learned one and the sample's own, so one
@@ -48,6 +51,7 @@
 - A nozzle is listed for servicing when it has lately scattered twice as much as a typical one does
   on the same products. If all twelve wear alike, none is listed.
 - `serviced` clears a nozzle's scatter and keeps its bias. `inspected` changes nothing.
+- A nozzle's bottles from just before its replacement are taken to be sound, like any others.
 - A sample with the same time as a replacement or a service counts as before it. A nozzle's earlier
   samples are then not judged. They still count toward the product, the temperature and the other
   nozzles, even if it's sampled again in that batch. Its later samples in that batch teach about
