@@ -1,11 +1,7 @@
 # Notes
 
 ## Open questions
-- **Must the three nozzles that measure a product agree?** They're only counted. Say that a failed
-  nozzle, 9% heavy, is sampled alone on a new product, then two sound ones, and then the failed one
-  alone again. The sound batch is taken for the odd one, and the product starts 8% short with no
-  warning. Sampling three nozzles in a product's first batch avoids it. The alternative is to keep the
-  warning until three have agreed in one batch.
+None.
 
 ## Rules that must always hold
 1. A recommended setting is a whole step on the dial, and never aims below the labeled amount plus
@@ -20,13 +16,31 @@
    its nozzle hasn't been weighed since a service.
 9. I'm never told to correct a nozzle by a sample taken before another batch's sample, or before work
    that changed that nozzle.
+10. Running a batch of one product never changes another product's own temperature effect.
+11. A start never goes without a warning unless three nozzles have measured its product that warm,
+    and three that cold, to within 2 °C.
 
 ## Other rules
 - A nozzle that weighs a little under the target, but within normal scatter, is left alone. "Never aim
   below" applies to every setting that the command tells someone to dial.
 - The fill is proportional to the dial.
 - The margin is one percentage of the label, the same for every product.
-- There's one temperature effect for all products, for now.
+- The three nozzles that measure a product are only counted, and needn't agree.
+- A product has its own temperature effect once three different nozzles have each been sampled on it
+  at temperatures 1 °C or more apart. It begins from the borrowed one, is learned from that product's
+  batches and from warming or cooling within them, and compounds by the degree. Effects from -1% to
+  +3% a degree are learned. One odd batch or mistyped temperature leaves a well-known one nearly as it
+  was.
+- Until then a product, even a new one, borrows the median of the other products' own effects as they
+  now stand, or 0 if there's none. With an even count, it's halfway between the middle two percentages.
+- A start gets one warning about its product, the first of these that applies: it's new, its last
+  batch was unusual, it hasn't been measured well, or this warm, or this cold, or little is known about
+  this temperature. The last goes by the doubt in its effect, which is 1% a degree for a borrowed one.
+- Replacing or servicing nozzles, or measuring a product afresh, keeps every product's effect and the
+  temperatures at which each nozzle number has been sampled on it.
+- `--at` gives just what the next batch would get if batches.csv had that temperature for it.
+- The check of the dial compares a sample with the start at that sample's own temperature.
+- `--estimates` shows each product's effect, and either `borrowed` or its standard deviation.
 - Nothing is saved. Each run works the estimates out again from the records, so mending a typo or
   adding a late note mends them too.
 - A correction goes by the nozzle's latest sample in the current batch.
