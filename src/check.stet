@@ -1,7 +1,7 @@
 // Judges the latest sample from each nozzle in the batch that's running.
 import ./dial { Correction, Fill, Goal }
 import ./knowledge { Knowledge }
-import ./records { Batch, Plant, Records, Sample, is_goal_of, is_in_order }
+import ./records { Batch, Records, Sample, is_goal_of, is_in_order }
 import ./running { square }
 import ./start { WildForecast }
 import ./units { Amount, Grams, NozzleNumber, Steps, Thousandths, nozzle_count }
@@ -116,29 +116,27 @@ pub fn current_batch(records: Records, known: Knowledge) -> Check? {
   batch = records.batches[latest.batch]
   goal = records.plant.goal(batch)
   product = known.products.get(batch.product.name) else panic("the batch has been learned from")
-  starts = starting_settings(batch, records.plant, known)
   statuses = List.filled_by(nozzle_count, at => {
     usual_deviation = known.nozzles[at].scatter.normal_variance(product.scatter).sqrt()
-    status_of(at + 1, latest.batch, usual_deviation, starts[at], goal, records)
+    status_of(at + 1, latest.batch, usual_deviation, known, goal, records)
   })
 
   Check { batch, goal, latest, statuses }
 }
 
-// Returns the setting that each nozzle would start this batch at now, if it would get one.
-fn starting_settings(batch: Batch, plant: Plant, known: Knowledge) -> List<Steps?> {
-  plan = start.plan(batch, plant, known) catch WildForecast(_) {
-    return List.filled(nozzle_count, none)
-  }
-
-  plan.settings.map(chosen => chosen?.setting)
+// Returns the setting that the sample's nozzle would start its batch at now, if it would get one.
+// It goes by the sample's own temperature, so that a warm tank doesn't look like a wrong setting.
+fn starting_setting_for(sample: Sample, records: Records, known: Knowledge) -> Steps? {
+  batch = Batch { ..records.batches[sample.batch], temperature: sample.temperature }
+  plan = start.plan(batch, records.plant, known) catch WildForecast(_) { return none }
+  plan.settings[sample.nozzle - 1]?.setting
 }
 
 fn status_of(
   nozzle: NozzleNumber,
   batch_at: Size,
   usual_deviation: F64,
-  starting_setting: Steps?,
+  known: Knowledge,
   goal: Goal,
   records: Records,
 ) -> Status {
@@ -155,7 +153,7 @@ fn status_of(
     return :other_batch_since
   }
 
-  :judged(judge(sample, usual_deviation, starting_setting, goal))
+  :judged(judge(sample, usual_deviation, starting_setting_for(sample, records, known), goal))
 }
 
 // `usual_deviation` is one bottle's standard deviation, as a share of its weight.

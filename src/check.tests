@@ -186,6 +186,30 @@ test "two bottles that are well short are raised or weighed again, however they 
   expect advice(records) != "within_scatter"
 }
 
+test "each sample's setting is compared with the start at that sample's own temperature" {
+  // The gel gives 1% more for each degree, and the dial stays at 400 whatever the temperature.
+  var records = gel_records()
+  for hour, degrees in [20, 30] {
+    weigh_all(edit records, hour, _ => 204.0 * F64(1.01).powi(degrees - 25))
+    for edit sample in records.samples[12 * hour..] {
+      sample.temperature = units.Hundredths(degrees)
+    }
+  }
+
+  records.batches[1].temperature = each(18, 25, 33)
+  weigh_all(edit records, 25, nozzle => if nozzle <= 2 { 220.9 } else { 190.3 })
+  for edit sample in records.samples[24..] {
+    sample.temperature = if sample.nozzle <= 2 { 33 } else { 18 }
+  }
+
+  // This would be the right setting for that weight at 25 degrees.
+  records.samples[24].setting = 433
+  found = current_batch(records, history.learn(records)) else panic("there are samples")
+  for at, status in found.statuses {
+    expect status is :judged(verdict) and verdict.is_setting_doubtful == (at == 0)
+  }
+}
+
 test "a setting is far from the start only beyond both 5% and one step, with nothing rounded" {
   // Each sample calls for a setting that's just at the limit, and a milligram takes it past.
   (setting, start_setting, nudge) =
