@@ -11,16 +11,40 @@ import ./records { Batch, Records }
 import ./report
 import ./sheet { BadRecord }
 import ./start { WildForecast }
+import ./units { Celsius, Hundredths }
 
 // Advises on a twelve-nozzle filler's settings, from its records.
 data Options {
   // has plant.csv, products.csv, batches.csv, samples.csv and maintenance.csv
   folder: cli.File,
   next: Text?,      // give starting settings for this batch, in place of the next one listed
+  at: Degrees?,     // start that batch at this temperature in °C, in place of the one listed
   estimates: Bool,  // print what has been learned, in place of the advice
-} where next is none or not estimates, "--next doesn't go with --estimates"
+}
+  where at is none or not estimates, "--at doesn't go with --estimates",
+    next is none or not estimates, "--next doesn't go with --estimates"
 
-Options is cli.Cli { folder as "FOLDER", next as "--next BATCH" }
+Options is cli.Cli {
+  folder as "FOLDER", next as "--next BATCH", at as "--at DEGREES"
+}
+
+// A temperature as it's typed, with a decimal point or a decimal comma.
+data Degrees { celsius: Celsius }
+
+Degrees is Shown, FromText {
+  misfit = "must be from -20 to 150, with up to two decimals"
+
+  fn text(self) -> Text { "{@celsius}" }
+
+  fn read(text: Str) -> Degrees? {
+    number = text.replace(",", ".")
+
+    // Hundredths would also accept an exponent, and further decimals if they were zeros.
+    if not number.bytes.all(byte => byte is '0'..='9' | '.' | '-' | '+') { return none }
+    if number.cut('.') is (_, some(decimals)) and decimals.size > 2 { return none }
+    Degrees { celsius: try Celsius.of(try Hundredths.read(number)) }
+  }
+}
 
 data NoSuchBatch { name: Text }
 
@@ -33,13 +57,14 @@ fn batch_to_start(plant_records: Records, name: Text?) -> Batch? {
   ) else fail NoSuchBatch { name: wanted }
 }
 
-fn advise(plant_records: Records, next: Text?) -> Outcome {
+fn advise(plant_records: Records, next: Text?, temperature: Celsius? = none) -> Outcome {
   proved require records.is_in_order(plant_records.samples)
 
   known = history.learn(plant_records)
   var sections = List<Text>(), is_out_of_reach = false
   if batch_to_start(plant_records, next) is some(batch) {
-    plan = start.plan(batch, plant_records.plant, known)
+    as_started = Batch { ..batch, temperature: temperature else batch.temperature }
+    plan = start.plan(as_started, plant_records.plant, known)
     at = plant_records.batches.find(batch) else panic("it came from that list")
     conflict = records.conflicting_density(plant_records.batches, at)
     sections.push(report.starting_settings(plan, known, conflict))
@@ -71,7 +96,7 @@ fn run(options: Options) -> Outcome {
     return Outcome { text: report.estimates(history.learn(plant_records)), is_out_of_reach: false }
   }
 
-  advise(plant_records, options.next)
+  advise(plant_records, options.next, options.at?.celsius)
 }
 
 fn complain(exit_code: u8, message: Str) -> u8 {

@@ -765,3 +765,52 @@ test "an unknown action is refused with the allowed words" with scenarios {
       == refused("maintenance.csv, line 2: action must be replaced, serviced or inspected")
   })
 }
+
+test "--at gives what batches.csv would give with that temperature" with scenarios {
+  (typed, listed) = each(("31", "31"), ("18,25", "18.25"), ("-20", "-20"), ("150.00", "150"))
+  (next, row) = each(("", "L107,Shampoo Coco,1.031"), (" --next l106", "L106,Creme de Açaí,0.963"))
+  with_example(() => {
+    // The dial is too short for the coldest starts.
+    write_file("line/plant.csv", contents_of(:plant).replace("999", "495"))
+    outcome = run_command("line{next} --at {typed}")
+    expect outcome.stdout.lines()[0].ends_with(", at {listed} °C")
+    if typed == "-20" { expect outcome.exit_code == 1 }
+
+    batches = read_file("line/batches.csv") else panic("it's there")
+    edited =
+      batches.lines().map(line => if line.starts_with(row) { "{row},{listed}" } else { copy line })
+    write_file("line/batches.csv", edited.join("\n"))
+    expect outcome == run_command("line{next}")
+  })
+}
+
+test "--at takes every temperature in its range, with a point or a comma" (celsius: Celsius) {
+  for mark in [".", ","] {
+    for typed in ["{celsius}", "{celsius}".without_trailing_zeros()] {
+      expect Degrees.read(typed.replace(".", mark))?.celsius == celsius
+    }
+  }
+}
+
+test "--at refuses any other value, and --estimates" with scenarios {
+  arguments = each(
+    "150.01",
+    "-20,01",
+    "25.001",
+    "1,000",
+    "2,5.0",
+    "1e1",
+    "warm",
+    "",
+    "25 --estimates",
+    "25 --next B2 --estimates",
+  )
+  with_tool(() => {
+    outcome = run_command("line --at {arguments}")
+    expect outcome.exit_code == 2 and outcome.stdout == "" and outcome.stderr.contains("--at")
+  })
+}
+
+test "--at changes nothing when no batch is planned" with scenarios {
+  with_gel_line("L1,Gel,1,25", () => { expect run_command("line --at 40") == run_command("line") })
+}
