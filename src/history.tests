@@ -1,6 +1,6 @@
 import ./fixtures { gel_records, note, weigh, weigh_all }
 import ./knowledge { Nozzle }
-import ./records { Action }
+import ./records { Action, Batch }
 import ./report
 import ./start
 import ./units { NozzleNumber }
@@ -328,5 +328,29 @@ test "after any history, a start has a remark while its nozzle is unweighed sinc
     is_plain = nozzle.is_learned and not nozzle.is_unsettled()
     expect row.contains("serviced since") == (is_unweighed and is_plain)
     expect row.ends_with("weigh its first bottles") == (is_unweighed or not is_plain)
+  }
+}
+
+// Counts the different nozzles that have such a sample of the gel.
+fn nozzles_on_gel(records: Records, is_counted: fn(Sample) -> Bool) -> Size {
+  own = records.samples.filter(sample => records.batches[sample.batch].product.name == "gel")
+  Set.of(own.filter(is_counted).map(sample => sample.nozzle)).size
+}
+
+test "after any history, a start says so if few nozzles have been that warm or that cold" (
+  events: Events,
+) {
+  records = records_of(events)
+  known = learn(records)
+  for degrees in 17..=33 {
+    batch = Batch { ..records.batches[0], temperature: units.Hundredths(degrees) }
+    warm = nozzles_on_gel(records, sample => F64(sample.temperature) >= F64(degrees - 2))
+    cold = nozzles_on_gel(records, sample => F64(sample.temperature) <= F64(degrees + 2))
+    match start.plan(batch, records.plant, known).basis {
+      :untried_product | :odd_last_batch | :unlearned_product => {}
+      :untried_warmth => expect warm < 3
+      :untried_cold => expect warm >= 3 and cold < 3
+      :doubtful_effect | :learned => expect warm >= 3 and cold >= 3
+    }
   }
 }

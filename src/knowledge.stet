@@ -9,6 +9,7 @@ import ./reading { Conditions, Reading }
 import ./records { Batch, Maintenance, Sample }
 import ./running { Dispute, Estimate, consensus, median, square }
 import ./scatter { NozzleScatter, ProductScatter }
+import ./tried { Tried }
 import ./units { Amount, NozzleNumber, nozzle_count }
 
 // These are standard deviations. A drift is a lasting change from one batch to the next, and sets
@@ -60,6 +61,7 @@ pub fn Nozzle.new() -> Nozzle {
 // `flow` is the level at `temperature`, which follows the temperatures that the product was run at.
 // So it stays true when more is learned about the temperature effect. `standard` says which of the
 // line's standards it was measured by, and `measured_by` has the nozzles sampled on it since then.
+// `tried` goes back to its first batch, whatever the standard.
 pub data Product {
   flow: Estimate,
   temperature: F64,
@@ -67,6 +69,7 @@ pub data Product {
   scatter: ProductScatter,
   batches: Int,
   measured_by: Set<NozzleNumber> = Set(),
+  tried: Tried = Tried(),
   is_learned: Bool = false,
   dispute: Dispute? = none,
 }
@@ -195,6 +198,8 @@ pub fn Knowledge.learn(edit self, batch: Batch, samples: [Sample], scale_step: A
 
   var readings = reading.of_batch(samples, conditions, sample => @stint_of(sample))
   known = copy @products.get(batch.product.name)
+  var tried = copy known?.tried else Tried()
+  tried.add(samples)
   var scatter = copy known?.scatter else ProductScatter()
   scatter.learn(readings.flat_map(each => each.spreads))
   for own in readings { @source_of(own).scatter.learn(own.spreads, scatter) }
@@ -209,7 +214,7 @@ pub fn Knowledge.learn(edit self, batch: Batch, samples: [Sample], scale_step: A
   evidence = @enter_evidence(readings, scatter, first_stints)
   var product = @learn_levels(evidence, known, scatter, temperature)
   product.measured_by.extend(samples.map(sample => sample.nozzle))
-  @products[batch.product.name] = product
+  @products[batch.product.name] = Product { ..product, tried }
 }
 
 // Shares out the batch's levels among the nozzles and the product, and returns the product.

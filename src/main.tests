@@ -234,8 +234,12 @@ test "a new product and a new nozzle that have only met each other get warnings"
 
 test "a start at an untried temperature gets a warning" with scenarios {
   with_tool(() => {
-    append("batches.csv", "B4,Shampoo,1.05,35")
+    append("batches.csv", "B4,Shampoo,1.05,35\nB5,Shampoo,1.05,15\nB6,Shampoo,1.05,27")
     expect run_command("line --next B4").stdout.lines()[2]
+      == "This product hasn't been measured this warm, so weigh the first bottles."
+    expect run_command("line --next B5").stdout.lines()[2]
+      == "This product hasn't been measured this cold, so weigh the first bottles."
+    expect run_command("line --next B6").stdout.lines()[2]
       == "Little is known about this temperature, so weigh the first bottles."
   })
 }

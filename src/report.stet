@@ -20,7 +20,9 @@ pub fn starting_settings(plan: Start, known: Knowledge, density_conflict: Batch?
     :odd_last_batch => "This product's last batch was unusual, so weigh the first bottles.\n"
     :unlearned_product =>
       "This product hasn't been measured well yet, so weigh the first bottles.\n"
-    :untried_temperature => "Little is known about this temperature, so weigh the first bottles.\n"
+    :untried_warmth => "This product hasn't been measured this warm, so weigh the first bottles.\n"
+    :untried_cold => "This product hasn't been measured this cold, so weigh the first bottles.\n"
+    :doubtful_effect => "Little is known about this temperature, so weigh the first bottles.\n"
     :untried_product => "This product is new, so these are a guess. Weigh the first bottles.\n"
   }
 

@@ -17,7 +17,9 @@ pub type Basis =
   | learned
   | odd_last_batch
   | unlearned_product
-  | untried_temperature
+  | untried_warmth
+  | untried_cold
+  | doubtful_effect
   | untried_product
 
 // `settings` has an entry for each nozzle, which is none if the dial can't reach the target.
@@ -133,8 +135,12 @@ fn expected_level(batch: Batch, known: Knowledge) -> (F64, Basis) {
     :odd_last_batch
   } else if not is_well_measured {
     :unlearned_product
+  } else if product.tried.nozzles_as_warm_as(batch.temperature) < fewest_nozzles {
+    :untried_warmth
+  } else if product.tried.nozzles_as_cold_as(batch.temperature) < fewest_nozzles {
+    :untried_cold
   } else if doubt > temperature_doubt_limit {
-    :untried_temperature
+    :doubtful_effect
   } else {
     :learned
   }

@@ -56,8 +56,30 @@ test "a nozzle that can't reach the target gets no setting" {
 
 test "a temperature that nothing is known about gets a warning" {
   var records = after_one_batch()
-  records.batches[1].temperature = each(24, 26, 30)
-  expect next_start(records).basis == :untried_temperature
+  records.batches[1].temperature = each(23, 24, 26, 27)
+  expect next_start(records).basis == :doubtful_effect
+  records.batches[1].temperature = each(27.01, 30)
+  expect next_start(records).basis == :untried_warmth
+  records.batches[1].temperature = 22.99
+  expect next_start(records).basis == :untried_cold
+}
+
+test "it takes three different nozzles to try a temperature, and warmth is asked about first" {
+  var records = gel_records()
+  records.batches[0].product.name = "toner"
+  weigh_all(edit records, 1, _ => 204.0)
+  for (hour, nozzle) in [(25, 1), (25, 2), (26, 1), (49, 3), (49, 4), (50, 3)] {
+    weigh(edit records, hour, nozzle, [203.5, 204.0, 204.5])
+  }
+
+  for edit sample in records.samples[12..] {
+    sample.temperature = if sample.batch == 1 { 20 } else { 30 }
+  }
+
+  expect next_start(records).basis == :untried_warmth
+  weigh(edit records, 51, 5, [203.5, 204.0, 204.5])
+  records.samples[18].temperature = 30
+  expect next_start(records).basis == :untried_cold
 }
 
 test "the plant's guess is for 25 degrees, and follows what's known of temperature" {

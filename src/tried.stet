@@ -1,0 +1,33 @@
+// The temperatures at which a product has ever been sampled. They're kept by nozzle number, so they
+// outlast any maintenance.
+import ./records { Sample }
+import ./units { Celsius, nozzle_count }
+
+// A sample counts as having measured a temperature that's up to this far beyond its own.
+const reach: Celsius = 2
+
+// The coldest and the warmest of one nozzle's samples.
+pub data Span { coldest: Celsius, warmest: Celsius }
+
+pub type Tried { pub readonly spans: [Span?; nozzle_count] }
+
+pub fn Tried.new() -> Tried { Tried { spans: [none; nozzle_count] } }
+
+pub fn Tried.add(edit self, samples: [Sample]) {
+  for sample in samples {
+    degrees = sample.temperature
+    span = @spans[sample.nozzle - 1] else Span { coldest: degrees, warmest: degrees }
+    @spans[sample.nozzle - 1] = Span {
+      coldest: min(span.coldest, degrees),
+      warmest: max(span.warmest, degrees),
+    }
+  }
+}
+
+pub fn Tried.nozzles_as_warm_as(self, temperature: Celsius) -> Size {
+  @spans.count(each => each is some(span) and span.warmest >= temperature - reach)
+}
+
+pub fn Tried.nozzles_as_cold_as(self, temperature: Celsius) -> Size {
+  @spans.count(each => each is some(span) and span.coldest <= temperature + reach)
+}
