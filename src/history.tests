@@ -28,7 +28,7 @@ test "a replacement resets that nozzle and nothing else" {
   note(edit records, 30, replaced, :replaced)
   after = learn(records)
 
-  expect after.products == before.products and after.temperature_effect == before.temperature_effect
+  expect after.products == before.products
   for number in 1..=12 {
     expect after.nozzle(number) == if number == replaced { Nozzle() } else { before.nozzle(number) }
   }
@@ -123,11 +123,11 @@ test "what nozzles showed of the temperature is kept when they're replaced and s
   weigh_all(edit records, 1, _ => 204.0)
   weigh_all(edit records, 2, _ => 208.1)
   for edit sample in records.samples[12..] { sample.temperature = 30 }
-  before = learn(records).temperature_effect.value
+  before = learn(records).effect_of("gel").value
 
   for nozzle in 1..=12 { note(edit records, 3, nozzle, :replaced) }
   weigh_all(edit records, 4, _ => 200.0)
-  expect before > 0.003 and (learn(records).temperature_effect.value - before).abs() < 1e-5
+  expect before > 0.003 and (learn(records).effect_of("gel").value - before).abs() < 1e-5
 }
 
 // The first batch is gel at 204 g, the second is toner, and the third is gel that's 8% over.
@@ -259,7 +259,7 @@ test "after any history, a replacement resets that nozzle and nothing else" (
 
   add_note(edit records, last_hour else 0, replaced, :replaced)
   after = learn(records)
-  expect after.products == before.products and after.temperature_effect == before.temperature_effect
+  expect after.products == before.products
   for number in 1..=12 {
     expect after.nozzle(number) == if number == replaced { Nozzle() } else { before.nozzle(number) }
   }
@@ -281,7 +281,7 @@ test "after any history, what a new nozzle delivers in that same batch moves no 
   // A lone bottle says nothing about scatter, so it can't even change how the rest are weighed.
   weigh(edit records, 98, replaced, [204.0 + F64(offset)])
   after = learn(records)
-  expect after.products == before.products and after.temperature_effect == before.temperature_effect
+  expect after.products == before.products
   expect after.nozzle(replaced).batches == 1
   for number in 1..=12 {
     if number != replaced { expect after.nozzle(number) == before.nozzle(number) }
@@ -353,4 +353,21 @@ test "after any history, a start says so if few nozzles have been that warm or t
       :doubtful_effect | :learned => expect warm >= 3 and cold >= 3
     }
   }
+}
+
+test "after any history, a batch of one product leaves another's own effect as it was" (
+  events: Events,
+  offset: Offset,
+  warmth: Warmth,
+) {
+  var records = records_of(events)
+  before = learn(records).own_effect("toner")
+  records.batches.push(records.batches[0])
+  weigh_all(edit records, 96, _ => 204.0)
+  weigh_all(edit records, 97, _ => 204.0 + F64(offset))
+  for edit sample in records.samples[records.samples.size - 12..] {
+    sample.temperature = units.Hundredths(warmth)
+  }
+
+  expect learn(records).own_effect("toner") == before
 }

@@ -1,10 +1,11 @@
 // What has been learned about the line, and how each batch adds to it. The model is
 //
-//     level = product's flow + nozzle's bias + temperature effect * degrees
+//     level = product's flow + nozzle's bias + product's temperature effect * degrees
 //
 // in the logarithmic levels of reading.stet. Each term has an estimate of its own. A bias is
 // learned by comparing nozzles in the same batch, and the temperature effect by comparing a product
 // with itself, so that none of them takes the blame for another.
+import ./effect { Effect, borrowed_from }
 import ./reading { Conditions, Reading }
 import ./records { Batch, Maintenance, Sample }
 import ./running { Dispute, Estimate, consensus, median, square }
@@ -21,9 +22,7 @@ const bias_wobble = 0.001
 const flow_drift = 0.0015
 const flow_wobble = 0.005
 
-// These are the same, for each degree.
-const new_effect_doubt = 0.01
-const effect_drift = 0.00003
+// This is the same, for each degree.
 const effect_wobble = 0.001
 
 // How far the whole line may wander during a batch, for reasons other than temperature.
@@ -61,7 +60,7 @@ pub fn Nozzle.new() -> Nozzle {
 // `flow` is the level at `temperature`, which follows the temperatures that the product was run at.
 // So it stays true when more is learned about the temperature effect. `standard` says which of the
 // line's standards it was measured by, and `measured_by` has the nozzles sampled on it since then.
-// `tried` goes back to its first batch, whatever the standard.
+// `tried` and `effect` go back to its first batch, whatever the standard.
 pub data Product {
   flow: Estimate,
   temperature: F64,
@@ -70,6 +69,7 @@ pub data Product {
   batches: Int,
   measured_by: Set<NozzleNumber> = Set(),
   tried: Tried = Tried(),
+  effect: Effect = Effect(),
   is_learned: Bool = false,
   dispute: Dispute? = none,
 }
@@ -89,7 +89,6 @@ pub type Knowledge {
   pub readonly nozzles: [Nozzle; nozzle_count],
   ended_stints: [List<EndedStint>; nozzle_count],
   pub readonly products: Map<Text, Product>,
-  pub readonly temperature_effect: Estimate,
   pub readonly standard: Int = 0,  // How often a batch has set the standard for biases.
 }
 
@@ -98,11 +97,20 @@ pub fn Knowledge.new() -> Knowledge {
     nozzles: [Nozzle(); nozzle_count],
     ended_stints: [List(); nozzle_count],
     products: Map(),
-    temperature_effect: Estimate { value: 0.0, variance: square(new_effect_doubt) },
   }
 }
 
 pub fn Knowledge.nozzle(self, number: NozzleNumber) -> Nozzle { @nozzles[number - 1] }
+
+pub fn Knowledge.own_effect(self, product_name: Text) -> Estimate? {
+  (try @products.get(product_name)).effect.own()
+}
+
+// Returns the temperature effect to go by for a product, which needn't have been run.
+pub fn Knowledge.effect_of(self, product_name: Text) -> Estimate {
+  @own_effect(product_name)
+    else borrowed_from(@products.filter_map((_, other) => other.effect.own()?.value))
+}
 
 pub spec fn Knowledge.has_measured(self, number: NozzleNumber, product_name: Text) -> Bool {
   @products.get(product_name) is some(product) and product.measured_by.has(number)
@@ -174,7 +182,7 @@ data Evidence { reading: Reading, level: Estimate, last_level: Estimate, witness
 // Learns from a batch's samples, which are in order of time. Any work that was done on a nozzle
 // before one of its samples has to have been taken account of.
 pub fn Knowledge.learn(edit self, batch: Batch, samples: [Sample], scale_step: Amount) {
-  // One product's batch never changes what's known of another's flow or scatter.
+  // One product's batch never changes what's known of another's flow, scatter or own effect.
   claim every other: Text {
     other == batch.product.name or identical(@products.get(other), (old @products).get(other))
   }
@@ -189,37 +197,42 @@ pub fn Knowledge.learn(edit self, batch: Batch, samples: [Sample], scale_step: A
 
   first_stints = @first_stints(samples)
   temperature = @witnessed_temperature(samples, first_stints) else return
+  known = copy @products.get(batch.product.name)
+  var tried = copy known?.tried else Tried(), effect = copy known?.effect else Effect()
+  tried.add(samples)
+  if not effect.is_own {
+    effect.borrow(@effect_of(batch.product.name).value, becomes_own: tried.shows_effect())
+  }
+
   conditions = Conditions {
     density: batch.density,
     scale_step,
     temperature,
-    temperature_effect: @temperature_effect.value,
+    temperature_effect: effect.estimate.value,
   }
 
   var readings = reading.of_batch(samples, conditions, sample => @stint_of(sample))
-  known = copy @products.get(batch.product.name)
-  var tried = copy known?.tried else Tried()
-  tried.add(samples)
   var scatter = copy known?.scatter else ProductScatter()
   scatter.learn(readings.flat_map(each => each.spreads))
   for own in readings { @source_of(own).scatter.learn(own.spreads, scatter) }
 
   // Temperature comes first, or a nozzle that was sampled late in a warming batch would look
   // generous.
-  @temperature_effect = @temperature_effect.widened(effect_drift)
-  @learn_from_warming(readings, scatter)
-  further_effect = @temperature_effect.value - conditions.temperature_effect
+  effect.begin_batch()
+  @learn_from_warming(edit effect, readings, scatter)
+  further_effect = effect.estimate.value - conditions.temperature_effect
   for edit own in readings { own.allow_for(further_effect) }
 
-  evidence = @enter_evidence(readings, scatter, first_stints)
-  var product = @learn_levels(evidence, known, scatter, temperature)
+  evidence = @enter_evidence(readings, scatter, effect.estimate, first_stints)
+  var product = @learn_levels(edit effect, evidence, known, scatter, temperature)
   product.measured_by.extend(samples.map(sample => sample.nozzle))
-  @products[batch.product.name] = Product { ..product, tried }
+  @products[batch.product.name] = Product { ..product, tried, effect }
 }
 
 // Shares out the batch's levels among the nozzles and the product, and returns the product.
 fn Knowledge.learn_levels(
   edit self,
+  edit effect: Effect,
   evidence: [Evidence],
   known: Product?,
   scatter: ProductScatter,
@@ -230,7 +243,7 @@ fn Knowledge.learn_levels(
   }
 
   var level = consensus(evidence.filter_map(each => each.witness)) else panic("there's a sample")
-  var history = @comparable(known)?.expected(temperature, @temperature_effect)
+  var history = @comparable(known)?.expected(temperature, effect.estimate)
   var has_yardstick = @has_yardstick(evidence, history)
 
   // A vague batch sets no standard, or the next would set another that didn't match it.
@@ -242,14 +255,14 @@ fn Knowledge.learn_levels(
 
   @learn_biases(evidence, history, has_yardstick)
   var product = if @comparable(known) is some(before) {
-    @learn_flow(Product { ..before, scatter }, level, temperature, has_yardstick)
+    learn_flow(Product { ..before, scatter }, edit effect, level, temperature, has_yardstick)
   } else {
     batches = (known?.batches else 0) + 1
     Product { flow: level.widened(flow_wobble), temperature, standard: @standard, scatter, batches }
   }
 
   if product.flow.is_sure() { product.is_learned = true }
-  @dispute_late_changes(edit product, evidence, history, temperature)
+  @dispute_late_changes(edit product, evidence, history, temperature, effect.estimate)
   product
 }
 
@@ -278,9 +291,10 @@ fn Knowledge.enter_evidence(
   edit self,
   take readings: List<Reading>,
   scatter: ProductScatter,
+  effect: Estimate,
   first_stints: [Size],
 ) -> List<Evidence> {
-  effect_doubt = @temperature_effect.variance.sqrt()
+  effect_doubt = effect.variance.sqrt()
   var evidence = List<Evidence>()
   for own in take readings {
     edit nozzle = @source_of(own)
@@ -380,6 +394,7 @@ fn Knowledge.dispute_late_changes(
   evidence: [Evidence],
   history: Estimate?,
   temperature: F64,
+  effect: Estimate,
 ) {
   endings: List<Estimate?> = evidence.map(each => if each.witness is none {
     none
@@ -397,15 +412,19 @@ fn Knowledge.dispute_late_changes(
 
   if product.is_unsettled() { return }
   ending = consensus(endings.filter_map(each => each)) else panic("there's a sample")
-  restated =
-    ending.widened(flow_wobble).minus(@temperature_effect.times(temperature - product.temperature))
+  restated = ending.widened(flow_wobble).minus(effect.times(temperature - product.temperature))
   if product.flow.disputed_by(restated, none) is some(dispute) {
     (product.flow, product.dispute) = (dispute.estimate(), dispute)
   }
 }
 
 // Learns from how the fills followed the temperature during one batch.
-fn Knowledge.learn_from_warming(edit self, readings: [Reading], scatter: ProductScatter) {
+fn Knowledge.learn_from_warming(
+  self,
+  edit effect: Effect,
+  readings: [Reading],
+  scatter: ProductScatter,
+) {
   // Most nozzles have to have seen the change, or one mistyped temperature would pass for it.
   // A nozzle counts once, however many stints it had.
   ranges = readings
@@ -422,21 +441,17 @@ fn Knowledge.learn_from_warming(edit self, readings: [Reading], scatter: Product
 
   unexplained = consensus(slopes) else panic("a nozzle saw a change")
   measured = Estimate {
-    value: @temperature_effect.value + unexplained.value,
+    value: effect.estimate.value + unexplained.value,
     variance: unexplained.variance + square(effect_wobble) + square(line_wander / typical_range),
   }
 
-  if @temperature_effect.agrees_with(measured) {
-    @temperature_effect = @temperature_effect.combined(measured)
-  } else {
-    @doubt_temperature_effect()
-  }
+  if effect.estimate.agrees_with(measured) { effect.learn(measured) } else { effect.doubt() }
 }
 
 // Returns the product after a batch that had this level.
-fn Knowledge.learn_flow(
-  edit self,
+fn learn_flow(
   product: Product,
+  edit effect: Effect,
   level: Estimate,
   temperature: F64,
   has_yardstick: Bool,
@@ -444,16 +459,16 @@ fn Knowledge.learn_flow(
   flow = product.flow.widened(flow_drift)
   measured = level.widened(flow_wobble)
   warmer = temperature - product.temperature
-  restated = measured.minus(@temperature_effect.times(warmer))
+  restated = measured.minus(effect.estimate.times(warmer))
   batches = product.batches + 1
   if flow.disputed_by(restated, product.dispute) is some(dispute) {
     // It may be an odd batch, or a sign that the temperature effect is wrong.
-    @doubt_temperature_effect()
+    effect.doubt()
     return Product { ..product, flow: dispute.estimate(), batches, dispute }
   }
 
   if has_yardstick and warmer.abs() > 0.01 {
-    @temperature_effect = @temperature_effect.combined(measured.minus(flow).times(1.0 / warmer))
+    effect.learn(measured.minus(flow).times(1.0 / warmer))
   }
 
   var learned = flow.combined(measured)
@@ -468,8 +483,4 @@ fn Knowledge.learn_flow(
     batches,
     dispute: if learned.is_sure() { none } else { product.dispute },
   }
-}
-
-fn Knowledge.doubt_temperature_effect(edit self) {
-  @temperature_effect.variance = min(@temperature_effect.variance * 2.0, square(new_effect_doubt))
 }

@@ -47,7 +47,7 @@ fn Knowledge.run(edit self, product: Str, samples: [Sample]) {
 
 fn Knowledge.grams(self, product: Str, nozzle: NozzleNumber, temperature: F64 = 25.0) -> F64 {
   known = @products.get(product) else panic("it has been run")
-  400.0 * known.expected(temperature, @temperature_effect).plus(@nozzle(nozzle).bias).value.exp()
+  400.0 * known.expected(temperature, @effect_of(product)).plus(@nozzle(nozzle).bias).value.exp()
 }
 
 fn is_within(found: F64, wanted: F64, tolerance: F64) -> Bool {
@@ -72,7 +72,7 @@ test "one batch gives each nozzle's bias and the product's flow" {
   }
 
   expect is_within(knowledge.grams("gel", 1), 200.0, 0.01)
-  expect knowledge.temperature_effect.value == 0.0
+  expect knowledge.effect_of("gel").value == 0.0
 }
 
 test "a denser batch weighs more, and has the same flow" {
@@ -88,7 +88,7 @@ test "a thin product that's run on hot days isn't taken for the effect of temper
     knowledge.run("toner", all_nozzles(250.0, 32))
   }
 
-  expect knowledge.temperature_effect.value == 0.0
+  expect knowledge.effect_of("cream").value == 0.0 and knowledge.effect_of("toner").value == 0.0
 
   // What another product shows of the effect then holds for these two.
   for _ in 0..4 {
@@ -96,7 +96,7 @@ test "a thin product that's run on hot days isn't taken for the effect of temper
     knowledge.run("gel", all_nozzles(200.0, 28))
   }
 
-  expect is_within(knowledge.temperature_effect.value, 0.004, 1e-4)
+  expect is_within(knowledge.effect_of(each("gel", "cream", "toner")).value, 0.004, 1e-4)
   expect is_within(knowledge.grams("cream", 1), 150.0, 0.1)
   expect is_within(knowledge.grams("toner", 1), 250.0, 0.1)
 }
@@ -116,7 +116,7 @@ test "an odd batch is believed only when the next one agrees, and no nozzle is b
   knowledge.run("gel", all_nozzles(grams))
   expect is_within(knowledge.grams("gel", 1), grams, 0.2)
   expect is_within(knowledge.nozzle(3).bias.value, 0.02, 1e-4)
-  expect is_within(knowledge.temperature_effect.value, 0.004, 1e-4)
+  expect is_within(knowledge.effect_of("gel").value, 0.004, 1e-4)
 }
 
 test "two odd batches that disagree with each other confirm nothing" {
@@ -170,7 +170,7 @@ test "a sudden change in a nozzle is believed at once if two samples show it" {
 test "a batch that warms up as it runs shows the effect of temperature" {
   var knowledge = Knowledge()
   knowledge.run("gel", all_nozzles(200.0, 20) + all_nozzles(200.0, 25) + all_nozzles(200.0, 30))
-  expect is_within(knowledge.temperature_effect.value, 0.004, 1e-4)
+  expect is_within(knowledge.effect_of("gel").value, 0.004, 1e-4)
   expect is_within(knowledge.grams("gel", 1), 200.0, 0.02)
 }
 
@@ -178,7 +178,7 @@ test "a mistyped temperature doesn't spoil what's known" {
   var knowledge = trained(), samples = all_nozzles(200.0, 28) + all_nozzles(200.0, 28)
   samples[0].temperature = 82
   knowledge.run("gel", samples + all_nozzles(200.0, 29))
-  expect is_within(knowledge.temperature_effect.value, 0.004, 1e-4)
+  expect is_within(knowledge.effect_of("gel").value, 0.004, 1e-4)
   expect is_within(knowledge.grams("gel", 1), 200.0, 0.1)
 }
 
@@ -214,10 +214,10 @@ test "a slow drift in a product or a nozzle is followed" {
 
 test "an odd batch casts doubt on the temperature effect, and doesn't move it" {
   var knowledge = trained()
-  before = knowledge.temperature_effect
+  before = knowledge.effect_of("gel")
   knowledge.run("gel", all_nozzles(220.0, 30))
-  expect knowledge.temperature_effect.value == before.value
-  expect knowledge.temperature_effect.variance > 2.0 * before.variance
+  expect knowledge.effect_of("gel").value == before.value
+  expect knowledge.effect_of("gel").variance > 2.0 * before.variance
 }
 
 test "a product's scatter goes on being learned after its first batch" {

@@ -165,8 +165,7 @@ test "the estimates are shown, and a replacement changes one line of them" with 
     expect before.starts_with(
       "Nozzle    Bias  Scatter  Batches\n     1  +0.04%     0.9x        1\n"
     )
-    expect before.contains("\nShampoo   0.5100  25.0 °C    0.22%        1\n")
-    expect before.ends_with("\nTemperature: +0.00% for each °C, give or take 1.00%\n")
+    expect before.ends_with("\nShampoo   0.5100  25.0 °C    0.22%        1  +0.00%  borrowed\n")
 
     append("maintenance.csv", "2025-03-04 09:30,2,replaced,")
     after = run_command("line --estimates").stdout

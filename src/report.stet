@@ -126,7 +126,7 @@ pub fn servicing(known: Knowledge) -> Text {
   if lines.is_empty() { "Servicing: none is called for.\n" } else { "Servicing:\n{lines}" }
 }
 
-// Shows what has been learned about each nozzle, each product and the temperature.
+// Shows what has been learned about each nozzle and each product.
 pub fn estimates(known: Knowledge) -> Text {
   var nozzles: List<List<Text>> = [["Nozzle", "Bias", "Scatter", "Batches"]]
   for at, nozzle in known.nozzles {
@@ -134,22 +134,27 @@ pub fn estimates(known: Knowledge) -> Text {
     nozzles.push(["{at + 1}", signed_percent(nozzle.bias.value), ratio, "{nozzle.batches}"])
   }
 
-  var products: List<List<Text>> = [["Product", "ml/step", "At", "Scatter", "Batches"]]
+  var products: List<List<Text>> = [["Product", "ml/step", "At", "Scatter", "Batches", "Per °C"]]
   for name, product in known.products {
+    effect = known.effect_of(name)
     products.push([
       name,
       product.flow.value.exp().to_fixed(4),
       "{product.temperature.to_fixed(1)} °C",
       percent(product.scatter.variance().sqrt()),
       "{product.batches}",
+      signed_percent(effect.value),
+      if product.effect.is_own {
+        "give or take {percent(effect.variance.sqrt())}"
+      } else {
+        "borrowed"
+      },
     ])
   }
 
-  effect = known.temperature_effect
   [
     unicode.format_table(nozzles, [:right, :right, :right, :right]),
-    unicode.format_table(products, [:left, :right, :right, :right, :right]),
-    "Temperature: {signed_percent(effect.value)} for each °C, give or take {percent(effect.variance.sqrt())}\n",
+    unicode.format_table(products, [:left, :right, :right, :right, :right, :right]),
   ].join("\n")
 }
 

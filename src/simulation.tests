@@ -131,14 +131,21 @@ test "starts get as close as the batches' own variation allows, with few needles
   expect typical(filler.start_errors[..36]) > 0.04
   starts = filler.start_errors.last_items(12 * 15)
   expect typical(starts) < 0.006
-  expect starts.sum() > 0.0 and starts.all(error => error > -0.012)
+  expect starts.sum() > 0.0 and starts.all(error => error > -0.015)
+
+  // Until a product has had five batches, their own variation still shows in its effect.
+  expect starts.last_items(12 * 9).all(error => error > -0.012)
 
   // Corrections bring the fills closer still, and a nozzle at its best setting is left alone.
   ends = filler.end_errors.last_items(12 * 15)
   expect typical(ends) < typical(starts)
   expect filler.judgments > 100 and filler.needless_corrections * 100 <= filler.judgments
 
-  expect (history.learn(filler.records).temperature_effect.value - 0.005).abs() < 0.001
+  known = history.learn(filler.records)
+  for recipe in Recipe.all {
+    expect (known.effect_of(recipe.name).value - 0.005).abs() < 0.001
+  }
+
   expect filler.flagged().is_empty()
 }
 

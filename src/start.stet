@@ -2,6 +2,7 @@
 import ./dial { Fill, Goal, Recommendation }
 import ./knowledge { Knowledge }
 import ./records { Batch, Maintenance, Plant, Records, is_goal_of }
+import ./tried { fewest_nozzles }
 import ./units { Grams, NozzleNumber, Thousandths, nozzle_count }
 
 // The plant's guess at a product's flow is taken to be for this temperature.
@@ -9,9 +10,6 @@ pub const usual_temperature = 25.0
 
 // A forecast gets a warning if the temperature alone could put it off by this share.
 const temperature_doubt_limit = 0.005
-
-// It takes this many nozzles to outvote one that has failed.
-const fewest_nozzles = 3
 
 pub type Basis =
   | learned
@@ -40,7 +38,7 @@ pub fn next_batch(records: Records) -> Batch? {
 
 // What the estimates say that a nozzle will deliver of this batch, at the top of the dial.
 spec fn forecast(batch: Batch, plant: Plant, known: Knowledge, bias: F64) -> Grams? {
-  effect = known.temperature_effect.value
+  effect = known.effect_of(batch.product.name).value
   (flow, measured_at) = match known.products.get(batch.product.name) {
     some(product) => (product.flow.value, product.temperature)
     none => (F64(batch.product.ml_per_step).ln(), usual_temperature)
@@ -120,7 +118,7 @@ pub proof fn other_starts_stay(
 }
 
 fn expected_level(batch: Batch, known: Knowledge) -> (F64, Basis) {
-  effect = known.temperature_effect
+  effect = known.effect_of(batch.product.name)
   temperature = F64(batch.temperature)
   product = known.products.get(batch.product.name) else {
     nominal = F64(batch.product.ml_per_step).ln() + effect.value * (temperature - usual_temperature)

@@ -167,7 +167,7 @@ test "the warnings end when a whole line of new nozzles runs a product at an unt
   expect is_trusted(records, 1) and first_settings(records) == [385, 385, 385]
 
   // The new nozzles or the warmth may have made the difference, so it says nothing of the warmth.
-  expect history.learn(records).temperature_effect.value == 0.0
+  expect history.learn(records).effect_of("gel").value == 0.0
 }
 
 test "a product gets a warning after twelve new nozzles have been learned on another" {

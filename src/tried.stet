@@ -6,6 +6,12 @@ import ./units { Celsius, nozzle_count }
 // A sample counts as having measured a temperature that's up to this far beyond its own.
 const reach: Celsius = 2
 
+// A nozzle has seen the effect of temperature once two of its samples are this far apart.
+const least_span: Celsius = 1
+
+// It takes this many nozzles to outvote one that has failed.
+pub const fewest_nozzles = 3
+
 // The coldest and the warmest of one nozzle's samples.
 pub data Span { coldest: Celsius, warmest: Celsius }
 
@@ -22,6 +28,12 @@ pub fn Tried.add(edit self, samples: [Sample]) {
       warmest: max(span.warmest, degrees),
     }
   }
+}
+
+// Whether the product has been tried enough to have its own temperature effect.
+pub fn Tried.shows_effect(self) -> Bool {
+  @spans.count(each => each is some(span) and span.warmest - span.coldest >= least_span)
+    >= fewest_nozzles
 }
 
 pub fn Tried.nozzles_as_warm_as(self, temperature: Celsius) -> Size {

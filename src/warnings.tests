@@ -60,8 +60,8 @@ fn Line.weigh(edit self, nozzles: [Size]) {
   }
 }
 
-fn Line.run_in_full(edit self, product: Size) {
-  @begin(product)
+fn Line.run_in_full(edit self, product: Size, temperature: Int = 25) {
+  @begin(product, temperature)
   @weigh(@some_nozzles(12))
 }
 
@@ -104,6 +104,20 @@ fn Line.check_trusted_starts(self) -> Int {
 // Warning about everything would pass that check, so the warnings also have to end.
 fn Line.check_recovery(edit self) {
   for batch in 0..9 { @run_in_full(batch % 3) }
+
+  // A borrowed effect stays in doubt by 1% a degree, which is too much at over half a degree from
+  // the product's earlier batches. A full batch at another temperature gives it its own.
+  known = history.learn(@records)
+  doubtful = products.filter(name => {
+    known.own_effect(name) is none and (known.products[name].temperature - 25.0).abs() > 0.5
+  })
+
+  expect @check_trusted_starts() == 36 - 12 * doubtful.size
+  if doubtful.is_empty() { return }
+  for product, name in products {
+    if doubtful.has(name) { @run_in_full(product, temperature: 28) }
+  }
+
   expect @check_trusted_starts() == 36
 }
 

@@ -35,7 +35,7 @@ expect_text out 'RAISE to 471 (+4)'
 expect_text out 'LOWER to 465 (-4)'
 expect_text out 'Nozzle 9 scatters 2.3 times'
 expect_exit 0 "$PROGRAM" "$example" --estimates
-expect_text out 'Temperature: +0.40% for each °C'
+expect_text out '3  +0.37%  give or take 0.12%'
 
 # Advice that couldn't be written mustn't pass for advice that was given.
 if [ -w /dev/full ]; then

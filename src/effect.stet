@@ -1,0 +1,47 @@
+// How much each degree adds to one product's level. Levels are logarithms, so it compounds.
+import ./running { Estimate, median, square }
+
+// These are standard deviations, for each degree. The drift is from one batch to the next.
+const borrowed_doubt = 0.01
+const drift = 0.00003
+
+// Any effect from -1% to +3% a degree has to be learned.
+const least_expected = F64(0.99).ln()
+const most_expected = F64(1.03).ln()
+
+// Returns the median of other products' own effects. It's taken of the factors, so that halfway
+// between two is halfway between their percentages.
+pub fn borrowed_from(effects: [F64]) -> Estimate {
+  factor = median(effects.map(effect => effect.exp())) else 1.0
+  Estimate { value: factor.ln(), variance: square(borrowed_doubt) }
+}
+
+// Until `is_own`, `estimate` only serves the batch that's being learned from.
+pub type Effect { pub readonly estimate: Estimate, pub readonly is_own: Bool = false }
+
+pub fn Effect.new() -> Effect { Effect { estimate: guess(0.0) } }
+
+pub fn Effect.own(self) -> Estimate? {
+  if @is_own { @estimate } else { none }
+}
+
+// Has enough doubt that no effect in the expected range would be taken for an odd batch.
+fn guess(value: F64) -> Estimate {
+  furthest = max(value - least_expected, most_expected - value)
+  Estimate { value, variance: square(max(borrowed_doubt, furthest / 3.0)) }
+}
+
+// Begins from what's borrowed now. If it's to be the product's own, it never looks at others again.
+pub fn Effect.borrow(edit self, borrowed: F64, becomes_own: Bool) {
+  (@estimate, @is_own) = (guess(borrowed), becomes_own)
+}
+
+pub fn Effect.begin_batch(edit self) { @estimate = @estimate.widened(drift) }
+
+pub fn Effect.learn(edit self, measured: Estimate) { @estimate = @estimate.combined(measured) }
+
+// Answers a measurement that's far from what was expected. It may be odd, or the effect may be
+// wrong.
+pub fn Effect.doubt(edit self) {
+  @estimate.variance = min(@estimate.variance * 2.0, guess(@estimate.value).variance)
+}

@@ -1,0 +1,158 @@
+// These tests run products whose true effects are known, with no variation between batches.
+import ./fixtures { gel_records, note, weigh }
+import ./history
+import ./records { Records }
+import ./start
+import ./units { Celsius }
+
+// A made-up product, which gives `grams` at 25 degrees and `percent` more for each degree.
+data Liquid { name: Text, percent: F64, grams: F64 = 204.0 }
+
+fn cream(percent: F64 = 1.2) -> Liquid { Liquid { name: "cream", percent } }
+fn toner(percent: F64 = 0.0) -> Liquid { Liquid { name: "toner", percent } }
+
+fn Liquid.grams_at(self, temperature: Celsius) -> F64 {
+  @grams * (1.0 + @percent / 100.0).pow(F64(temperature) - 25.0)
+}
+
+type Line { records: Records = Records { ..gel_records(), batches: [] } }
+
+// Runs a batch, in which these nozzles are sampled at each of these temperatures in turn.
+fn Line.run(edit self, liquid: Liquid, temperatures: [Celsius], first: Int = 1, last: Int = 12) {
+  var batch = gel_records().batches[0]
+  batch.product.name = liquid.name
+  hour = 24 * @records.batches.size
+  @records.batches.push(batch)
+  for round, temperature in temperatures {
+    for nozzle in first..=last {
+      grams = [0.998, 1.0, 1.002].map(share => share * liquid.grams_at(temperature))
+      weigh(edit @records, hour + round, nozzle, grams)
+      @records.samples[@records.samples.size - 1].temperature = temperature
+    }
+  }
+}
+
+// Runs batches at 20 and at 30 degrees by turns.
+fn Line.train(edit self, liquid: Liquid, batches: Int = 6) {
+  for batch in 0..batches {
+    @run(liquid, [if batch % 2 == 0 { 20 } else { 30 }])
+  }
+}
+
+fn Line.own(self, liquid: Liquid) -> Estimate? { history.learn(@records).own_effect(liquid.name) }
+
+fn Line.percent(self, name: Text) -> F64 {
+  100.0 * (history.learn(@records).effect_of(name).value.exp() - 1.0)
+}
+
+// Returns how many percent the effect that's used is from the true one.
+fn Line.error(self, liquid: Liquid) -> F64 { (@percent(liquid.name) - liquid.percent).abs() }
+
+fn Line.plan(self, liquid: Liquid, temperature: Celsius) -> start.Start {
+  var batch = copy gel_records().batches[0]
+  (batch.product.name, batch.temperature) = (liquid.name, temperature)
+  start.plan(batch, @records.plant, history.learn(@records))
+}
+
+// Returns how many percent the forecast for nozzle 1 is from what it would really deliver.
+fn Line.forecast_error(self, liquid: Liquid, temperature: Celsius) -> F64 {
+  fill = @plan(liquid, temperature).settings[0]?.fill else panic("the dial is long enough")
+  100.0 * (F64(fill.weight) * 400.0 / F64(fill.setting) / liquid.grams_at(temperature) - 1.0).abs()
+}
+
+test "a product has its own effect once three nozzles have each been sampled a degree apart" {
+  var line = Line {}
+  nozzles = each(2, 3)
+  warmer: Celsius = each(25.99, 26)
+  if each(true, false) {
+    line.run(cream(), [25, warmer], last: nozzles)
+  } else {
+    line.run(cream(), [warmer])
+    line.run(cream(), [25], last: nozzles)
+  }
+
+  expect (line.own(cream()) is not none) == (nozzles == 3 and warmer == 26)
+}
+
+test "different nozzles at different temperatures leave a product borrowing" {
+  var line = Line {}
+  line.train(toner(0.3))
+  line.run(cream(), [20], last: 7)
+  line.run(cream(), [30], first: 6)
+  expect line.own(cream()) is none
+  expect (line.percent("cream") - line.percent("toner")).abs() < 1e-9
+}
+
+test "any effect from -1% to +3% is learned, whatever was borrowed" {
+  var line = Line {}
+  line.train(toner(each(-1.0, 0.0, 3.0)))
+  liquid = cream(each(-1.0, 0.0, 1.2, 3.0))
+  match each(0..3) {
+    0 => line.train(liquid, batches: 2)
+    1 => line.run(liquid, [20, 25, 30])
+    else => line.run(liquid, [30, 25, 20])
+  }
+
+  expect line.error(liquid) < 0.05
+  for temperature in [20, 30] {
+    expect line.forecast_error(liquid, units.Hundredths(temperature)) < 0.25
+  }
+
+  expect line.plan(liquid, 25).basis == :learned
+}
+
+test "an own effect begins from what's borrowed at that time" {
+  var line = Line {}
+  line.run(cream(2.0), [25])
+  line.train(toner(2.0))
+  line.run(cream(2.0), [26])
+  expect line.own(cream()) is not none and line.error(cream(2.0)) < 0.01
+}
+
+test "a product borrows the median of the others' own effects as they now stand" {
+  var line = Line {}
+  line.run(cream(), [25])
+
+  // This one borrows too, so it doesn't count.
+  line.run(toner(), [25])
+  expect line.percent("cream") == 0.0
+
+  var owned = List<F64>()
+  for at, percent in [3.0, -1.0, 0.2, 0.8] {
+    line.train(Liquid { name: "other {at}", percent })
+    owned.push(line.percent("other {at}"))
+    owned.sort_by(each => each)
+    halfway = (owned[at / 2] + owned[(at + 1) / 2]) / 2.0
+    for name in ["cream", "new"] { expect (line.percent(name) - halfway).abs() < 1e-9 }
+  }
+
+  expect line.forecast_error(cream(0.5), 30) < 0.05
+}
+
+test "a borrowed effect is in doubt by 1% a degree, however well the others are known" {
+  var line = Line {}
+  line.train(toner(each(-1.0, 0.5, 3.0)))
+  line.run(cream(), [25])
+  expect line.plan(cream(), each(24.5, 25.5)).basis == :learned
+  expect line.plan(cream(), each(24.49, 25.51)).basis == :doubtful_effect
+}
+
+test "twelve new nozzles keep a product's effect and its tried temperatures, even measured afresh" {
+  var line = Line {}
+  line.train(cream())
+  before = line.own(cream())
+  for nozzle in 1..=12 { note(edit line.records, 24 * 5 + 1, nozzle, :replaced) }
+  expect line.own(cream()) == before
+
+  // The new nozzles give 4% more, and set a new standard on a new product.
+  line.run(Liquid { ..toner(), grams: 212.0 }, [25])
+  expect line.own(cream()) == before and line.plan(cream(), 25).basis == :unlearned_product
+
+  generous = Liquid { ..cream(), grams: 212.0 }
+  line.run(generous, [25])
+  expect line.own(cream())?.value == before?.value
+  for temperature in [18, 32] {
+    expect line.plan(cream(), units.Hundredths(temperature)).basis == :learned
+    expect line.forecast_error(generous, units.Hundredths(temperature)) < 0.05
+  }
+}
