@@ -4,6 +4,11 @@ import ./running { Estimate, median, square }
 // These are standard deviations, for each degree. The drift is from one batch to the next.
 const borrowed_doubt = 0.01
 const drift = 0.00003
+const well_known_doubt = 0.002
+
+// A measurement moves a well-known effect by at most this many of its standard deviations. A batch
+// makes two: one from its warming, and one from its level.
+const furthest_move = 0.5
 
 // Any effect from -1% to +3% a degree has to be learned.
 const least_expected = F64(0.99).ln()
@@ -38,7 +43,19 @@ pub fn Effect.borrow(edit self, borrowed: F64, becomes_own: Bool) {
 
 pub fn Effect.begin_batch(edit self) { @estimate = @estimate.widened(drift) }
 
-pub fn Effect.learn(edit self, measured: Estimate) { @estimate = @estimate.combined(measured) }
+fn is_well_known(effect: Estimate) -> Bool { effect.variance <= square(well_known_doubt) }
+
+// Returns how much to widen a measurement, to keep it within `furthest_move`. A mistyped
+// temperature is far from the others, and would outweigh them all.
+pub fn Effect.distrust_of(self, measured: Estimate) -> F64 {
+  if not is_well_known(@estimate) { return 0.0 }
+  least_total = (measured.value - @estimate.value).abs() * @estimate.variance.sqrt() / furthest_move
+  max(least_total - @estimate.variance - measured.variance, 0.0).sqrt()
+}
+
+pub fn Effect.learn(edit self, measured: Estimate) {
+  @estimate = @estimate.combined(measured.widened(@distrust_of(measured)))
+}
 
 // Answers a measurement that's far from what was expected. It may be odd, or the effect may be
 // wrong.

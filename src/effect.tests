@@ -156,3 +156,37 @@ test "twelve new nozzles keep a product's effect and its tried temperatures, eve
     expect line.forecast_error(generous, units.Hundredths(temperature)) < 0.05
   }
 }
+
+// Checks that the effect is nearly as it was, and that ordinary batches then put the starts right.
+fn Line.check_unharmed(edit self, liquid: Liquid) {
+  expect @error(liquid) < 0.05
+  @train(liquid, batches: 2)
+  expect @error(liquid) < 0.05
+  expect @forecast_error(liquid, 20) < 0.6 and @forecast_error(liquid, 30) < 0.6
+}
+
+test "one odd batch leaves a well-known effect nearly as it was" {
+  var line = Line {}
+  liquid = cream(each(-1.0, 0.0, 1.2, 3.0))
+  line.train(liquid)
+  odd = Liquid { ..liquid, grams: 204.0 + F64(each(-30, -8, -6, -4, 4, 5, 6, 8, 30)) }
+  line.run(odd, [each(15, 20, 25, 30, 34, 45)])
+  line.check_unharmed(liquid)
+}
+
+test "one mistyped temperature leaves a well-known effect nearly as it was" {
+  // The smaller the effect, the better a typo passes for the truth.
+  var line = Line {}
+  liquid = cream(each(-1.0, 0.0, 0.1, 0.15, 0.2, 0.3, 0.45, 1.2, 3.0))
+  line.train(liquid)
+
+  // It's in one row, in one round of two, or in the whole batch, which may have just one nozzle.
+  (nozzles, rows) = each((12, 1), (12, 12), (12, 24), (1, 1), (1, 2))
+  line.run(liquid, [28, 28], last: nozzles)
+  typed: Celsius = each(2.8, 18, 38, 82, 128)
+  for edit sample in line.records.samples[line.records.samples.size - rows..] {
+    sample.temperature = typed
+  }
+
+  line.check_unharmed(liquid)
+}

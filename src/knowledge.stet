@@ -457,7 +457,7 @@ fn learn_flow(
   has_yardstick: Bool,
 ) -> Product {
   flow = product.flow.widened(flow_drift)
-  measured = level.widened(flow_wobble)
+  var measured = level.widened(flow_wobble)
   warmer = temperature - product.temperature
   restated = measured.minus(effect.estimate.times(warmer))
   batches = product.batches + 1
@@ -468,7 +468,10 @@ fn learn_flow(
   }
 
   if has_yardstick and warmer.abs() > 0.01 {
-    effect.learn(measured.minus(flow).times(1.0 / warmer))
+    // What the effect isn't allowed to take up mustn't go into the flow instead.
+    slope = measured.minus(flow).times(1.0 / warmer)
+    measured = measured.widened(effect.distrust_of(slope) * warmer)
+    effect.learn(slope)
   }
 
   var learned = flow.combined(measured)
