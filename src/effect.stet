@@ -21,8 +21,13 @@ pub fn borrowed_from(effects: [F64]) -> Estimate {
   Estimate { value: factor.ln(), variance: square(borrowed_doubt) }
 }
 
-// Until `is_own`, `estimate` only serves the batch that's being learned from.
-pub type Effect { pub readonly estimate: Estimate, pub readonly is_own: Bool = false }
+// Until `is_own`, `estimate` only serves the batch that's being learned from, and what the batches
+// measure is saved up in `early`.
+pub type Effect {
+  pub readonly estimate: Estimate,
+  pub readonly is_own: Bool = false,
+  early: Estimate? = none,
+}
 
 pub fn Effect.new() -> Effect { Effect { estimate: guess(0.0) } }
 
@@ -54,6 +59,7 @@ pub fn Effect.distrust_of(self, measured: Estimate) -> F64 {
 }
 
 pub fn Effect.learn(edit self, measured: Estimate) {
+  if not @is_own { @early = @early?.combined(measured) else measured }
   @estimate = @estimate.combined(measured.widened(@distrust_of(measured)))
 }
 
@@ -61,4 +67,10 @@ pub fn Effect.learn(edit self, measured: Estimate) {
 // wrong.
 pub fn Effect.doubt(edit self) {
   @estimate.variance = min(@estimate.variance * 2.0, guess(@estimate.value).variance)
+}
+
+pub fn Effect.end_batch(edit self) {
+  // The early measurements rest on few nozzles, so the batch that made it its own can overrule
+  // them.
+  if @is_own and @early.take() is some(early) and @estimate.agrees_with(early) { @learn(early) }
 }

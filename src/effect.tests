@@ -190,3 +190,21 @@ test "one mistyped temperature leaves a well-known effect nearly as it was" {
 
   line.check_unharmed(liquid)
 }
+
+test "batches from before a product had its own effect count toward it" {
+  var line = Line {}
+  line.train(toner())
+  line.run(cream(), [20], last: 6)
+  line.run(cream(), [30], first: 7)
+  line.run(cream(), [25])
+  expect line.error(cream()) < 0.02
+}
+
+test "a lone nozzle's mistyped temperature is overruled when a product gets its own effect" {
+  var line = Line {}
+  line.train(toner())
+  line.run(cream(), [25, 25], last: 1)
+  line.records.samples[line.records.samples.size - 1].temperature = 52
+  line.run(cream(), [20, 30])
+  expect line.error(cream()) < 0.05
+}

@@ -225,6 +225,7 @@ pub fn Knowledge.learn(edit self, batch: Batch, samples: [Sample], scale_step: A
 
   evidence = @enter_evidence(readings, scatter, effect.estimate, first_stints)
   var product = @learn_levels(edit effect, evidence, known, scatter, temperature)
+  effect.end_batch()
   product.measured_by.extend(samples.map(sample => sample.nozzle))
   @products[batch.product.name] = Product { ..product, tried, effect }
 }
