@@ -4,11 +4,14 @@ import ./running { Estimate, median, square }
 // These are standard deviations, for each degree. The drift is from one batch to the next.
 const borrowed_doubt = 0.01
 const drift = 0.00003
-const well_known_doubt = 0.002
+const sharp_limit = 0.002
 
 // A measurement moves a well-known effect by at most this many of its standard deviations. A batch
 // makes two: one from its warming, and one from its level.
 const furthest_move = 0.5
+
+// A measurement misses if it's this many standard deviations from the effect.
+const miss_limit = 3.0
 
 // Any effect from -1% to +3% a degree has to be learned.
 const least_expected = F64(0.99).ln()
@@ -22,11 +25,14 @@ pub fn borrowed_from(effects: [F64]) -> Estimate {
 }
 
 // Until `is_own`, `estimate` only serves the batch that's being learned from, and what the batches
-// measure is saved up in `early`.
+// measure is saved up in `early`. `miss` is how far off this batch's last sharp measurement was, or
+// 0 if it was near, and `earlier_miss` is the same for the latest batch before it that had one.
 pub type Effect {
   pub readonly estimate: Estimate,
   pub readonly is_own: Bool = false,
   early: Estimate? = none,
+  miss: F64? = none,
+  earlier_miss: F64 = 0.0,
 }
 
 pub fn Effect.new() -> Effect { Effect { estimate: guess(0.0) } }
@@ -48,29 +54,57 @@ pub fn Effect.borrow(edit self, borrowed: F64, becomes_own: Bool) {
 
 pub fn Effect.begin_batch(edit self) { @estimate = @estimate.widened(drift) }
 
-fn is_well_known(effect: Estimate) -> Bool { effect.variance <= square(well_known_doubt) }
+// An effect that's sharp counts as well known, and only a sharp measurement can show it to be
+// wrong.
+fn is_sharp(effect: Estimate) -> Bool { effect.variance <= square(sharp_limit) }
+
+// Whether the effect would move less than this measurement calls for.
+pub fn Effect.holds_back_from(self, measured: Estimate) -> Bool { @distrust_of(measured) > 0.0 }
 
 // Returns how much to widen a measurement, to keep it within `furthest_move`. A mistyped
 // temperature is far from the others, and would outweigh them all.
-pub fn Effect.distrust_of(self, measured: Estimate) -> F64 {
-  if not is_well_known(@estimate) { return 0.0 }
+fn Effect.distrust_of(self, measured: Estimate) -> F64 {
+  if not is_sharp(@estimate) { return 0.0 }
   least_total = (measured.value - @estimate.value).abs() * @estimate.variance.sqrt() / furthest_move
   max(least_total - @estimate.variance - measured.variance, 0.0).sqrt()
 }
 
 pub fn Effect.learn(edit self, measured: Estimate) {
+  @note_miss(measured)
   if not @is_own { @early = @early?.combined(measured) else measured }
+  @combine(measured)
+}
+
+fn Effect.combine(edit self, measured: Estimate) {
   @estimate = @estimate.combined(measured.widened(@distrust_of(measured)))
 }
 
 // Answers a measurement that's far from what was expected. It may be odd, or the effect may be
 // wrong.
-pub fn Effect.doubt(edit self) {
-  @estimate.variance = min(@estimate.variance * 2.0, guess(@estimate.value).variance)
+pub fn Effect.doubt(edit self, measured: Estimate?) {
+  if measured is some(odd) { @note_miss(odd) }
+  @raise_variance(@estimate.variance * 2.0)
+}
+
+fn Effect.raise_variance(edit self, variance: F64) {
+  @estimate.variance = min(max(@estimate.variance, variance), guess(@estimate.value).variance)
+}
+
+fn Effect.note_miss(edit self, measured: Estimate) {
+  if not is_sharp(measured) { return }
+  gap = measured.minus(@estimate)
+  @miss = if square(gap.value) > square(miss_limit) * gap.variance { gap.value } else { 0.0 }
 }
 
 pub fn Effect.end_batch(edit self) {
+  // Two batches that miss the same way suggest that the effect came from an odd one. It keeps its
+  // value, but becomes so unsure that the next batches settle the matter.
+  if @miss.take() is some(miss) {
+    if miss * @earlier_miss > 0.0 { @raise_variance(square(miss)) }
+    @earlier_miss = miss
+  }
+
   // The early measurements rest on few nozzles, so the batch that made it its own can overrule
   // them.
-  if @is_own and @early.take() is some(early) and @estimate.agrees_with(early) { @learn(early) }
+  if @is_own and @early.take() is some(early) and @estimate.agrees_with(early) { @combine(early) }
 }

@@ -208,3 +208,41 @@ test "a lone nozzle's mistyped temperature is overruled when a product gets its 
   line.run(cream(), [20, 30])
   expect line.error(cream()) < 0.05
 }
+
+test "an effect that was learned from an odd batch is put right by the next few" {
+  var line = Line {}
+  line.run(cream(), [20])
+  line.run(Liquid { ..cream(), grams: each(170.0, 196.0, 212.0, 220.0) }, [30])
+  expect line.error(cream()) > 0.3
+
+  line.train(cream(), batches: 6)
+  expect line.error(cream()) < 0.1
+}
+
+test "two odd batches with ordinary ones between them leave an effect well known" {
+  var line = Line {}
+  line.train(cream())
+  for _ in 0..2 {
+    line.run(Liquid { ..cream(), grams: 220.0 }, [30])
+    expect line.error(cream()) < 0.01
+    expect line.own(cream()) is some(effect) and is_sharp(effect)
+    line.train(cream(), batches: 2)
+  }
+}
+
+test "a lasting change in a product's flow isn't put down to its effect" {
+  var line = Line {}
+  line.train(cream())
+  changed = Liquid { ..cream(), grams: each(190.0, 200.0, 208.0, 220.0) }
+  line.train(changed, batches: 8)
+  expect line.error(changed) < 0.05
+  expect line.forecast_error(changed, 20) < 0.5 and line.forecast_error(changed, 30) < 0.5
+}
+
+test "a small change in a product's flow is still followed while its effect holds back" {
+  var line = Line {}
+  line.train(cream())
+  changed = Liquid { ..cream(), grams: each(200.0, 208.0) }
+  for _ in 0..3 { line.run(changed, [30]) }
+  expect line.forecast_error(changed, 30) < 0.8 and line.forecast_error(changed, 20) < 1.5
+}

@@ -446,7 +446,11 @@ fn Knowledge.learn_from_warming(
     variance: unexplained.variance + square(effect_wobble) + square(line_wander / typical_range),
   }
 
-  if effect.estimate.agrees_with(measured) { effect.learn(measured) } else { effect.doubt() }
+  if effect.estimate.agrees_with(measured) {
+    effect.learn(measured)
+  } else {
+    effect.doubt(measured)
+  }
 }
 
 // Returns the product after a batch that had this level.
@@ -461,17 +465,24 @@ fn learn_flow(
   var measured = level.widened(flow_wobble)
   warmer = temperature - product.temperature
   restated = measured.minus(effect.estimate.times(warmer))
+  shows_effect = has_yardstick and warmer.abs() > 0.01
   batches = product.batches + 1
   if flow.disputed_by(restated, product.dispute) is some(dispute) {
     // It may be an odd batch, or a sign that the temperature effect is wrong.
-    effect.doubt()
+    effect.doubt(
+      if shows_effect { measured.minus(dispute.settled).times(1.0 / warmer) } else { none }
+    )
     return Product { ..product, flow: dispute.estimate(), batches, dispute }
   }
 
-  if has_yardstick and warmer.abs() > 0.01 {
-    // What the effect isn't allowed to take up mustn't go into the flow instead.
+  if shows_effect {
+    // If the effect holds back, the batch is no surer than the effect that restates it. Otherwise
+    // all that a mistyped temperature leaves unexplained would go into the flow.
     slope = measured.minus(flow).times(1.0 / warmer)
-    measured = measured.widened(effect.distrust_of(slope) * warmer)
+    if effect.holds_back_from(slope) {
+      measured = measured.widened(effect.estimate.variance.sqrt() * warmer)
+    }
+
     effect.learn(slope)
   }
 

@@ -130,11 +130,12 @@ test "starts get as close as the batches' own variation allows, with few needles
   // known.
   expect typical(filler.start_errors[..36]) > 0.04
   starts = filler.start_errors.last_items(12 * 15)
-  expect typical(starts) < 0.006
+  expect typical(starts) < 0.0065
   expect starts.sum() > 0.0 and starts.all(error => error > -0.015)
 
   // Until a product has had five batches, their own variation still shows in its effect.
-  expect starts.last_items(12 * 9).all(error => error > -0.012)
+  later = starts.last_items(12 * 9)
+  expect typical(later) < 0.006 and later.all(error => error > -0.012)
 
   // Corrections bring the fills closer still, and a nozzle at its best setting is left alone.
   ends = filler.end_errors.last_items(12 * 15)
