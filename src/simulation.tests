@@ -22,6 +22,8 @@ type Filler {
   looseness: List<F64>,          // How many times the product's scatter each nozzle has.
   start_errors: List<F64> = [],  // How far each true starting fill was from its target, as a share.
   end_errors: List<F64> = [],
+  effects: List<F64> = [0.005, 0.005, 0.005],  // What a degree adds to each recipe, as a share.
+  coldest: Int = 19,
   bottles: Size = 3,
   judgments: Int = 0,
   needless_corrections: Int = 0,
@@ -48,7 +50,7 @@ fn Filler.plan_batch(edit self, recipe: Recipe) -> Batch {
       ml_per_step: TenThousandths.from_float(recipe.flow * 1.05, :up) else panic("it's a flow"),
     },
     density: TenThousandths.from_float(density, :half_even) else panic("it's a density"),
-    temperature: units.Hundredths(@rng.between(19, 33)),
+    temperature: units.Hundredths(@rng.between(@coldest, @coldest + 14)),
   }
 
   @records.batches.push(batch)
@@ -62,9 +64,9 @@ fn Filler.run_batch(edit self) {
   batch = @plan_batch(recipe)
   for edit bias in @biases { bias += 0.0003 * @rng.normal() }
 
-  // Each degree adds 0.5%, and each batch is a little thicker or thinner than the last.
-  flow =
-    recipe.flow * (1.0 + 0.005 * (F64(batch.temperature) - 25.0)) * (1.0 + 0.003 * @rng.normal())
+  // Each batch is a little thicker or thinner than the last.
+  warmth = (1.0 + @effects[at % 3]).pow(F64(batch.temperature) - 25.0)
+  flow = recipe.flow * warmth * (1.0 + 0.003 * @rng.normal())
   grams_per_step = @biases.map(bias => flow * (1.0 + bias) * F64(batch.density))
   target = F64(recipe.milliliters) * 1.02 * F64(batch.density)
 
@@ -148,6 +150,19 @@ test "starts get as close as the batches' own variation allows, with few needles
   }
 
   expect filler.flagged().is_empty()
+}
+
+test "after five batches a product starts within 0.6%, whether the effects differ or are alike" {
+  effects: List<F64> = each([0.006, 0.012, 0.0], [0.005, 0.005, 0.005], [0.03, -0.01, 0.03])
+  var sixth = List<F64>(), later = List<F64>()
+  for seed in 0..10 {
+    var filler = Filler { ..Filler(seed), effects, coldest: 20 }
+    filler.run(24)
+    sixth.extend(filler.start_errors[12 * 15..12 * 18])
+    later.extend(filler.start_errors[12 * 18..])
+  }
+
+  expect typical(sixth) < 0.006 and typical(later) < 0.006
 }
 
 test "a worn nozzle is found, and its replacement is learned in one batch" {

@@ -12,11 +12,13 @@ PRODUCTS = 200
 
 rng = random.Random(1)
 flows = [rng.uniform(0.3, 0.7) for _ in range(PRODUCTS)]
+effects = [rng.uniform(0, 0.012) for _ in range(PRODUCTS)]
 biases = [rng.gauss(0, 0.02) for _ in range(12)]
 
 
 def grams_per_step(product, nozzle, temperature):
-    return flows[product] * (1 + biases[nozzle]) * math.exp(0.004 * (temperature - 25)) * 1.02
+    warmth = (1 + effects[product]) ** (temperature - 25)
+    return flows[product] * (1 + biases[nozzle]) * warmth * 1.02
 
 
 sheets = {
@@ -30,6 +32,8 @@ sheets = {
 for batch in range(BATCHES):
     started = datetime.datetime(2015, 1, 1) + datetime.timedelta(hours=8 * batch)
     product, temperature = rng.randrange(PRODUCTS), rng.randint(18, 34)
+    if product % 2 == 0:
+        temperature = 25  # So these go on borrowing their effect.
     sheets["batches"].append(f"B{batch},P{product},1.02,{temperature}")
     if batch % 100 == 50:
         nozzle = rng.randrange(12)
