@@ -1,7 +1,7 @@
 // Goes through the records in order of time, to find what's known now.
 import ./knowledge { Knowledge, Nozzle }
 import ./records { Records, Sample }
-import ./units { nozzle_count }
+import ./units { Celsius, NozzleNumber, nozzle_count }
 
 // Whether this note replaces its nozzle, which has been neither sampled nor serviced since.
 spec fn is_fresh_replacement(at: Int, records: Records) -> Bool {
@@ -35,6 +35,19 @@ spec fn is_sampled_on(nozzle: Int, product_name: Text, records: Records) -> Bool
   }
 }
 
+pub spec fn is_sampled_at(
+  nozzle: Int,
+  temperature: Celsius,
+  product_name: Text,
+  records: Records,
+) -> Bool {
+  any sample in records.samples {
+    sample.nozzle == nozzle
+      and sample.temperature == temperature
+      and records.batches.get(sample.batch)?.product.name == product_name
+  }
+}
+
 pub fn learn(records: Records) -> Knowledge {
   // **Nothing of an old nozzle is left on a new one,** whatever came before the replacement.
   claim every at, note in records.maintenance {
@@ -49,6 +62,13 @@ pub fn learn(records: Records) -> Knowledge {
   // A nozzle counts as having measured a product only if it was sampled on that product.
   claim every name, product in result.products {
     every number in product.measured_by { is_sampled_on(number, name, records) }
+  }
+
+  // Each end of what a nozzle has tried is the temperature of one of its samples of that product.
+  claim every name: Text, number: NozzleNumber, degrees: Celsius {
+    if result.tried_on(name).ends_at(number, degrees) {
+      is_sampled_at(number, degrees, name, records)
+    }
   }
 
   // A batch is given all of its own samples, and no others.

@@ -11,7 +11,7 @@ import ./records { Batch, Maintenance, Sample }
 import ./running { Dispute, Estimate, consensus, median, square }
 import ./scatter { NozzleScatter, ProductScatter }
 import ./tried { Tried }
-import ./units { Amount, NozzleNumber, nozzle_count }
+import ./units { Amount, Celsius, NozzleNumber, nozzle_count }
 
 // These are standard deviations. A drift is a lasting change from one batch to the next, and sets
 // how soon old batches are forgotten. A wobble passes with its batch.
@@ -116,6 +116,10 @@ pub spec fn Knowledge.has_measured(self, number: NozzleNumber, product_name: Tex
   @products.get(product_name) is some(product) and product.measured_by.has(number)
 }
 
+pub spec fn Knowledge.tried_on(self, product_name: Text) -> Tried {
+  @products.get(product_name)?.tried else Tried()
+}
+
 // Takes account of work that was done on one nozzle. A nozzle's notes come in order of time.
 pub fn Knowledge.maintain(edit self, note: Maintenance) {
   // **A replacement resets that nozzle** to just what it was before anything was learned.
@@ -185,6 +189,24 @@ pub fn Knowledge.learn(edit self, batch: Batch, samples: [Sample], scale_step: A
   // One product's batch never changes what's known of another's flow, scatter or own effect.
   claim every other: Text {
     other == batch.product.name or identical(@products.get(other), (old @products).get(other))
+  }
+
+  claim every other: Text {
+    other == batch.product.name or identical(@own_effect(other), (old self).own_effect(other))
+  }
+
+  // Its tried temperatures come from its own samples, and outlast being measured afresh.
+  claim every number: NozzleNumber, degrees: Celsius {
+    if @tried_on(batch.product.name).ends_at(number, degrees) {
+      (old self).tried_on(batch.product.name).ends_at(number, degrees)
+        or any sample in samples { sample.nozzle == number and sample.temperature == degrees }
+    }
+  }
+
+  claim every number: NozzleNumber, degrees: Celsius {
+    if (old self).tried_on(batch.product.name).covers(number, degrees) {
+      @tried_on(batch.product.name).covers(number, degrees)
+    }
   }
 
   // A nozzle only comes to count as having measured the product by being sampled on it.

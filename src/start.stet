@@ -1,9 +1,10 @@
 // Chooses the starting settings for a batch that hasn't been run.
 import ./dial { Fill, Goal, Recommendation }
+import ./history
 import ./knowledge { Knowledge }
 import ./records { Batch, Maintenance, Plant, Records, is_goal_of }
-import ./tried { fewest_nozzles }
-import ./units { Grams, NozzleNumber, Thousandths, nozzle_count }
+import ./tried { Tried, fewest_nozzles }
+import ./units { Celsius, Grams, NozzleNumber, Thousandths, nozzle_count }
 
 // The plant's guess at a product's flow is taken to be for this temperature.
 pub const usual_temperature = 25.0
@@ -83,6 +84,17 @@ pub fn plan(batch: Batch, plant: Plant, known: Knowledge) -> Start {
       and product.measured_by.size >= 3
   }
 
+  // So does one that fewer than three nozzles have measured that warm, or that cold, to within 2
+  // °C.
+  claim if succeeds and result.basis == :learned {
+    spans = known.tried_on(batch.product.name).spans
+    spans.count(each => each is some(span) and span.warmest.units >= batch.temperature.units - 200)
+        >= 3
+      and spans.count(
+        each => each is some(span) and span.coldest.units <= batch.temperature.units + 200
+      ) >= 3
+  }
+
   (level, basis) = expected_level(batch, known)
   goal = plant.goal(batch)
   var settings = List<Recommendation?>()
@@ -114,6 +126,54 @@ pub proof fn other_starts_stay(
   claim if plan(batch, plant, known) returns before
       and plan(batch, plant, maintained(known, note)) returns after {
     after.settings[other - 1] == before.settings[other - 1]
+  }
+}
+
+// Counts the nozzles up to `last` that have a sample of this product in that range of temperatures,
+// which is in hundredths of a degree.
+spec fn nozzles_between(low: Int, high: Int, name: Text, records: Records, last: Int) -> Int {
+  if last <= 0 { return 0 }
+  has_one = any sample in records.samples {
+    sample.nozzle == last
+      and records.batches.get(sample.batch)?.product.name == name
+      and low <= sample.temperature.units <= high
+  }
+
+  nozzles_between(low, high, name, records, last - 1) + Int(has_one)
+}
+
+// The harm, in terms of the sheets: **a start has no warning only if three nozzles have really been
+// sampled on its product that warm, and three that cold,** to within 2 °C.
+pub proof fn unwarned_starts_were_tried(batch: Batch, records: Records) {
+  spec name = batch.product.name
+  spec hundredths = batch.temperature.units
+  claim if plan(batch, records.plant, history.learn(records)) returns start
+      and start.basis == :learned {
+    nozzles_between(hundredths - 200, 15_000, name, records, nozzle_count) >= 3
+      and nozzles_between(-2000, hundredths + 200, name, records, nozzle_count) >= 3
+  }
+
+  spans_are_sampled(history.learn(records).tried_on(name), hundredths, name, records, nozzle_count)
+}
+
+proof fn spans_are_sampled(tried: Tried, hundredths: Int, name: Text, records: Records, last: Int) {
+  require 0 <= last <= nozzle_count
+  require every number: NozzleNumber, degrees: Celsius {
+    if tried.ends_at(number, degrees) { history.is_sampled_at(number, degrees, name, records) }
+  }
+
+  claim tried.spans[..last].count(
+    each => each is some(span) and span.warmest.units >= hundredths - 200
+  ) <= nozzles_between(hundredths - 200, 15_000, name, records, last)
+  claim tried.spans[..last].count(
+    each => each is some(span) and span.coldest.units <= hundredths + 200
+  ) <= nozzles_between(-2000, hundredths + 200, name, records, last)
+
+  if last > 0 {
+    spans_are_sampled(tried, hundredths, name, records, last - 1)
+    if tried.spans[last - 1] is some(span) {
+      prove tried.ends_at(last, span.coldest) and tried.ends_at(last, span.warmest)
+    }
   }
 }
 

@@ -1,7 +1,7 @@
 // The temperatures at which a product has ever been sampled. They're kept by nozzle number, so they
 // outlast any maintenance.
 import ./records { Sample }
-import ./units { Celsius, nozzle_count }
+import ./units { Celsius, NozzleNumber, nozzle_count }
 
 // A sample counts as having measured a temperature that's up to this far beyond its own.
 const reach: Celsius = 2
@@ -19,7 +19,31 @@ pub type Tried { pub readonly spans: [Span?; nozzle_count] }
 
 pub fn Tried.new() -> Tried { Tried { spans: [none; nozzle_count] } }
 
+// Whether this is the temperature of that nozzle's coldest or warmest sample.
+pub spec fn Tried.ends_at(self, nozzle: NozzleNumber, temperature: Celsius) -> Bool {
+  @spans[nozzle - 1] is some(span) and (temperature == span.coldest or temperature == span.warmest)
+}
+
+pub spec fn Tried.covers(self, nozzle: NozzleNumber, temperature: Celsius) -> Bool {
+  @spans[nozzle - 1] is some(span) and span.coldest <= temperature <= span.warmest
+}
+
 pub fn Tried.add(edit self, samples: [Sample]) {
+  // Nothing is made up, and nothing is forgotten.
+  claim every nozzle: NozzleNumber, temperature: Celsius {
+    if @ends_at(nozzle, temperature) {
+      (old self).ends_at(nozzle, temperature) or any sample in samples {
+        sample.nozzle == nozzle and sample.temperature == temperature
+      }
+    }
+  }
+
+  claim every nozzle: NozzleNumber, temperature: Celsius {
+    if (old self).covers(nozzle, temperature) { @covers(nozzle, temperature) }
+  }
+
+  claim every sample in samples { @covers(sample.nozzle, sample.temperature) }
+
   for sample in samples {
     degrees = sample.temperature
     span = @spans[sample.nozzle - 1] else Span { coldest: degrees, warmest: degrees }
