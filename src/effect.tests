@@ -246,3 +246,15 @@ test "a small change in a product's flow is still followed while its effect hold
   for _ in 0..3 { line.run(changed, [30]) }
   expect line.forecast_error(changed, 30) < 0.8 and line.forecast_error(changed, 20) < 1.5
 }
+
+test "three nozzles that are weighed again after warming teach the effect, and two don't" {
+  var line = Line {}
+  nozzles = each(2, 3)
+  line.run(cream(), [20, 30])
+  line.records.samples.truncate(12 + nozzles)
+  if nozzles == 3 {
+    expect line.error(cream()) < 0.05 and line.forecast_error(cream(), 30) < 0.25
+  } else {
+    expect line.percent("cream") == 0.0
+  }
+}

@@ -371,3 +371,16 @@ test "after any history, a batch of one product leaves another's own effect as i
 
   expect learn(records).own_effect("toner") == before
 }
+
+test "after any history, a product has its own effect just if three nozzles spanned a degree" (
+  events: Events,
+) {
+  records = records_of(events)
+  spanning = nozzles_on_gel(records, sample => records.samples.any(other => {
+    other.nozzle == sample.nozzle
+      and records.batches[other.batch].product.name == "gel"
+      and other.temperature >= sample.temperature + 1
+  }))
+
+  expect (learn(records).own_effect("gel") is not none) == (spanning >= 3)
+}

@@ -10,7 +10,7 @@ import ./reading { Conditions, Reading }
 import ./records { Batch, Maintenance, Sample }
 import ./running { Dispute, Estimate, consensus, median, square }
 import ./scatter { NozzleScatter, ProductScatter }
-import ./tried { Tried }
+import ./tried { Tried, fewest_nozzles }
 import ./units { Amount, Celsius, NozzleNumber, nozzle_count }
 
 // These are standard deviations. A drift is a lasting change from one batch to the next, and sets
@@ -448,13 +448,13 @@ fn Knowledge.learn_from_warming(
   readings: [Reading],
   scatter: ProductScatter,
 ) {
-  // Most nozzles have to have seen the change, or one mistyped temperature would pass for it.
-  // A nozzle counts once, however many stints it had.
+  // Three nozzles, or most of them, have to have seen the change, or one mistyped temperature would
+  // pass for it. A nozzle counts once, however many stints it had.
   ranges = readings
     .chunks_by(each => each.nozzle)
     .filter_map(stints => stints.map(each => each.temperature_range()).max())
     .sorted_by(range => range)
-  typical_range = ranges[(ranges.size - 1) / 2]
+  typical_range = ranges[max(ranges.size - fewest_nozzles, (ranges.size - 1) / 2)]
   if typical_range == 0.0 { return }
 
   slopes = readings.filter_map(each => {
