@@ -30,6 +30,7 @@ pub fn borrowed_from(effects: [F64]) -> Estimate {
 pub type Effect {
   pub readonly estimate: Estimate,
   pub readonly is_own: Bool = false,
+  began_sharp: Bool = false,  // So one measurement can't open the way for the batch's other.
   early: Estimate? = none,
   miss: F64? = none,
   earlier_miss: F64 = 0.0,
@@ -52,7 +53,10 @@ pub fn Effect.borrow(edit self, borrowed: F64, becomes_own: Bool) {
   (@estimate, @is_own) = (guess(borrowed), becomes_own)
 }
 
-pub fn Effect.begin_batch(edit self) { @estimate = @estimate.widened(drift) }
+pub fn Effect.begin_batch(edit self) {
+  @began_sharp = is_sharp(@estimate)
+  @estimate = @estimate.widened(drift)
+}
 
 // An effect that's sharp counts as well known, and only a sharp measurement can show it to be
 // wrong.
@@ -64,7 +68,7 @@ pub fn Effect.holds_back_from(self, measured: Estimate) -> Bool { @distrust_of(m
 // Returns how much to widen a measurement, to keep it within `furthest_move`. A mistyped
 // temperature is far from the others, and would outweigh them all.
 fn Effect.distrust_of(self, measured: Estimate) -> F64 {
-  if not is_sharp(@estimate) { return 0.0 }
+  if not @began_sharp and not is_sharp(@estimate) { return 0.0 }
   least_total = (measured.value - @estimate.value).abs() * @estimate.variance.sqrt() / furthest_move
   max(least_total - @estimate.variance - measured.variance, 0.0).sqrt()
 }

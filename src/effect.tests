@@ -258,3 +258,16 @@ test "three nozzles that are weighed again after warming teach the effect, and t
     expect line.percent("cream") == 0.0
   }
 }
+
+test "an effect that's only just well known is protected for the whole of a batch" {
+  var line = Line {}
+  liquid = cream(0.1 * F64(each(0..=15)))
+  line.run(liquid, [25])
+  line.run(liquid, [28.7])
+  expect line.own(liquid) is some(effect) and is_sharp(effect)
+
+  line.run(liquid, [28, 28])
+  typed: Celsius = each(18, 32, 82)
+  for edit sample in line.records.samples[36..] { sample.temperature = typed }
+  expect line.error(liquid) < 0.25
+}
