@@ -1,7 +1,10 @@
 # Notes
 
 ## Open questions
-None.
+- **Does rule 10 cover batches that overlap?** It's taken to be about a batch that runs after the
+  others. Batches are learned from whole, in the order of their middle samples. So if a toner batch is
+  resumed after a cream batch and its middle still comes first, its new rows can shift the biases or
+  the borrowed effect that the cream was learned with, and so the cream's own effect.
 
 ## Rules that must always hold
 1. A recommended setting is a whole step on the dial, and never aims below the labeled amount plus
@@ -26,21 +29,19 @@ None.
 - The fill is proportional to the dial.
 - The margin is one percentage of the label, the same for every product.
 - The three nozzles that measure a product are only counted, and needn't agree.
-- A product has its own temperature effect once three different nozzles have each been sampled on it
-  at temperatures 1 °C or more apart. It begins from the borrowed one, is learned from that product's
-  batches and from warming or cooling within them, and compounds by the degree. Effects from -1% to
-  +3% a degree are learned. One odd batch or mistyped temperature leaves a well-known one nearly as it
-  was.
-- Until then a product, even a new one, borrows the median of the other products' own effects as they
-  now stand, or 0 if there's none. With an even count, it's halfway between the middle two percentages.
+- A product's own temperature effect begins from the one that it's borrowing at that time. It's learned
+  from that product's batches, including the earlier ones, and from warming or cooling within them that
+  three nozzles, or most of those sampled, have seen. It compounds by the degree, and any effect from
+  -1% to +3% a degree is learned.
+- One odd batch or mistyped temperature leaves a well-known effect nearly as it was, though less sure.
+  Two batches that miss it the same way make it unsure enough for the next ones to settle it.
+- A product without its own effect, even a new one, borrows from the others' as they now stand. With an
+  even count, the median is halfway between the middle two percentages.
 - A start gets one warning about its product, the first of these that applies: it's new, its last
   batch was unusual, it hasn't been measured well, or this warm, or this cold, or little is known about
   this temperature. The last goes by the doubt in its effect, which is 1% a degree for a borrowed one.
-- Replacing or servicing nozzles, or measuring a product afresh, keeps every product's effect and the
-  temperatures at which each nozzle number has been sampled on it.
-- `--at` gives just what the next batch would get if batches.csv had that temperature for it.
-- The check of the dial compares a sample with the start at that sample's own temperature.
-- `--estimates` shows each product's effect, and either `borrowed` or its standard deviation.
+- Measuring a product afresh keeps its effect, and the temperatures that each nozzle number has tried.
+- `--at` refuses a third decimal even if it's 0, and doesn't go with `--estimates`.
 - Nothing is saved. Each run works the estimates out again from the records, so mending a typo or
   adding a late note mends them too.
 - A correction goes by the nozzle's latest sample in the current batch.

@@ -84,8 +84,7 @@ pub fn plan(batch: Batch, plant: Plant, known: Knowledge) -> Start {
       and product.measured_by.size >= 3
   }
 
-  // So does one that fewer than three nozzles have measured that warm, or that cold, to within 2
-  // °C.
+  // So does one that fewer than three nozzles have measured about that warm, or that cold.
   claim if succeeds and result.basis == :learned {
     spans = known.tried_on(batch.product.name).spans
     spans.count(each => each is some(span) and span.warmest.units >= batch.temperature.units - 200)
