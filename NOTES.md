@@ -1,10 +1,7 @@
 # Notes
 
 ## Open questions
-- **Does rule 10 cover batches that overlap?** It's taken to be about a batch that runs after the
-  others. Batches are learned from whole, in the order of their middle samples. So if a toner batch is
-  resumed after a cream batch and its middle still comes first, its new rows can shift the biases or
-  the borrowed effect that the cream was learned with, and so the cream's own effect.
+None.
 
 ## Rules that must always hold
 1. A recommended setting is a whole step on the dial, and never aims below the labeled amount plus
@@ -19,7 +16,8 @@
    its nozzle hasn't been weighed since a service.
 9. I'm never told to correct a nozzle by a sample taken before another batch's sample, or before work
    that changed that nozzle.
-10. Running a batch of one product never changes another product's own temperature effect.
+10. Running a batch of one product, after the others, never changes another product's own temperature
+    effect. Rows added to an earlier or overlapping batch may change what was learned after it.
 11. A start never goes without a warning unless three nozzles have measured its product that warm,
     and three that cold, to within 2 °C.
 
