@@ -1,11 +1,15 @@
 # Notes
 
 ## Open questions
-None.
+- **May a product's margin be lower than the plant's?** The ticket for products' margins sets no lower
+  limit, but SPEC.md and rule 1 say that no setting aims below the plant's margin, and the ticket
+  doesn't lift that. So a lower one is accepted, but the plant's is used, and the target's line shows
+  it. To give steady products less, lower the plant's margin and give the others their own.
 
 ## Rules that must always hold
 1. A recommended setting is a whole step on the dial, and never aims below the labeled amount plus
-   the plant's margin. If the dial can't reach that, I'm told so, and get no setting.
+   the plant's margin, or plus its product's own. If the dial can't reach that, I'm told so, and get
+   no setting.
 2. A starting setting gives away no more product than it has to.
 3. I'm never told to correct a difference that's within normal scatter.
 4. A nozzle that's short by more than normal scatter is never left alone.
@@ -20,12 +24,16 @@ None.
     effect. Rows added to an earlier or overlapping batch may change what was learned after it.
 11. A start never goes without a warning unless three nozzles have measured its product that warm,
     and three that cold, to within 2 °C.
+12. A product with no margin of its own gets the advice that it would if products.csv had no margins.
+13. A product's margin changes nothing that's learned, and no other product's advice.
 
 ## Other rules
 - A nozzle that weighs a little under the target, but within normal scatter, is left alone. "Never aim
   below" applies to every setting that the command tells someone to dial.
 - The fill is proportional to the dial.
-- The margin is one percentage of the label, the same for every product.
+- A product's margin isn't dated, so its old weights are checked against today's target too. A change
+  of margin can get one refused, if it was already near a fifth of the target or five times it. Like
+  any bad record, that stops all advice and `--estimates` until it's mended.
 - The three nozzles that measure a product are only counted, and needn't agree.
 - A product's own temperature effect begins from the one that it's borrowing at that time. It's learned
   from that product's batches, including the earlier ones, and from warming or cooling within them that
