@@ -12,7 +12,7 @@ pub data Plant is csv.Csv {
 }
 
 // `ml_per_step` is the plant's guess, which is used only until the product has been run.
-pub data Product { name: Text, label: Label, ml_per_step: Flow }
+pub data Product { name: Text, label: Label, ml_per_step: Flow, own_margin: Percent? = none }
 
 // `temperature` is what's expected at the start. What's learned comes from the samples' own.
 pub data Batch { name: Text, product: Product, density: Density, temperature: Celsius }
@@ -62,18 +62,24 @@ pub spec fn is_in_order(samples: [Sample]) -> Bool {
   }
 }
 
-// Whether it's this batch's label and density, with the plant's margin and dial.
+// Whether it's this batch's label and density, with the plant's dial. The margin is the product's
+// own, unless it has none or that's less than the plant's.
 pub spec fn is_goal_of(goal: Goal, batch: Batch, plant: Plant) -> Bool {
   goal.label == batch.product.label
     and goal.density == batch.density
-    and goal.margin == plant.margin_percent
     and goal.dial_max == plant.dial_max
+    and if batch.product.own_margin is some(own) and own >= plant.margin_percent {
+      goal.margin == own
+    } else {
+      goal.margin == plant.margin_percent
+    }
 }
 
 pub fn Plant.goal(self, batch: Batch) -> Goal {
   Goal {
     label: batch.product.label,
-    margin: @margin_percent,
+    // No setting may aim below the plant's margin, so a product's own can only raise it.
+    margin: max(@margin_percent, batch.product.own_margin else @margin_percent),
     density: batch.density,
     dial_max: @dial_max,
   }
@@ -116,7 +122,14 @@ pub fn conflicting_density(batches: [Batch], at: Size) -> Batch? {
   if difference * 100 > previous.density * density_limit { previous } else { none }
 }
 
-data ProductRow is csv.Csv { product: Text, label: Amount, unit: Unit, ml_per_step: Flow }
+data ProductRow is csv.Csv {
+  product: Text,
+  label: Amount,
+  unit: Unit,
+  ml_per_step: Flow,
+  margin_percent: Percent?,
+}
+
 data BatchRow is csv.Csv { batch: Text, product: Text, density: Density, temperature: Celsius }
 
 data SampleRow is csv.Csv {
@@ -165,6 +178,7 @@ fn read_products(contents: [u8]) -> Map<Text, Product> {
       name: row.product,
       label: Label { amount: row.label, unit: row.unit },
       ml_per_step: row.ml_per_step,
+      own_margin: row.margin_percent,
     }
   })
 

@@ -143,3 +143,73 @@ test "refusing an action or a unit names every allowed word" {
   of_unit = refusal(:products, "Gel,100,{word},0.5")
   expect Unit.all.all(unit => of_unit.words().has(unit.name))
 }
+
+// Reads a products.csv whose one product has this cell for its margin.
+fn own_margin_of(cell: Str, separator: Str = ",") -> Percent? {
+  rows = "product;label;margin_percent;unit;ml_per_step\nGel;200;{cell};g;1"
+  read_products(rows.replace(";", separator))["gel"].own_margin
+}
+
+test "a product has no margin of its own with a blank cell, or no such column" {
+  expect own_margin_of(each("", " ", "\"\""), each(",", ";")) is none
+  expect read_products(contents_of(:products)).values()[0].own_margin is none
+}
+
+test "a product's margin is read with either decimal mark" (margin: Percent) {
+  expect own_margin_of("{margin}") == margin
+  expect own_margin_of("{margin}".replace(".", ","), ";") == margin
+}
+
+test "a product's margin is written as the plant's is" {
+  separator = each(",", ";")
+  cell = each("0", " 4 ", "3.25", "\"3,25\"", "100", "100.01", "-1", "2.125", "4.000", "4%", "-")
+  rows = "margin_percent;dial_max;scale_step\n{cell};999;1".replace(";", separator)
+  plant = read_plant(rows) catch BadRecord { problem, .. } {
+    expect problem.starts_with("margin_percent ")
+    _ = own_margin_of(cell, separator) catch e {
+      expect e == BadRecord { sheet: :products, line: 2, problem }
+      return
+    }
+
+    panic("only plant.csv refused it")
+  }
+
+  expect own_margin_of(cell, separator) == plant.margin_percent
+}
+
+test "the plant's margin can't be left out" {
+  expect read_plant("dial_max,scale_step\n999,0.1\n") fails BadRecord { line: 1, .. }
+  expect read_plant("margin_percent,dial_max,scale_step\n,999,0.1\n") fails BadRecord {
+    line: 2,
+    ..,
+  }
+}
+
+// Reads the usual sheets, but with this margin for the lotion and these weights in its sample.
+fn read_with_margin(cell: Str, weights: Str = "214") -> Records {
+  read(Clock.now(), kind => concat([
+    match kind {
+      :products => "product,label,unit,ml_per_step,margin_percent\nLoção,200,ml,0.5,{cell}\n"
+      :samples => contents_of(kind).replace(",214", ",{weights}")
+      else => copy contents_of(kind)
+    },
+  ]))
+}
+
+test "a product's margin sets its target, but never below the plant's" {
+  (cell, target) = each(
+    ("", "214.200"),
+    ("0", "214.200"),
+    ("1.99", "214.200"),
+    ("2", "214.200"),
+    ("2.01", "214.221"),
+    ("100", "420.000"),
+  )
+  records = read_with_margin(cell)
+  expect "{records.plant.goal(records.batches[0]).target()}" == target
+}
+
+test "a weight is refused by the target that its product's margin sets" {
+  expect read_with_margin("100", "84 2100").samples.size == 1
+  expect read_with_margin("100", each("83.999", "2100.001")) fails BadRecord { sheet: :samples, .. }
+}

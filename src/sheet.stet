@@ -4,12 +4,12 @@ import time
 import zone
 import ./units { Amount, Thousandths }
 
-pub table Sheet | file_name: Str {
-  plant         | "plant.csv"
-  products      | "products.csv"
-  batches       | "batches.csv"
-  samples       | "samples.csv"
-  maintenance   | "maintenance.csv"
+pub table Sheet | file_name: Str    | optional_columns: [Str] {
+  plant         | "plant.csv"       | []
+  products      | "products.csv"    | ["margin_percent"]
+  batches       | "batches.csv"     | []
+  samples       | "samples.csv"     | []
+  maintenance   | "maintenance.csv" | []
 }
 
 pub data BadRecord { sheet: Sheet, line: Int, problem: Text }
@@ -23,6 +23,7 @@ pub fn each_row<T: csv.Csv + Owned>(sheet: Sheet, contents: [u8], handle: fn(T) 
   text = if contents.utf8() is some(valid) { copy valid } else { Text.from_latin1(contents) }
   separator = csv.guess_separator(text)
   options = csv.RecordOptions {
+    allow_missing: sheet.optional_columns,
     trim_cells: true,
     decimal_mark: if separator == ';' { :comma } else { :point },
   }
@@ -30,7 +31,8 @@ pub fn each_row<T: csv.Csv + Owned>(sheet: Sheet, contents: [u8], handle: fn(T) 
   {
     var reader = csv.named_reader(text, separator)
     reader.rename_columns(name => name.trim().lower_ascii())
-    if csv.column_names<T>().first_where(name => not reader.names.has(name)) is some(name) {
+    for name in csv.column_names<T>() {
+      if reader.names.has(name) or sheet.optional_columns.has(name) { continue }
       fail BadRecord { sheet, line: 1, problem: "there's no column named {name}" }
     }
 

@@ -50,7 +50,7 @@ spec fn forecast(batch: Batch, plant: Plant, known: Knowledge, bias: F64) -> Gra
 }
 
 pub fn plan(batch: Batch, plant: Plant, known: Knowledge) -> Start {
-  // Every nozzle is answered for, against this batch's label and density and the plant's margin.
+  // Every nozzle is answered for, against this batch's label, density and margin.
   claim if succeeds {
     result.batch == batch and is_goal_of(result.goal, batch, plant)
   }
