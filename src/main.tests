@@ -2,6 +2,7 @@
 import random
 import tasks
 import server/scenarios { CommandResult, read_file, run_command, write_file }
+import ./knowledge
 import ./sheet { Sheet }
 import ./units
 
@@ -362,14 +363,26 @@ fn check_correction(words: [Str], row: Row, target: Int, dial_max: Int) {
   }
 }
 
+// Adds the column to products.csv, with a cell for each product.
+fn with_margin_column(products: Str, cells: [Text]) -> Text {
+  var text = "margin_percent,{products.lines()[0]}\n"
+  for at, row in products.lines()[1..] { text += "{cells[at]},{row}\n" }
+  text
+}
+
 test "the printed advice keeps the rules, in whatever order the rows are" (seed: Int) {
   var rng = random.new(seed)
   margin = rng.below(6)
+  own_margins: List<Int?> =
+    List.filled_by(2, _ => if rng.below(3) == 0 { none } else { rng.below(9) })
   dial_max = [420, 999][rng.below(2)]
   densities = List.filled_by(3, _ => 90 + rng.below(20))
 
   // B0 and B2 are 200 ml of shampoo, and B1 is 50 g of cream.
-  targets = [20 * densities[0], 500, 20 * densities[2]].map(label => label * (100 + margin))
+  labels = [20 * densities[0], 500, 20 * densities[2]]
+  margins =
+    own_margins.map(own => if own is some(higher) and higher > margin { higher } else { margin })
+  targets = List.filled_by(3, at => labels[at] * (100 + margins[at % 2]))
   var rows = List<Row>(), batch = rng.below(2)
   run_length = [2, 30][rng.below(2)]
   for minute in 0..1 + rng.below(40) {
@@ -381,7 +394,8 @@ test "the printed advice keeps the rules, in whatever order the rows are" (seed:
 
   var sheets = Map.of(Sheet.all, kind => (kind, "{contents_of(kind).lines()[0]}\n"))
   sheets[:plant] += "{margin},{dial_max},0.01\n"
-  sheets[:products] = contents_of(:products)
+  cells = own_margins.map(own => own.map(percent => "{percent}") else "")
+  sheets[:products] = with_margin_column(contents_of(:products), cells)
   for at, product in ["Shampoo", "Cream", "Shampoo"] {
     sheets[:batches] += "B{at},{product},{units.Hundredths.units(densities[at])},25\n"
   }
@@ -396,6 +410,7 @@ test "the printed advice keeps the rules, in whatever order the rows are" (seed:
   outcome = advise(records.read(Clock.now(), kind => copy sheets[kind].bytes), "B2")
   expect outcome.is_out_of_reach == outcome.text.contains("DON'T RUN")
   [starts, corrections, _] = outcome.text.split_text("\n\n").list() else panic("it has three parts")
+  expect starts.lines()[1].contains(" + {margins[0]}%, ")
 
   for at, line in starts.lines().last_items(12) {
     words = line.words().list()
@@ -411,6 +426,7 @@ test "the printed advice keeps the rules, in whatever order the rows are" (seed:
 
   current = rows[rows.size - 1].batch
   expect corrections.starts_with("Current batch: B{current},")
+  expect corrections.lines()[1].contains(" + {margins[current]}%, ")
   for at, line in corrections.lines().last_items(12) {
     words = line.words().list()
     expect whole(words[0]) == at + 1
@@ -1298,4 +1314,51 @@ test "a margin over 100 is refused" with scenarios {
   with_margins(products_with_margins("100.01", ""), () => {
     expect run_command("line") == refused("products.csv, line 2: margin_percent must be 0 to 100")
   })
+}
+
+// Returns five batches of gel or cream at several temperatures, with uneven sampling and some work
+// on the nozzles. L5 and L6 are planned.
+fn drawn_line(seed: Int) -> Map<Sheet, Text> {
+  var rng = random.new(seed), sheets = gel_sheets()
+  sheets[:plant] = sheets[:plant].replace("999", ["530", "999"][rng.below(2)])
+  for at in 0..5 {
+    (day, degrees) = ("2025-03-{10 + at}", 20 + rng.below(10))
+    sheets[:batches] += "L{at},{["Gel", "Creme"][rng.below(2)]},1,{degrees}\n"
+    for nozzle in 1..=1 + rng.below(12) {
+      mean = 190_000 + 500 * degrees + rng.below(6000)
+      weights = List.filled_by(3, _ => "{units.Thousandths.units(mean + rng.below(600))}")
+      sheets[:samples] += "{day} 08:00,L{at},{nozzle},{[500, 500, 460][rng.below(3)]},{degrees},{weights.join(" ")}\n"
+    }
+
+    sheets[:maintenance] += "{day} 09:00,{1 + rng.below(12)},{records.Action.all[rng.below(3)]},\n"
+  }
+
+  sheets[:batches] += "L5,Gel,1,24\nL6,Creme,1,26\n"
+  sheets
+}
+
+test "a margin acts on its product as the plant's would, and on nothing else" (
+  seed: Int,
+  margin: units.Percent,
+) {
+  plain = drawn_line(seed)
+  var with_own = copy plain, with_plants = copy plain
+  with_own[:products] = with_margin_column(plain[:products], ["{margin}", ""])
+  if margin > 2 {
+    with_plants[:plant] = plain[:plant].replace("\n2,", "\n{margin},")
+  }
+
+  for next in ["L5", "L6"] {
+    (as_gel, as_others) = (sections_of(with_plants, next), sections_of(plain, next))
+    for at, section in sections_of(with_own, next) {
+      expect section
+        == if section.lines()[0].contains(", Gel,") { as_gel[at] } else { as_others[at] }
+    }
+  }
+
+  expect learned_from(with_own) == learned_from(plain)
+}
+
+fn learned_from(sheets: Map<Sheet, Text>) -> knowledge.Knowledge {
+  history.learn(records.read(Clock.now(), kind => copy sheets[kind].bytes))
 }
