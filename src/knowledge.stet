@@ -252,6 +252,28 @@ pub fn Knowledge.learn(edit self, batch: Batch, samples: [Sample], scale_step: A
   @products[batch.product.name] = Product { ..product, tried, effect }
 }
 
+fn after_learning(known: Knowledge, batch: Batch, samples: [Sample], step: Amount) -> Knowledge {
+  var after = copy known
+  after.learn(batch, samples, step)
+  after
+}
+
+// **A product's margin changes nothing that's learned from its batch.**
+pub proof fn margin_is_not_learned(
+  known: Knowledge,
+  batch: Batch,
+  other: Batch,
+  samples: [Sample],
+  scale_step: Amount,
+) {
+  require other.product.name == batch.product.name, other.density == batch.density
+
+  claim identical(
+    after_learning(known, batch, samples, scale_step),
+    after_learning(known, other, samples, scale_step),
+  )
+}
+
 // Shares out the batch's levels among the nozzles and the product, and returns the product.
 fn Knowledge.learn_levels(
   edit self,

@@ -1,7 +1,7 @@
 // The plant's records, read from its five sheets and checked against each other.
 import csv
 import unicode
-import ./dial { Goal }
+import ./dial { Goal, Recommendation }
 import ./sheet { BadRecord, BadRow, PlantTime, Sheet, Weights, each_row }
 import ./units { Amount, Celsius, Density, Flow, Label, NozzleNumber, Percent, Steps, Unit }
 
@@ -83,6 +83,21 @@ pub fn Plant.goal(self, batch: Batch) -> Goal {
     density: batch.density,
     dial_max: @dial_max,
   }
+}
+
+// Whether the setting aims at least this far over the product's label.
+spec fn aims_over_label(chosen: Recommendation, batch: Batch, margin: Percent) -> Bool {
+  label = batch.product.label
+  grams_per_unit = if label.unit == :ml { batch.density.units } else { 10_000 }
+  chosen.aim().units * 100_000_000 >= label.amount.units * grams_per_unit * (10_000 + margin.units)
+}
+
+// The harm, in the plant's terms: **no setting aims below either margin,** whichever is the lower.
+pub proof fn both_margins_are_honored(chosen: Recommendation, batch: Batch, plant: Plant) {
+  require is_goal_of(chosen.goal, batch, plant)
+
+  claim aims_over_label(chosen, batch, plant.margin_percent)
+  claim if batch.product.own_margin is some(own) { aims_over_label(chosen, batch, own) }
 }
 
 // A density is doubted if it's more than this many percent from its product's previous one.
