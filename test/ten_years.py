@@ -14,6 +14,8 @@ rng = random.Random(1)
 flows = [rng.uniform(0.3, 0.7) for _ in range(PRODUCTS)]
 effects = [rng.uniform(0, 0.012) for _ in range(PRODUCTS)]
 biases = [rng.gauss(0, 0.02) for _ in range(12)]
+margins = [["", 4.5, 1][product % 3] for product in range(PRODUCTS)]
+targets = [209 if margin == 4.5 else 204 for margin in margins]  # The plant's 2% is the least.
 
 
 def grams_per_step(product, nozzle, temperature):
@@ -23,7 +25,8 @@ def grams_per_step(product, nozzle, temperature):
 
 sheets = {
     "plant": ["margin_percent,dial_max,scale_step", "2,999,0.1"],
-    "products": ["product,label,unit,ml_per_step"] + [f"P{p},200,g,0.5" for p in range(PRODUCTS)],
+    "products": ["product,label,unit,ml_per_step,margin_percent"]
+    + [f"P{p},200,g,0.5,{margins[p]}" for p in range(PRODUCTS)],
     "batches": ["batch,product,density,temperature"],
     "samples": ["time,batch,nozzle,setting,temperature,weights"],
     "maintenance": ["time,nozzle,action"],
@@ -45,7 +48,7 @@ for batch in range(BATCHES):
         sampled = started + datetime.timedelta(hours=hour)
         for nozzle in range(12):
             per_step = grams_per_step(product, nozzle, temperature) * thickness
-            setting = math.ceil(204 / per_step)
+            setting = math.ceil(targets[product] / per_step)
             weights = " ".join(f"{per_step * setting * rng.gauss(1, 0.002):.1f}" for _ in range(3))
             sheets["samples"].append(
                 f"{sampled},B{batch},{nozzle + 1},{setting},{temperature},{weights}"
@@ -61,7 +64,8 @@ lines = subprocess.check_output([os.environ["PROGRAM"], "."], text=True).splitli
 print(f"{len(sheets['samples']) - 1} samples took {time.monotonic() - began:.1f} s")
 
 assert lines[0].startswith("Next batch: Next, P7"), lines[0]
+assert lines[1].startswith("Target: 209.00 g (200 g + 4.5%,"), lines[1]
 for nozzle, line in enumerate(lines[3:15]):
     fill = grams_per_step(7, nozzle, 31) * int(line.split()[1])
-    assert abs(fill / 204 - 1) < 0.006, (line, fill)
+    assert abs(fill / targets[7] - 1) < 0.006, (line, fill)
 assert lines[-1] == "Servicing: none is called for.", lines[-1]
