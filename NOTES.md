@@ -1,10 +1,7 @@
 # Notes
 
 ## Open questions
-- **May a product's margin be lower than the plant's?** The ticket for products' margins sets no lower
-  limit, but SPEC.md and rule 1 say that no setting aims below the plant's margin, and the ticket
-  doesn't lift that. So a lower one is accepted, but the plant's is used, and the target's line shows
-  it. To give steady products less, lower the plant's margin and give the others their own.
+None.
 
 ## Rules that must always hold
 1. A recommended setting is a whole step on the dial, and never aims below the labeled amount plus
@@ -31,6 +28,7 @@
 - A nozzle that weighs a little under the target, but within normal scatter, is left alone. "Never aim
   below" applies to every setting that the command tells someone to dial.
 - The fill is proportional to the dial.
+- The owner has decided that a product's margin below the plant's is accepted, and the plant's is used.
 - A product's margin isn't dated, so its old weights are checked against today's target too. A change
   of margin can get one refused, if it was already near a fifth of the target or five times it. Like
   any bad record, that stops all advice and `--estimates` until it's mended.
