@@ -1,3 +1,4 @@
+import ./doubts
 import ./fixtures { gel_records, note, weigh, weigh_all }
 import ./knowledge { Nozzle }
 import ./records { Action, Batch }
@@ -314,7 +315,8 @@ test "after any history, a start has a remark while its nozzle is unweighed sinc
   records = records_of(events)
   known = learn(records)
   plan = start.plan(records.batches[0], records.plant, known)
-  for at, row in report.starting_settings(plan, known, none).lines().last_items(12) {
+  printed = report.starting_settings(plan, known, doubts.about(0, records))
+  for at, row in printed.lines().last_items(12) {
     is_unweighed = records.maintenance.any(
       work => work.nozzle == at + 1
         and work.action == :serviced

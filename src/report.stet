@@ -3,6 +3,7 @@ import printf
 import unicode
 import ./check { Check, Status, Verdict }
 import ./dial { Goal }
+import ./doubts { Doubts }
 import ./knowledge { Knowledge, Nozzle }
 import ./records { Batch }
 import ./start { Start }
@@ -11,10 +12,10 @@ import ./units { Thousandths }
 pub const no_current_batch = "Current batch: none has been sampled.\n"
 pub const no_next_batch = "Next batch: none is planned. Add it at the end of batches.csv.\n"
 
-pub fn starting_settings(plan: Start, known: Knowledge, density_conflict: Batch?) -> Text {
+pub fn starting_settings(plan: Start, known: Knowledge, doubts: Doubts) -> Text {
   batch = plan.batch
   var text = "Next batch: {title(batch)}, at {short("{batch.temperature}")} °C\n{target(plan.goal)}"
-  text += density_warning(density_conflict)
+  text += density_warning(doubts.density_conflict)
   text += match plan.basis {
     :learned => ""
     :odd_last_batch => "This product's last batch was unusual, so weigh the first bottles.\n"
@@ -53,12 +54,12 @@ fn caution(nozzle: Nozzle) -> Text {
   ""
 }
 
-pub fn corrections(current: Check, density_conflict: Batch?) -> Text {
+pub fn corrections(current: Check, doubts: Doubts) -> Text {
   goal = current.goal
   var rows: List<List<Text>> = [["Nozzle", "Setting", "Average", "Off by", "Normal", "Advice"]]
   for at, status in current.statuses { rows.push(status_row(at + 1, status, goal)) }
   "Current batch: {title(current.batch)}, last sampled {current.latest.time}\n{target(goal)}"
-    + density_warning(density_conflict)
+    + density_warning(doubts.density_conflict)
     + unicode.format_table(rows, [:right, :right, :right, :right, :right])
 }
 

@@ -1,6 +1,7 @@
 // An operator trusts a starting setting that has no warning. These tests run a made-up line whose
 // true behavior is known, and check that every such setting fills the bottle as it says.
 import random
+import ./doubts
 import ./fixtures { at_hour, gel_records, note, weight }
 import ./history
 import ./records { Batch, Records, Sample }
@@ -83,11 +84,16 @@ fn Line.mistype_bottle(edit self, back: Size) {
 // Checks each printed start that has no warning, and returns how many of the 36 those are.
 fn Line.check_trusted_starts(self) -> Int {
   known = history.learn(@records)
-  var trusted = 0
+  var planned = copy @records, trusted = 0
   for product in 0..3 {
     batch = batch_of(product, 25)
-    lines = report.starting_settings(start.plan(batch, @records.plant, known), known, none).lines()
-    if lines[2].ends_with("first bottles.") { continue }
+    planned.batches.push(batch)
+    doubted = doubts.about(planned.batches.size - 1, planned)
+    plan = start.plan(batch, planned.plant, known)
+    lines = report.starting_settings(plan, known, doubted).lines()
+
+    // Any warning about the product comes between the target and the table.
+    if not lines[2].starts_with("Nozzle") { continue }
     for nozzle, row in lines.last_items(12) {
       if row.ends_with("first bottles") { continue }
       setting = row.words().get(1)?.to_int() else panic("the dial is long enough")
