@@ -1362,3 +1362,92 @@ test "a margin acts on its product as the plant's would, and on nothing else" (
 fn learned_from(sheets: Map<Sheet, Text>) -> knowledge.Knowledge {
   history.learn(records.read(Clock.now(), kind => copy sheets[kind].bytes))
 }
+
+// The tests below fill 200 g of A or B, which weigh 204 g at a setting of 510 and 25 degrees.
+const usual_weights = "203.6 204.0 204.4"
+
+// Returns a row of samples.csv for each nozzle. Batch L1 runs on January 1, L2 on the 2nd, and so
+// on.
+fn rows_for(
+  batch: Int,
+  weights: Str = usual_weights,
+  setting: Int = 510,
+  degrees: Str = "25",
+  time: Str = "08:00",
+) -> List<Text> {
+  List.filled_by(12, at => {
+    "2025-01-{batch.zero_pad(2)} {time},L{batch},{at + 1},{setting},{degrees},{weights}"
+  })
+}
+
+fn with_two_products(batches: Str, rows: [Text], scene: fn()) {
+  scenarios.run(main, autostart: false, () => {
+    for kind in Sheet.all {
+      write_file("line/{kind.file_name}", "{contents_of(kind).lines()[0]}\n")
+    }
+
+    append("plant.csv", "2,999,0.1")
+    append("products.csv", "A,200,g,0.4\nB,200,g,0.4")
+    append("batches.csv", batches)
+    append("samples.csv", rows.join("\n"))
+    scene()
+  })
+}
+
+const usual_target = "Target: 204.00 g (200 g + 2%, density 1)"
+
+test "a batch that was sampled far from its planned temperature is pointed out, for both batches"
+    with scenarios {
+  warning =
+    "Check the temperature: batch L2 of this product was sampled far from its planned 25 °C."
+  expected = """
+    Next batch: L6, A, at 25 °C
+    {usual_target}
+    {warning}
+    Nozzle  Setting   Aims at
+    {alike(1, 12, "      435  204.38 g")}
+
+    Current batch: L5, A, last sampled 2025-01-05 08:00
+    {usual_target}
+    {warning}
+    Nozzle  Setting   Average   Off by   Normal  Advice
+    {alike(1, 12, "      459  204.40 g  +0.40 g  ±0.84 g  leave")}
+    """
+
+  rows = rows_for(1, "204.0 204.4 204.8", 459, "34")
+    + rows_for(2, degrees: "52")
+    + rows_for(3, "204.0 204.4 204.8", 459, "34")
+    + rows_for(4, "203.8 204.2 204.6", 529, "22")
+    + rows_for(5, "204.0 204.4 204.8", 459, "34")
+  with_two_products(
+    "L1,A,1,34\nL2,A,1,25\nL3,A,1,34\nL4,A,1,22\nL5,A,1,34\nL6,A,1,25",
+    rows,
+    () => { expect run_command("line") == advised(expected) },
+  )
+}
+
+test "the last batch with every sample over 10 degrees off is named, under the density"
+    with scenarios {
+  expected = """
+    Next batch: L6, A, at 26 °C
+    {usual_target}
+    Check the density: batch L4 of this product had 1.04.
+    Check the temperature: batch L3 of this product was sampled far from its planned 25 °C.
+    Nozzle  Setting   Aims at
+    {alike(1, 12, "      510  204.04 g")}
+
+    Current batch: L5, B, last sampled 2025-01-05 08:00
+    {usual_target}
+    Nozzle  Setting   Average   Off by   Normal  Advice
+    {alike(1, 12, "      510  204.00 g  +0.00 g  ±0.89 g  leave")}
+    """
+
+  var fourth = rows_for(4, setting: 490, degrees: "36")
+  fourth[0] = fourth[0].replace(",36,", ",35,")
+  rows =
+    rows_for(1) + rows_for(2, degrees: "40") + rows_for(3, degrees: "14.99") + fourth + rows_for(5)
+  batches = "L1,A,1,25\nL2,A,1,25\nL3,A,1,25\nL4,A,1.04,25\nL6,A,1,25\nL5,B,1,25"
+  with_two_products(batches, rows, () => {
+    expect run_command("line --next L6 --at 26") == advised(expected)
+  })
+}
