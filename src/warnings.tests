@@ -270,3 +270,25 @@ test "a start can be trusted after services that change the fill" {
 
   line.check_recovery()
 }
+
+test "a start can be trusted after a batch whose samples were typed far too warm or cold" {
+  var line = Line(each(0..200))
+  (mistyped, error) = (line.rng.below(8), (11 + line.rng.below(25)) * [-1, 1][line.rng.below(2)])
+  for batch in 0..10 {
+    line.run_in_full(line.rng.below(2), temperature: 20 + line.rng.below(15))
+    if batch == mistyped {
+      for edit sample in line.records.samples[12 * batch..] {
+        sample.temperature += units.Hundredths(error)
+      }
+    }
+
+    _ = line.check_trusted_starts()
+  }
+
+  // The warning lasts until the rows are mended.
+  for edit sample in line.records.samples {
+    sample.temperature = line.records.batches[sample.batch].temperature
+  }
+
+  line.check_recovery()
+}
