@@ -32,6 +32,8 @@ None.
 - A product's margin isn't dated, so its old weights are checked against today's target too. A change
   of margin can get one refused, if it was already near a fifth of the target or five times it. Like
   any bad record, that stops all advice and `--estimates` until it's mended.
+- A batch whose samples are far from its planned temperature casts doubt on its product however long
+  ago it ran, and wherever it's listed. If the tank really was that far off, mend batches.csv.
 - The three nozzles that measure a product are only counted, and needn't agree.
 - A product's own temperature effect begins from the one that it's borrowing at that time. It's learned
   from that product's batches, including the earlier ones, and from warming or cooling within them that

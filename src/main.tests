@@ -799,7 +799,13 @@ test "--at gives what batches.csv would give with that temperature" with scenari
     edited =
       batches.lines().map(line => if line.starts_with(row) { "{row},{listed}" } else { copy line })
     write_file("line/batches.csv", edited.join("\n"))
-    expect outcome == run_command("line{next}")
+
+    // Only batches.csv counts for the check of the temperature. L106 was sampled at 28.
+    after = run_command("line{next}")
+    warning = "Check the temperature: batch L106 of this product was sampled far from its planned {listed} °C.\n"
+    is_far = not next.is_empty() and listed is "-20" | "150"
+    expect after.stdout.count(warning) == if is_far { 2 } else { 0 }
+    expect outcome == CommandResult { ..after, stdout: after.stdout.replace(warning, "") }
   })
 }
 
@@ -1449,5 +1455,22 @@ test "the last batch with every sample over 10 degrees off is named, under the d
   batches = "L1,A,1,25\nL2,A,1,25\nL3,A,1,25\nL4,A,1.04,25\nL6,A,1,25\nL5,B,1,25"
   with_two_products(batches, rows, () => {
     expect run_command("line --next L6 --at 26") == advised(expected)
+  })
+}
+
+test "the check of the temperature goes by batches.csv whatever --at says, and before other warnings"
+    with scenarios {
+  with_two_products("L1,A,1,25.50", rows_for(1, degrees: each("15.49", "35.51")), () => {
+    expect run_command("line --next L1 --at {each("0", "60")}").stdout
+        .lines()[2..4]
+        .map(line => line.first_bytes(33))
+      == ["Check the temperature: batch L1 o", "This product hasn't been measured"]
+    expect run_command("line --next L1 --at 25").stdout.count("its planned 25.5 °C.\n") == 2
+  })
+}
+
+test "neither --at nor samples just 10 degrees off cast doubt on a temperature" with scenarios {
+  with_two_products("L1,A,1,25.50", rows_for(1, degrees: each("15.5", "35.5")), () => {
+    expect not run_command("line --next L1 --at 60").stdout.contains("Check the temperature")
   })
 }

@@ -7,15 +7,15 @@ import ./doubts { Doubts }
 import ./knowledge { Knowledge, Nozzle }
 import ./records { Batch }
 import ./start { Start }
-import ./units { Thousandths }
+import ./units { Celsius, Thousandths }
 
 pub const no_current_batch = "Current batch: none has been sampled.\n"
 pub const no_next_batch = "Next batch: none is planned. Add it at the end of batches.csv.\n"
 
 pub fn starting_settings(plan: Start, known: Knowledge, doubts: Doubts) -> Text {
   batch = plan.batch
-  var text = "Next batch: {title(batch)}, at {short("{batch.temperature}")} °C\n{target(plan.goal)}"
-  text += density_warning(doubts.density_conflict)
+  var text = "Next batch: {title(batch)}, at {degrees(batch.temperature)}\n{target(plan.goal)}"
+  text += record_warnings(doubts)
   text += match plan.basis {
     :learned => ""
     :odd_last_batch => "This product's last batch was unusual, so weigh the first bottles.\n"
@@ -59,7 +59,7 @@ pub fn corrections(current: Check, doubts: Doubts) -> Text {
   var rows: List<List<Text>> = [["Nozzle", "Setting", "Average", "Off by", "Normal", "Advice"]]
   for at, status in current.statuses { rows.push(status_row(at + 1, status, goal)) }
   "Current batch: {title(current.batch)}, last sampled {current.latest.time}\n{target(goal)}"
-    + density_warning(doubts.density_conflict)
+    + record_warnings(doubts)
     + unicode.format_table(rows, [:right, :right, :right, :right, :right])
 }
 
@@ -178,11 +178,24 @@ fn target(goal: Goal) -> Text {
   "Target: {grams(goal.target())} ({label}, density {short("{goal.density}")})\n"
 }
 
+fn record_warnings(doubts: Doubts) -> Text {
+  density_warning(doubts.density_conflict) + temperature_warning(doubts.temperature_conflict)
+}
+
 fn density_warning(conflict: Batch?) -> Text {
   previous = conflict else return ""
   name = printf.replace_control_chars(previous.name)
   "Check the density: batch {name} of this product had {short("{previous.density}")}.\n"
 }
+
+fn temperature_warning(conflict: Batch?) -> Text {
+  batch = conflict else return ""
+  name = printf.replace_control_chars(batch.name)
+  "Check the temperature: batch {name} of this product was sampled far from its planned "
+    + "{degrees(batch.temperature)}.\n"
+}
+
+fn degrees(temperature: Celsius) -> Text { "{short("{temperature}")} °C" }
 
 fn short(number: Str) -> Text { number.without_trailing_zeros() }
 
