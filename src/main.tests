@@ -1474,3 +1474,64 @@ test "neither --at nor samples just 10 degrees off cast doubt on a temperature" 
     expect not run_command("line --next L1 --at 60").stdout.contains("Check the temperature")
   })
 }
+
+const unusual = "its last sample was unusual: weigh its first bottles"
+
+test "a nozzle that's short and uneven gets a warning on its next start" with scenarios {
+  judged = "      510  204.00 g   +0.00 g   ±0.84 g  leave"
+  expected = """
+    Next batch: L7, A, at 25 °C
+    {usual_target}
+    Nozzle  Setting   Aims at
+    {alike(1, 4, "      510  204.00 g")}
+         5      511  204.38 g  {unusual}
+    {alike(6, 12, "      510  204.00 g")}
+
+    Current batch: L6, A, last sampled 2025-01-06 08:00
+    {usual_target}
+    Nozzle  Setting   Average    Off by    Normal  Advice
+    {alike(1, 4, judged)}
+         5      510  184.00 g  -20.00 g  ±17.32 g  RAISE to 566 (+56), and find out why it's so short (the bottles disagree, so weigh again) (check that the dial was at 510)
+    {alike(6, 12, judged)}
+    """
+
+  var rows = List.filled_by(6, at => rows_for(at + 1))
+  rows[5][4] = rows[5][4].replace(usual_weights, "174.0 184.0 194.0")
+  batches = List.filled_by(7, at => "L{at + 1},A,1,25").join("\n")
+  with_two_products(batches, rows.flat_map(each => each), () => {
+    expect run_command("line") == advised(expected)
+  })
+}
+
+test "a nozzle that fails after an interruption gets a warning on another product's start"
+    with scenarios {
+  judged = "      510  204.00 g   +0.00 g  ±0.85 g  leave"
+  expected = """
+    Next batch: L3, B, at 25 °C
+    {usual_target}
+    Nozzle  Setting   Aims at
+    {alike(1, 4, "      510  204.01 g")}
+         5      511  204.38 g  {unusual}
+         6      510  204.01 g
+         7      511  204.31 g
+    {alike(8, 12, "      510  204.01 g")}
+
+    Current batch: L1, A, last sampled 2025-01-01 11:00
+    {usual_target}
+    Nozzle  Setting   Average    Off by   Normal  Advice
+    {alike(1, 4, judged)}
+         5      510  183.60 g  -20.40 g  ±0.85 g  RAISE to 567 (+57), and find out why it's so short (check that the dial was at 510)
+         6{judged}
+         7      510  200.00 g   -4.00 g  ±0.85 g  RAISE to 521 (+11)
+    {alike(8, 12, judged)}
+    """
+
+  interruption = rows_for(1, time: "10:00").map(row => row.replace("L1", "L2"))
+  var last = rows_for(1, time: "11:00")
+  last[4] = last[4].replace(usual_weights, "183.2 183.6 184.0")
+  last[6] = last[6].replace(usual_weights, "199.6 200.0 200.4")
+  rows = rows_for(1) + rows_for(1, time: "09:00") + interruption + last
+  with_two_products("L1,A,1,25\nL2,B,1,25\nL3,B,1,25", rows, () => {
+    expect run_command("line") == advised(expected)
+  })
+}
