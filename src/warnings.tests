@@ -44,9 +44,10 @@ fn Line.some_nozzles(edit self, count: Size) -> List<Size> {
   nozzles[..count].sorted()
 }
 
-fn Line.weigh(edit self, nozzles: [Size]) {
+// Samples the latest batch, or the one that's `back` before it.
+fn Line.weigh(edit self, nozzles: [Size], back: Size = 0) {
   @hour += 1
-  at = @records.batches.size - 1
+  at = @records.batches.size - 1 - back
   batch = @records.batches[at]
   for nozzle in nozzles {
     grams = [0.998, 1.0, 1.002].map(share => weight(share * @grams(batch, nozzle, 400)))
@@ -288,6 +289,31 @@ test "a start can be trusted after a batch whose samples were typed far too warm
   // The warning lasts until the rows are mended.
   for edit sample in line.records.samples {
     sample.temperature = line.records.batches[sample.batch].temperature
+  }
+
+  line.check_recovery()
+}
+
+// Spreads the bottles of a nozzle's latest sample by this share, and keeps their average.
+fn Line.make_uneven(edit self, nozzle: Size, share: F64) {
+  at = @records.samples.find_last_where(sample => sample.nozzle == nozzle + 1)
+    else panic("it has been sampled")
+  middle = F64(@records.samples[at].weights.grams[1])
+  grams = [1.0 - share, 1.0, 1.0 + share].map(factor => weight(middle * factor))
+  @records.samples[at].weights = Weights { grams }
+}
+
+test "a start can be trusted after its nozzle changes, however uneven it is and in whichever batch" {
+  var line = trained_line(each(0..200))
+  (nozzle, unevenness) = (line.rng.below(12), 0.06 * line.rng.float())
+  line.biases[nozzle] += line.error(0.05, 0.15).ln()
+  for _ in 0..4 {
+    // The line may go back to an earlier batch.
+    back = line.rng.below(3)
+    if back == 0 { line.begin(line.rng.below(3)) }
+    line.weigh(line.some_nozzles(12), back)
+    line.make_uneven(nozzle, unevenness)
+    _ = line.check_trusted_starts()
   }
 
   line.check_recovery()
