@@ -85,6 +85,8 @@ None.
   nozzles, or one and the product's history, agree on how the batch ran.
 - A nozzle or a product also counts as odd if its last samples in a batch are far from what was
   learned, as after a change partway through. It gets the same warning until the next batch.
+- An odd batch can make every sampled nozzle's latest sample unusual too. Those nozzles' starts then say
+  so on every product, until they're weighed again.
 - Batches may overlap. So a row with the wrong batch's name isn't refused unless another batch has a
   row at that very time, and a mistyped past date isn't either.
 - A batch is learned from once, with all of its samples, even if another batch's rows come between

@@ -1,7 +1,7 @@
 // Judges the latest sample from each nozzle in the batch that's running.
 import ./dial { Correction, Fill, Goal }
 import ./knowledge { Knowledge }
-import ./records { Batch, Records, Sample, is_goal_of, is_in_order }
+import ./records { Batch, Records, Sample, is_goal_of, is_in_order, is_worked_on_since }
 import ./running { square }
 import ./start { WildForecast }
 import ./units { Amount, Grams, NozzleNumber, Steps, Thousandths, nozzle_count }
@@ -35,14 +35,6 @@ spec fn is_latest_of(sample: Sample, nozzle: Int, batch_at: Int, records: Record
     if other.batch == batch_at and other.nozzle == nozzle {
       other.time.moment <= sample.time.moment
     }
-  }
-}
-
-spec fn is_worked_on_since(sample: Sample, records: Records) -> Bool {
-  any note in records.maintenance {
-    note.nozzle == sample.nozzle
-      and note.action != :inspected
-      and note.time.moment >= sample.time.moment
   }
 }
 

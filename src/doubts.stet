@@ -1,22 +1,36 @@
 // Finds what casts doubt on the advice for a batch, where the records can't settle the truth. Only
 // the report reads these doubts, so they can't change an estimate or a setting.
-import ./records { Batch, Records, conflicting_density }
-import ./units { Celsius }
+import ./knowledge { Knowledge }
+import ./records { Batch, Records, Sample, conflicting_density, is_in_order, is_worked_on_since }
+import ./units { Celsius, NozzleNumber, nozzle_count }
 
 // A batch is doubted if all of its samples are further than this from its planned temperature.
 const temperature_limit: Celsius = 10
 
+// A sample is unusual if its average differs from the expected weight by more than this share of
+// it.
+const weight_limit = 0.03
+
 // The two conflicts are batches of the same product.
-pub data Doubts { density_conflict: Batch?, temperature_conflict: Batch? }
+pub data Doubts {
+  density_conflict: Batch?,
+  temperature_conflict: Batch?,
+  is_last_sample_unusual: List<Bool>,  // For each nozzle.
+}
 
 // `at` is the batch's position in `records.batches`.
-pub fn about(at: Size, records: Records) -> Doubts {
+pub fn about(at: Size, records: Records, known: Knowledge) -> Doubts {
   require at < records.batches.size
+  proved require is_in_order(records.samples)
 
   product_name = records.batches[at].product.name
   Doubts {
     density_conflict: conflicting_density(records.batches, at),
     temperature_conflict: conflicting_temperature(product_name, records),
+    is_last_sample_unusual: List.filled_by(
+      nozzle_count,
+      index => is_last_sample_unusual(index + 1, records, known),
+    ),
   }
 }
 
@@ -73,4 +87,39 @@ fn conflicting_temperature(product_name: Text, records: Records) -> Batch? {
   }
 
   none
+}
+
+// Whether it's the latest of that nozzle's samples, of any product.
+spec fn is_latest_from(sample: Sample, nozzle: Int, records: Records) -> Bool {
+  sample.nozzle == nozzle and every other in records.samples {
+    if other.nozzle == nozzle { other.time.moment <= sample.time.moment }
+  }
+}
+
+// The estimates barely follow an uneven sample, or one that another batch seems to overrule. So
+// this checks them against the sample itself.
+fn is_last_sample_unusual(nozzle: NozzleNumber, records: Records, known: Knowledge) -> Bool {
+  proved require is_in_order(records.samples)
+
+  claim (not result and every sample in records.samples { sample.nozzle != nozzle })
+    or any sample in records.samples {
+      is_latest_from(sample, nozzle, records)
+        and result
+          == (not is_worked_on_since(sample, records)
+            and is_far_from_expected(sample, records, known))
+    }
+
+  sample = records.samples.last_where(each => each.nozzle == nozzle) else return false
+  not records.maintenance.any(note => note.outdates(sample))
+    and is_far_from_expected(sample, records, known)
+}
+
+fn is_far_from_expected(sample: Sample, records: Records, known: Knowledge) -> Bool {
+  batch = records.batches[sample.batch]
+  product = known.products.get(batch.product.name) else panic("the batch has been learned from")
+  level = product.expected(F64(sample.temperature), known.effect_of(batch.product.name)).value
+    + known.nozzle(sample.nozzle).bias.value
+  expected = level.exp() * F64(sample.setting) * F64(batch.density)
+  average = F64(sample.weights.grams.sum()) / F64(sample.weights.grams.size)
+  (average / expected - 1.0).abs() > weight_limit
 }

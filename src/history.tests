@@ -309,13 +309,31 @@ test "each batch counts once, however the rows are mixed" (events: Events) {
   }
 }
 
-test "after any history, a start has a remark while its nozzle is unweighed since a service" (
+// Whether the nozzle's latest sample still stands, and is over 3% from what a start of that batch
+// at that temperature is forecast to deliver.
+fn is_off_forecast(nozzle: NozzleNumber, records: Records, known: Knowledge) -> Bool {
+  own = records.samples.filter(sample => sample.nozzle == nozzle)
+  latest = own.max_by(sample => sample.time.moment) else return false
+  for work in records.maintenance {
+    is_later = work.time.moment >= latest.time.moment
+    if work.nozzle == nozzle and work.action != :inspected and is_later { return false }
+  }
+
+  batch = Batch { ..records.batches[latest.batch], temperature: latest.temperature }
+  fill = start.plan(batch, records.plant, known).settings[nozzle - 1]?.fill
+    else panic("the dial is long enough")
+  forecast = F64(fill.weight) * F64(latest.setting) / F64(fill.setting)
+  average = latest.weights.grams.sum(weight => F64(weight)) / F64(latest.weights.grams.size)
+  not (0.97 * forecast <= average <= 1.03 * forecast)
+}
+
+test "after any history, a start has a remark while its nozzle is unusual or unweighed since a service" (
   events: Events,
 ) {
   records = records_of(events)
   known = learn(records)
   plan = start.plan(records.batches[0], records.plant, known)
-  printed = report.starting_settings(plan, known, doubts.about(0, records))
+  printed = report.starting_settings(plan, known, doubts.about(0, records, known))
   for at, row in printed.lines().last_items(12) {
     is_unweighed = records.maintenance.any(
       work => work.nozzle == at + 1
@@ -327,7 +345,10 @@ test "after any history, a start has a remark while its nozzle is unweighed sinc
 
     // Any other remark comes first.
     nozzle = known.nozzles[at]
-    is_plain = nozzle.is_learned and not nozzle.is_unsettled()
+    is_unusual = nozzle.is_unsettled() or is_off_forecast(at + 1, records, known)
+    is_plain = nozzle.is_learned and not is_unusual
+    expect row.contains("not yet learned") == not nozzle.is_learned
+    expect row.contains("was unusual") == (nozzle.is_learned and is_unusual)
     expect row.contains("serviced since") == (is_unweighed and is_plain)
     expect row.ends_with("weigh its first bottles") == (is_unweighed or not is_plain)
   }

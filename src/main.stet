@@ -67,14 +67,16 @@ fn advise(plant_records: Records, next: Text?, temperature: Celsius? = none) -> 
     as_started = Batch { ..batch, temperature: temperature else batch.temperature }
     plan = start.plan(as_started, plant_records.plant, known)
     at = plant_records.batches.find(batch) else panic("it came from that list")
-    sections.push(report.starting_settings(plan, known, doubts.about(at, plant_records)))
+    sections.push(report.starting_settings(plan, known, doubts.about(at, plant_records, known)))
     if plan.settings.any(setting => setting is none) { is_out_of_reach = true }
   } else {
     sections.push(report.no_next_batch)
   }
 
   if check.current_batch(plant_records, known) is some(current) {
-    sections.push(report.corrections(current, doubts.about(current.latest.batch, plant_records)))
+    sections.push(
+      report.corrections(current, doubts.about(current.latest.batch, plant_records, known))
+    )
     if current.statuses.any(
       status => status is :judged(verdict) and verdict.correction is :out_of_reach
     ) {

@@ -90,8 +90,11 @@ test "a start is flagged while an odd sample or an odd batch is still unconfirme
         .replace(",400,", ",500,"),
     )
     after_odd_batch = run_command("line").stdout
-    expect after_odd_batch.count("unusual") == 1
     expect after_odd_batch.lines()[2].starts_with("This product's last batch was unusual")
+
+    // The four nozzles that it sampled are far from the estimates too.
+    expect after_odd_batch.count("unusual") == 5
+    expect after_odd_batch.lines()[4..8].all(row => row.ends_with(unusual))
   })
 }
 
@@ -1533,5 +1536,23 @@ test "a nozzle that fails after an interruption gets a warning on another produc
   rows = rows_for(1) + rows_for(1, time: "09:00") + interruption + last
   with_two_products("L1,A,1,25\nL2,B,1,25\nL3,B,1,25", rows, () => {
     expect run_command("line") == advised(expected)
+  })
+}
+
+test "a last sample is unusual when it's over 3% from what's expected at its setting and density"
+    with scenarios {
+  // At 400 steps, and a density of 1.25, the estimates expect 200 g. They hardly follow these
+  // bottles.
+  (grams, is_unusual) = each((193.8, true), (194.2, false), (205.8, false), (206.2, true))
+  work = each("inspected", "serviced", "replaced")
+  rows = rows_for(1)
+    + rows_for(2)
+    + rows_for(3, "199.6 200.0 200.4", 400)[1..]
+    + rows_for(3, "{grams - 20.0} {grams} {grams + 20.0}", 400)[..1]
+  with_two_products("L1,A,1,25\nL2,A,1,25\nL3,A,1.25,25\nL4,B,1,30", rows, () => {
+    append("maintenance.csv", "2025-01-03 08:00,1,{work},\n2025-01-03 08:00,2,serviced,")
+    starts = run_command("line").stdout.lines().map(line => copy line)
+    expect starts[4].starts_with("     1 ")
+    expect starts[4].ends_with(unusual) == (is_unusual and work == "inspected")
   })
 }

@@ -62,6 +62,14 @@ pub spec fn is_in_order(samples: [Sample]) -> Bool {
   }
 }
 
+pub spec fn is_worked_on_since(sample: Sample, records: Records) -> Bool {
+  any note in records.maintenance {
+    note.nozzle == sample.nozzle
+      and note.action != :inspected
+      and note.time.moment >= sample.time.moment
+  }
+}
+
 // Whether it's this batch's label and density, with the plant's dial. The margin is the product's
 // own, unless it has none or that's less than the plant's.
 pub spec fn is_goal_of(goal: Goal, batch: Batch, plant: Plant) -> Bool {

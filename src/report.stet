@@ -31,7 +31,8 @@ pub fn starting_settings(plan: Start, known: Knowledge, doubts: Doubts) -> Text 
   for at, setting in plan.settings {
     rows.push(
       if setting is some(chosen) {
-        ["{at + 1}", "{chosen.setting}", grams(chosen.aim()), caution(known.nozzles[at])]
+        remark = caution(known.nozzles[at], doubts.is_last_sample_unusual[at])
+        ["{at + 1}", "{chosen.setting}", grams(chosen.aim()), remark]
       } else {
         ["{at + 1}", "none", "", out_of_reach]
       }
@@ -41,9 +42,9 @@ pub fn starting_settings(plan: Start, known: Knowledge, doubts: Doubts) -> Text 
   text + unicode.format_table(rows, [:right, :right, :right])
 }
 
-fn caution(nozzle: Nozzle) -> Text {
+fn caution(nozzle: Nozzle, is_last_sample_unusual: Bool) -> Text {
   if not nozzle.is_learned { return "not yet learned: weigh its first bottles" }
-  if nozzle.is_unsettled() {
+  if nozzle.is_unsettled() or is_last_sample_unusual {
     return "its last sample was unusual: weigh its first bottles"
   }
 

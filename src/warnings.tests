@@ -89,7 +89,7 @@ fn Line.check_trusted_starts(self) -> Int {
   for product in 0..3 {
     batch = batch_of(product, 25)
     planned.batches.push(batch)
-    doubted = doubts.about(planned.batches.size - 1, planned)
+    doubted = doubts.about(planned.batches.size - 1, planned, known)
     plan = start.plan(batch, planned.plant, known)
     lines = report.starting_settings(plan, known, doubted).lines()
 
