@@ -1556,3 +1556,103 @@ test "a last sample is unusual when it's over 3% from what's expected at its set
     expect starts[4].ends_with(unusual) == (is_unusual and work == "inspected")
   })
 }
+
+// A and B take turns for six batches. Then the first `short` nozzles fill three batches of A 5%
+// short, and B is planned.
+fn with_overhaul(short: Int, work: [Text], scene: fn()) {
+  var batches = List<Text>(), rows = List<Text>()
+  for at, product in ["A", "B", "A", "B", "A", "B", "A", "A", "A", "B"] {
+    batches.push("L{at + 1},{product},1,25")
+  }
+
+  for batch in 1..=6 { rows += rows_for(batch) }
+  for batch in 7..=9 {
+    rows += rows_for(batch, "193.6 194.0 194.4")[..short] + rows_for(batch)[short..]
+  }
+
+  with_two_products(batches.join("\n"), rows, () => {
+    append("maintenance.csv", work.join("\n"))
+    scene()
+  })
+}
+
+// Returns rows of maintenance.csv for a run of nozzles, on the day of B's last batch.
+fn work_on(first: Int, last: Int, action: Str, time: Str = "09:00") -> List<Text> {
+  List.filled_by(last - first + 1, at => "2025-01-06 {time},{first + at},{action},")
+}
+
+const overhauled =
+  "Most nozzles have been worked on since this product ran, so weigh the first bottles."
+
+fn after_overhaul(short: Int) -> Text {
+  var text = """
+    Current batch: L9, A, last sampled 2025-01-09 08:00
+    {usual_target}
+    Nozzle  Setting   Average    Off by   Normal  Advice
+    {alike(1, short, "      510  194.00 g  -10.00 g  ±0.86 g  RAISE to 537 (+27), and find out why it's so short")}
+    """
+
+  if short < 12 {
+    text += "\n{alike(short + 1, 12, "      510  204.00 g   +0.00 g  ±0.86 g  leave")}"
+  }
+
+  text
+}
+
+test "a product that hasn't run since the whole line was serviced gets a warning" with scenarios {
+  expected = """
+    Next batch: L10, B, at 25 °C
+    {usual_target}
+    {overhauled}
+    Nozzle  Setting   Aims at
+    {alike(1, 12, "      511  204.40 g")}
+
+    {after_overhaul(12)}
+    """
+
+  with_overhaul(12, work_on(1, 12, "serviced"), () => {
+    expect run_command("line") == advised(expected)
+  })
+}
+
+test "ten nozzles make an overhaul, even if most of them were replaced" with scenarios {
+  expected = """
+    Next batch: L10, B, at 25 °C
+    {usual_target}
+    {overhauled}
+    Nozzle  Setting   Aims at
+    {alike(1, 7, "      537  204.32 g")}
+    {alike(8, 10, "      537  204.33 g")}
+    {alike(11, 12, "      510  204.03 g")}
+
+    {after_overhaul(10)}
+    """
+
+  with_overhaul(10, work_on(1, 7, "replaced") + work_on(8, 10, "serviced"), () => {
+    expect run_command("line") == advised(expected)
+  })
+}
+
+test "nine nozzles make no overhaul, and a margin below the plant's gives the plant's target"
+    with scenarios {
+  expected = """
+    Next batch: L10, B, at 25 °C
+    {usual_target}
+    Nozzle  Setting   Aims at
+         1      537  204.37 g
+    {alike(2, 9, "      537  204.34 g")}
+    {alike(10, 12, "      510  204.04 g")}
+
+    {after_overhaul(9)}
+    """
+
+  work =
+    work_on(1, 9, "serviced") + work_on(10, 12, "inspected") + work_on(1, 1, "serviced", "10:00")
+  with_overhaul(9, work, () => {
+    write_file(
+      "line/products.csv",
+      "product,label,unit,ml_per_step,margin_percent\nA,200,g,0.4,\nB,200,g,0.4,1\n",
+    )
+    expect run_command("line") == advised(expected)
+  })
+}
