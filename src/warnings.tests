@@ -318,3 +318,21 @@ test "a start can be trusted after its nozzle changes, however uneven it is and 
 
   line.check_recovery()
 }
+
+test "a start can be trusted after work on any number of nozzles that changes them all alike" {
+  var line = trained_line(each(0..300))
+  change = line.error(0.03, 0.1).ln()
+  replaced_share = [0.0, 0.5, 1.0][line.rng.below(3)]
+  for nozzle in line.some_nozzles(12 - line.rng.below([3, 12][line.rng.below(2)])) {
+    is_replaced = line.rng.float() < replaced_share
+    note(edit line.records, line.hour, nozzle + 1, if is_replaced { :replaced } else { :serviced })
+    line.biases[nozzle] += change
+  }
+
+  for _ in 0..4 {
+    line.run_in_full(line.rng.below(2))
+    _ = line.check_trusted_starts()
+  }
+
+  line.check_recovery()
+}
