@@ -23,6 +23,8 @@ None.
     and three that cold, to within 2 °C.
 12. A product with no margin of its own gets the advice that it would if products.csv had no margins.
 13. A product's margin changes nothing that's learned, and no other product's advice.
+14. The warnings about a batch's temperature, a nozzle's latest sample and an overhaul change no
+    estimate and no setting.
 
 ## Other rules
 - A nozzle that weighs a little under the target, but within normal scatter, is left alone. "Never aim
@@ -44,8 +46,10 @@ None.
 - A product without its own effect, even a new one, borrows from the others' as they now stand. With an
   even count, the median is halfway between the middle two percentages.
 - A start gets one warning about its product, the first of these that applies: it's new, its last
-  batch was unusual, it hasn't been measured well, or this warm, or this cold, or little is known about
-  this temperature. The last goes by the doubt in its effect, which is 1% a degree for a borrowed one.
+  batch was unusual, it hasn't been measured well, or this warm, or this cold, little is known about
+  this temperature, or most nozzles have been worked on since it ran. "Little is known" goes by the doubt
+  in its effect, which is 1% a degree for a borrowed one. A check of the density or the temperature is
+  printed as well.
 - Measuring a product afresh keeps its effect, and the temperatures that each nozzle number has tried.
 - `--at` refuses a third decimal even if it's 0, and doesn't go with `--estimates`.
 - Nothing is saved. Each run works the estimates out again from the records, so mending a typo or

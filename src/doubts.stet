@@ -11,10 +11,14 @@ const temperature_limit: Celsius = 10
 // it.
 const weight_limit = 0.03
 
+// Work on this many nozzles leaves too few of the others to show what it changed.
+const overhaul_size = 10
+
 // The two conflicts are batches of the same product.
 pub data Doubts {
   density_conflict: Batch?,
   temperature_conflict: Batch?,
+  is_overhauled_since: Bool,
   is_last_sample_unusual: List<Bool>,  // For each nozzle.
 }
 
@@ -27,6 +31,7 @@ pub fn about(at: Size, records: Records, known: Knowledge) -> Doubts {
   Doubts {
     density_conflict: conflicting_density(records.batches, at),
     temperature_conflict: conflicting_temperature(product_name, records),
+    is_overhauled_since: is_overhauled_since(product_name, records),
     is_last_sample_unusual: List.filled_by(
       nozzle_count,
       index => is_last_sample_unusual(index + 1, records, known),
@@ -87,6 +92,22 @@ fn conflicting_temperature(product_name: Text, records: Records) -> Batch? {
   }
 
   none
+}
+
+// Whether most nozzles have been worked on since the product's latest sample. A serviced nozzle
+// keeps its bias, so a change that they all share is put down to the next product that runs.
+fn is_overhauled_since(product_name: Text, records: Records) -> Bool {
+  proved require is_in_order(records.samples)
+
+  latest = records.samples.last_where(
+    sample => records.batches[sample.batch].product.name == product_name
+  ) else return false
+  work = records.maintenance.filter(
+    note => note.action.changes_nozzle and note.time.moment >= latest.time.moment
+  )
+
+  Set.of(work.map(note => note.nozzle)).size >= overhaul_size
+    and work.any(note => note.action == :serviced)
 }
 
 // Whether it's the latest of that nozzle's samples, of any product.

@@ -1656,3 +1656,40 @@ test "nine nozzles make no overhaul, and a margin below the plant's gives the pl
     expect run_command("line") == advised(expected)
   })
 }
+
+test "a start tells of an overhaul just when ten nozzles were worked on, and one was serviced" {
+  var rng = random.new(each(0..400)), sheets = gel_sheets()
+
+  // The gel's latest sample is at 09:00, in the batch that's listed first.
+  sheets[:batches] += "L1,Gel,1,25\nL2,Gel,1,25\nL3,Creme,1,25\nL4,Gel,1,25\nL5,Gel,1,35\n"
+  rounds = [round_of("10 07:00", "L2"), round_of("10 09:00", "L1", 1), round_of("10 11:00", "L3")]
+  sheets[:samples] += rounds.join("\n")
+  usual_action = ["replaced", "serviced"][rng.below(2)]
+  var worked_on = Set<Int>(), new_on_cream = Set<Int>(), has_service = false
+  for row in 0..10 + rng.below(8) {
+    action = if rng.below(8) == 0 { records.Action.all[rng.below(3)].name } else { usual_action }
+    time = if rng.below(8) == 0 { "08:59" } else { ["09:00", "10:00", "12:00"][rng.below(3)] }
+    sheets[:maintenance] += "2025-03-10 {time},{1 + row % 12},{action},\n"
+    if action == "replaced" and time != "12:00" { _ = new_on_cream.add(row % 12) }
+    if action == "inspected" or time == "08:59" { continue }
+    _ = worked_on.add(row % 12)
+    if action == "serviced" { has_service = true }
+  }
+
+  // Twelve new nozzles on the cream set a new standard, and the warning about that comes first.
+  expected = if new_on_cream.size == 12 {
+    "This product hasn't been measured well yet"
+  } else if worked_on.size >= 10 and has_service {
+    overhauled
+  } else {
+    "Nozzle"
+  }
+
+  at_usual_warmth = sections_of(sheets, "L4")
+  expect at_usual_warmth[0].lines()[2].starts_with(expected)
+  expect not at_usual_warmth[1].contains(overhauled)
+
+  // Any other warning about the product takes its place.
+  when_warm = sections_of(sheets, "L5")[0]
+  expect when_warm.count("first bottles.") == 1 and not when_warm.contains(overhauled)
+}

@@ -17,6 +17,8 @@ pub fn starting_settings(plan: Start, known: Knowledge, doubts: Doubts) -> Text 
   var text = "Next batch: {title(batch)}, at {degrees(batch.temperature)}\n{target(plan.goal)}"
   text += record_warnings(doubts)
   text += match plan.basis {
+    :learned if doubts.is_overhauled_since =>
+      "Most nozzles have been worked on since this product ran, so weigh the first bottles.\n"
     :learned => ""
     :odd_last_batch => "This product's last batch was unusual, so weigh the first bottles.\n"
     :unlearned_product =>
