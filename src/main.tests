@@ -1693,3 +1693,24 @@ test "a start tells of an overhaul just when ten nozzles were worked on, and one
   when_warm = sections_of(sheets, "L5")[0]
   expect when_warm.count("first bottles.") == 1 and not when_warm.contains(overhauled)
 }
+
+test "reweighing an erratic nozzle withdraws neither another's raise nor its own listing"
+    with scenarios {
+  (reweighs, is_whole_line) = (each(0, 1, 2, 10, 50), each(false, true))
+  var rows = rows_for(1)
+  rows[0] = rows[0].replace(usual_weights, "195.6 196.0 196.4")
+  rows[8] = rows[8].replace(usual_weights, "198.0 204.0 210.0")
+  if not is_whole_line { rows = [rows[0], rows[1], rows[8]] }
+  for minute in 1..=reweighs {
+    rows.push("2025-01-01 08:{minute.zero_pad(2)},L1,9,510,25,198.0 204.0 210.0")
+  }
+
+  with_two_products("L1,A,1,25", rows, () => {
+    [_, corrections, servicing] = run_command("line").stdout
+        .split_text("\n\n")
+        .map(part => copy part)
+      else panic("it has three parts")
+    expect corrections.lines()[3].ends_with("RAISE to 531 (+21)")
+    expect servicing.lines().size == 2 and servicing.starts_with("Servicing:\nNozzle 9 scatters")
+  })
+}
