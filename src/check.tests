@@ -1,5 +1,7 @@
+import random
 import ./fixtures { gel_records, note, weigh, weigh_all }
 import ./history
+import ./records { Action }
 
 // Every nozzle has been on the 204 g target at 400 steps, with a scatter of about 0.6 g.
 fn steady() -> Records {
@@ -219,4 +221,83 @@ test "a setting is far from the start only beyond both 5% and one step, with not
   weigh(edit records, 2, 1, [204.0, 204.0, 204.0 + nudge], setting)
   goal = records.plant.goal(records.batches[0])
   expect records.samples.map(sample => is_far_from(sample, start_setting, goal)) == [false, true]
+}
+
+// Returns from two to five bottles that are evenly spaced, this many grams apart.
+fn bottles_around(edit rng: random.Rng, average: F64, apart: F64) -> List<F64> {
+  count = 2 + rng.below(4)
+  List.filled_by(count, at => average + apart * (F64(at) - F64(count - 1) / 2.0))
+}
+
+fn verdict_on(records: Records, nozzle: NozzleNumber) -> Verdict {
+  found = current_batch(records, history.learn(records)) else panic("there are samples")
+  :judged(verdict) = found.statuses[nozzle - 1] else panic("it was sampled")
+  verdict
+}
+
+test "with two steady nozzles sampled, reweighing erratic ones changes no advice for a short one" {
+  var rng = random.new(each(0..500))
+  var records =
+    copy [gel_records(), before_second_batch(true), before_second_batch(false)][rng.below(3)]
+  steady_count = 2 + rng.below([2, 10][rng.below(2)])
+  erratic_count = 1 + rng.below(min(steady_count - 1, 12 - steady_count))
+
+  // A steady nozzle may have one bottle, which shows no scatter, or several samples.
+  shortfall = 0.5 + 9.0 * rng.float()
+  for nozzle in 1..=steady_count {
+    average = if nozzle == 1 { 204.0 - shortfall } else { 204.0 }
+    if erratic_count == 1 and rng.below(4) == 0 {
+      weigh(edit records, 24, nozzle, [average])
+      continue
+    }
+
+    for hour in 24..25 + rng.below(3) {
+      weigh(edit records, hour, nozzle, bottles_around(edit rng, average, 0.1 + 0.4 * rng.float()))
+    }
+  }
+
+  records.samples.sort_by(sample => sample.time.moment)
+  var first: Verdict? = none
+  for hour in 27..48 {
+    for nozzle in 13 - erratic_count..=12 {
+      weigh(edit records, hour, nozzle, bottles_around(edit rng, 204.0, 4.0 + 6.0 * rng.float()))
+    }
+
+    verdict = verdict_on(records, 1)
+    before = first else verdict
+    expect verdict.scatter == before.scatter and verdict.correction == before.correction
+    first = before
+
+    // A service needn't cure it.
+    if rng.below(5) == 0 {
+      note(edit records, hour, 12, [Action.serviced, :replaced][rng.below(2)])
+    }
+  }
+}
+
+test "however much a nozzle scatters, reweighing it doesn't hide a shortfall of 1.2 g in two others" {
+  var records = before_second_batch(is_new_product: each(false, true))
+  apart = each(0.6, 0.7, 0.8, 1.0, 1.5, 3.0)
+  for nozzle in 1..=2 { weigh(edit records, 24, nozzle, [202.4, 202.8, 203.2]) }
+  for hour in 24..48 {
+    weigh(edit records, hour, 9, [204.0 - apart, 204.0, 204.0 + apart])
+    expect advice(records, nozzle: 1) == "403" and advice(records, nozzle: 2) == "403"
+  }
+}
+
+test "watching an erratic nozzle for many batches doesn't hide two steady ones' shortfall" {
+  var records = gel_records()
+  records.batches = List.filled(21, records.batches[0])
+  (reweighs, has_company) = (each(1, 5), each(false, true))
+  for batch in 0..=20 {
+    is_full = batch is 0 | 20
+    if is_full { weigh(edit records, 24 * batch, 1, [202.1, 202.5, 202.9]) }
+    if is_full or has_company { weigh(edit records, 24 * batch, 2, [203.6, 204.0, 204.4]) }
+    for hour in 0..reweighs {
+      weigh(edit records, 24 * batch + hour, 9, [198.0, 204.0, 210.0])
+    }
+  }
+
+  known = history.learn(records)
+  expect advice(records) == "403" and known.nozzle(9).scatter.needs_service()
 }
