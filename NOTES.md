@@ -25,6 +25,7 @@ None.
 13. A product's margin changes nothing that's learned, and no other product's advice.
 14. The warnings about a batch's temperature, a nozzle's latest sample and an overhaul change no
     estimate and no setting.
+15. With two steady nozzles sampled, reweighing an erratic one never hides their shortfall.
 
 ## Other rules
 - A nozzle that weighs a little under the target, but within normal scatter, is left alone. "Never aim
@@ -61,6 +62,8 @@ None.
   only the sample's own deviation that excuses a difference.
 - A bottle's deviation is taken as 0.5% until it has been learned. No sample counts as scattering by
   less than half of the scale's step.
+- If half or more of a batch's nozzles show no scatter, having only single bottles, the rest teach the
+  product's scatter by their first samples alone.
 - Single bottles teach about scatter only when at least four nozzles are sampled repeatedly in a
   batch, at about the same times.
 - An overfill is cut only if one step less would still reach the target with normal scatter taken off

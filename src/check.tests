@@ -301,3 +301,16 @@ test "watching an erratic nozzle for many batches doesn't hide two steady ones' 
   known = history.learn(records)
   expect advice(records) == "403" and known.nozzle(9).scatter.needs_service()
 }
+
+test "reweighing the only nozzle that shows any scatter doesn't hide a single bottle's shortfall" {
+  var records = gel_records()
+  apart = each(0.6, 1.0, 1.5, 3.0)
+  for nozzle in 1..=each(2, 11) { weigh(edit records, 1, nozzle, [200.2]) }
+  first: List<F64> = each([205.1, 204.5, 204.8], [210.0])
+  weigh(edit records, 1, 12, first)
+  if each(false, true) { note(edit records, 1, 12, :serviced) }
+  for hour in 2..12 {
+    weigh(edit records, hour, 12, [204.0 - apart, 204.0, 204.0 + apart])
+    expect advice(records) == "408"
+  }
+}

@@ -46,12 +46,13 @@ pub fn of_batch(
     for sample in samples {
       if sample.nozzle != nozzle { continue }
       stint = stint_of(sample)
-      is_begun = readings.last() is some(last) and last.nozzle == nozzle and last.stint == stint
+      is_reweigh = readings.last()?.nozzle == nozzle
+      is_begun = is_reweigh and readings.last()?.stint == stint
       if not is_begun {
         readings.push(Reading { nozzle, stint, points: [], spreads: [] })
       }
 
-      readings[readings.size - 1].add(sample, conditions)
+      readings[readings.size - 1].add(sample, conditions, is_reweigh)
     }
   }
 
@@ -59,7 +60,7 @@ pub fn of_batch(
   readings
 }
 
-fn Reading.add(edit self, sample: Sample, conditions: Conditions) {
+fn Reading.add(edit self, sample: Sample, conditions: Conditions, is_reweigh: Bool) {
   grams = sample.weights.grams.map(weight => F64(weight))
   bottles = F64(grams.size)
   mean = grams.sum() / bottles
@@ -70,7 +71,11 @@ fn Reading.add(edit self, sample: Sample, conditions: Conditions) {
   var variance = 0.0
   if grams.size > 1 {
     variance = grams.sum(weight => square(weight / mean - 1.0)) / (bottles - 1.0)
-    @spreads.push(Spread { variance: max(variance, least_variance), freedom: bottles - 1.0 })
+    @spreads.push(Spread {
+      variance: max(variance, least_variance),
+      freedom: bottles - 1.0,
+      is_reweigh,
+    })
   }
 
   @points.push(Point { time: sample.time.moment, level, warmer, bottles, variance, least_variance })

@@ -19,10 +19,10 @@ fn Line.new(seed: Int) -> Line {
 // Runs batches of four samples from each nozzle.
 fn Line.run(edit self, batches: Int, deviation_of: fn(Int) -> F64) {
   for _ in 0..batches {
-    var spreads = List<Spread>()
-    for at in 0..48 { spreads.push(draw(edit @rng, deviation_of(at / 4))) }
+    var spreads = List.filled(12, List<Spread>())
+    for at in 0..48 { spreads[at / 4].push(draw(edit @rng, deviation_of(at / 4))) }
     @product.learn(spreads)
-    for at, edit nozzle in @nozzles { nozzle.learn(spreads[at * 4..at * 4 + 4], @product) }
+    for at, edit nozzle in @nozzles { nozzle.learn(spreads[at], @product) }
   }
 }
 
