@@ -1714,3 +1714,14 @@ test "reweighing an erratic nozzle withdraws neither another's raise nor its own
     expect servicing.lines().size == 2 and servicing.starts_with("Servicing:\nNozzle 9 scatters")
   })
 }
+
+test "bottles that are typed into the next cells are refused" with scenarios {
+  var rows = (rows_for(1) + rows_for(2)).map(row => "{row},,")
+  rows[16] = "2025-01-02 08:00,L2,5,510,25,204.0,190.0,191.0"
+  with_two_products("L1,A,1,25\nL2,A,1,25\nL3,A,1,25", [], () => {
+    write_file("line/samples.csv", "{samples.lines()[0]},,\n{rows.join("\n")}\n")
+    expect run_command("line") == refused(
+      "samples.csv, line 18: column 7 has no heading, and a sample's weights share one cell, with spaces between"
+    )
+  })
+}
