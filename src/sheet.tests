@@ -58,3 +58,40 @@ test "only the hour may have one digit" {
   time_of_day = each("9", "930", ":30", "9:3", "9:30:0", "009:30", "-9:30", "9:60", "24:00")
   expect PlantTime.read("2025-03-04 {time_of_day}") is none
 }
+
+// A column beside the three that are read. It has a heading or a blank one, and a cell in each row.
+data Extra { place: u8, is_headed: Bool, is_filled: [Bool; 3] }
+
+type Extras = List<Extra> where it.size <= 4
+
+test "samples are refused at the first row with anything under a blank heading, and not otherwise" (
+  extras: Extras,
+  has_semicolons: Bool,
+) {
+  var lines: List<List<Text>> = [["name", "size", "weights"]]
+  lines += List.filled(3, ["a", "1", "20"])
+  for at, extra in extras {
+    place = Int(extra.place) % (lines[0].size + 1)
+    blank = ["", "\"\"", " ", "\u{a0}"][at]
+    lines[0].insert(place, if extra.is_headed { "note {at}" } else { blank })
+    for row, is_filled in extra.is_filled {
+      lines[row + 1].insert(place, if is_filled { ["19", "x", "0", "-"][at] } else { blank })
+    }
+  }
+
+  contents = lines.map(cells => cells.join(if has_semicolons { ";" } else { "," })).join("\n")
+  for row in 0..3 {
+    if extras.any(extra => not extra.is_headed and extra.is_filled[row]) {
+      expect refusal(contents).starts_with("{row + 2}: ")
+      expect refusal(contents).contains("a sample's weights share one cell")
+      return
+    }
+  }
+
+  expect rows(contents).map(row => row.weights.text()) == ["20.000", "20.000", "20.000"]
+}
+
+test "a bottle with no heading is refused even on a row of its own" {
+  expect refusal("name,size,weights,\na,1,20,\n,,,\n,,,19\n")
+    .starts_with("4: column 4 has no heading")
+}
