@@ -17,7 +17,8 @@ pub data BadRecord { sheet: Sheet, line: Int, problem: Text }
 // What a row's handler fails with. `each_row` adds the file and the line.
 pub data BadRow { problem: Text }
 
-// Passes each row to `handle`, in order. Columns are found by name, and others are ignored.
+// Passes each row to `handle`, in order. Columns are found by name, and others are ignored, unless
+// they could be a sample's weights.
 pub fn each_row<T: csv.Csv + Owned>(sheet: Sheet, contents: [u8], handle: fn(T) fails BadRow) {
   // Excel's plain CSV isn't UTF-8, and has Portuguese letters where Latin-1 does.
   text = if contents.utf8() is some(valid) { copy valid } else { Text.from_latin1(contents) }
@@ -38,6 +39,7 @@ pub fn each_row<T: csv.Csv + Owned>(sheet: Sheet, contents: [u8], handle: fn(T) 
 
     while reader.next() {
       if reader.row.all(cell => cell.is_blank()) { continue }
+      if sheet == :samples { check_cells_are_headed(reader) }
       handle(reader.decode<T>(options)) catch BadRow { problem } {
         fail BadRecord { sheet, line: reader.line, problem }
       }
@@ -50,6 +52,19 @@ pub fn each_row<T: csv.Csv + Owned>(sheet: Sheet, contents: [u8], handle: fn(T) 
         sheet,
         line: bad.line,
         problem: "{bad.column} {bad.message}",
+      }
+    }
+  }
+}
+
+// Bottles that were typed into the next cells would otherwise vanish.
+fn check_cells_are_headed(reader: csv.Reader) {
+  for at, heading in reader.names {
+    if heading.is_blank() and not reader.row[at].is_blank() {
+      fail BadRecord {
+        sheet: :samples,
+        line: reader.line,
+        problem: "column {at + 1} has no heading, and a sample's weights share one cell, with spaces between",
       }
     }
   }

@@ -95,3 +95,10 @@ test "a bottle with no heading is refused even on a row of its own" {
   expect refusal("name,size,weights,\na,1,20,\n,,,\n,,,19\n")
     .starts_with("4: column 4 has no heading")
 }
+
+test "the other sheets may have anything under a blank heading" (sheet: Sheet) {
+  if sheet == :samples { return }
+  var count = 0
+  each_row<Row>(sheet, "name,size,weights,\na,1,20,19\n", _ => { count += 1 })
+  expect count == 1
+}
