@@ -104,12 +104,14 @@ pub fn learn(records: Records) -> Knowledge {
   }
 
   for done, note in records.maintenance {
+    // Once a replacement is applied, no later note undoes it.
     invariant every at in 0..done {
       if is_fresh_replacement(at, records) {
         identical(known.nozzles[records.maintenance[at].nozzle - 1], Nozzle())
       }
     }
 
+    // The same goes for a service's mark.
     invariant every at in 0..done {
       if is_unweighed_service(at, records) {
         is_marked(known.nozzles[records.maintenance[at].nozzle - 1])
