@@ -309,8 +309,8 @@ test "each batch counts once, however the rows are mixed" (events: Events) {
   }
 }
 
-// Whether the nozzle's latest sample still stands, and is over 3% from what a start of that batch
-// at that temperature is forecast to deliver.
+// Whether the nozzle's latest sample still stands, and is over 3% from what the estimates expect.
+// These batches all have a density of 1.
 fn is_off_forecast(nozzle: NozzleNumber, records: Records, known: Knowledge) -> Bool {
   own = records.samples.filter(sample => sample.nozzle == nozzle)
   latest = own.max_by(sample => sample.time.moment) else return false
@@ -319,17 +319,16 @@ fn is_off_forecast(nozzle: NozzleNumber, records: Records, known: Knowledge) -> 
     if work.nozzle == nozzle and work.action != :inspected and is_later { return false }
   }
 
-  batch = Batch { ..records.batches[latest.batch], temperature: latest.temperature }
-  fill = start.plan(batch, records.plant, known).settings[nozzle - 1]?.fill
-    else panic("the dial is long enough")
-  forecast = F64(fill.weight) * F64(latest.setting) / F64(fill.setting)
+  name = records.batches[latest.batch].product.name
+  product = known.products[name]
+  per_degree = known.effect_of(name).value.exp()
+  forecast = F64(latest.setting) * product.flow.value.exp() * known.nozzle(nozzle).bias.value.exp()
+    * per_degree.pow(F64(latest.temperature) - product.temperature)
   average = latest.weights.grams.sum(weight => F64(weight)) / F64(latest.weights.grams.size)
   not (0.97 * forecast <= average <= 1.03 * forecast)
 }
 
-test "after any history, a start has a remark while its nozzle is unusual or unweighed since a service" (
-  events: Events,
-) {
+fn check_remarks(events: [Event]) {
   records = records_of(events)
   known = learn(records)
   plan = start.plan(records.batches[0], records.plant, known)
@@ -352,6 +351,41 @@ test "after any history, a start has a remark while its nozzle is unusual or unw
     expect row.contains("serviced since") == (is_unweighed and is_plain)
     expect row.ends_with("weigh its first bottles") == (is_unweighed or not is_plain)
   }
+}
+
+test "after any history, a start has a remark while its nozzle is unusual or unweighed since a service" (
+  events: Events,
+) {
+  check_remarks(events)
+}
+
+test "a latest sample that's within a milligram of the 3% is judged with nothing rounded" {
+  check_remarks([
+    :sample(3, 3, 10, 21),
+    :lone_bottle(2, 4, 0),
+    :lone_bottle(2, 4, -10),
+    :sample(2, 4, 5, 25),
+    :sample(1, 4, -12, 28),
+    :lone_bottle(0, 4, 11),
+    :lone_bottle(1, 4, 0),
+    :round(2, 12, 28),
+    :work(3, :replaced),
+    :sample(1, 2, 7, 25),
+    :sample(0, 2, 2, 20),
+    :work(4, :serviced),
+    :round(3, 7, 24),
+    :round(1, -4, 20),
+    :round(0, 10, 20),
+    :lone_bottle(2, 3, 10),
+    :work(2, :replaced),
+    :round(0, 4, 30),
+    :lone_bottle(3, 3, -9),
+    :round(3, 5, 20),
+    :lone_bottle(0, 3, 3),
+    :lone_bottle(1, 1, 4),
+    :sample(3, 4, 6, 20),
+    :round(3, 5, 20),
+  ])
 }
 
 // Counts the different nozzles that have such a sample of the gel.
