@@ -9,53 +9,30 @@ None.
    no setting.
 2. A starting setting gives away no more product than it has to.
 3. I'm never told to correct a difference that's within normal scatter.
-4. A nozzle that's short by more than normal scatter is never left alone.
+4. A nozzle that's short by more than normal scatter is never left alone. With two steady nozzles
+   sampled, reweighing an erratic one never hides their shortfall.
 5. Replacing a nozzle resets what was learned about that nozzle, and nothing else.
 6. A nozzle's bias, a product's flow and the temperature aren't mistaken for one another.
 7. A record that can't be right is refused with its file and line, and never silently skipped.
-8. A start never goes without a warning if fewer than three nozzles have measured its product, or
-   its nozzle hasn't been weighed since a service.
-9. I'm never told to correct a nozzle by a sample taken before another batch's sample, or before work
-   that changed that nozzle.
-10. Running a batch of one product, after the others, never changes another product's own temperature
-    effect. Rows added to an earlier or overlapping batch may change what was learned after it.
-11. A start never goes without a warning unless three nozzles have measured its product that warm,
-    and three that cold, to within 2 °C.
-12. A product with no margin of its own gets the advice that it would if products.csv had no margins.
-13. A product's margin changes nothing that's learned, and no other product's advice.
-14. The warnings about a batch's temperature, a nozzle's latest sample and an overhaul change no
-    estimate and no setting.
-15. With two steady nozzles sampled, reweighing an erratic one never hides their shortfall.
+8. A start always has a warning unless three nozzles have measured its product, three have measured it
+   that warm and three that cold, to within 2 °C, and its nozzle has been weighed since any service.
+9. A warning changes no estimate and no setting.
+10. I'm never told to correct a nozzle by a sample taken before another batch's sample, or before work
+    that changed that nozzle.
+11. Running a batch of one product, after the others, never changes another product's own temperature
+    effect.
+12. A product's margin changes nothing that's learned, and no other product's advice.
 
 ## Other rules
+
+### Settings and corrections
+- The fill is proportional to the dial.
+- Starting settings have no allowance beyond the margin. A doubtful one gets a warning instead.
 - A nozzle that weighs a little under the target, but within normal scatter, is left alone. "Never aim
   below" applies to every setting that the command tells someone to dial.
-- The fill is proportional to the dial.
-- The owner has decided that a product's margin below the plant's is accepted, and the plant's is used.
-- A product's margin isn't dated, so its old weights are checked against today's target too. A change
-  of margin can get one refused, if it was already near a fifth of the target or five times it. Like
-  any bad record, that stops all advice and `--estimates` until it's mended.
-- A batch whose samples are far from its planned temperature casts doubt on its product however long
-  ago it ran, and wherever it's listed. If the tank really was that far off, mend batches.csv.
-- The three nozzles that measure a product are only counted, and needn't agree.
-- A product's own temperature effect begins from the one that it's borrowing at that time. It's learned
-  from that product's batches, including the earlier ones, and from warming or cooling within them that
-  three nozzles, or most of those sampled, have seen. It compounds by the degree, and any effect from
-  -1% to +3% a degree is learned.
-- One odd batch or mistyped temperature leaves a well-known effect nearly as it was, though less sure.
-  Two batches that miss it the same way make it unsure enough for the next ones to settle it.
-- A product without its own effect, even a new one, borrows from the others' as they now stand. With an
-  even count, the median is halfway between the middle two percentages.
-- A start gets one warning about its product, the first of these that applies: it's new, its last
-  batch was unusual, it hasn't been measured well, or this warm, or this cold, little is known about
-  this temperature, or most nozzles have been worked on since it ran. "Little is known" goes by the doubt
-  in its effect, which is 1% a degree for a borrowed one. A check of the density or the temperature is
-  printed as well.
-- Measuring a product afresh keeps its effect, and the temperatures that each nozzle number has tried.
-- `--at` refuses a third decimal even if it's 0, and doesn't go with `--estimates`.
-- Nothing is saved. Each run works the estimates out again from the records, so mending a typo or
-  adding a late note mends them too.
-- A correction goes by the nozzle's latest sample in the current batch.
+- A cut stops short by a third of normal scatter. A raise has no limit.
+
+### Scatter
 - Normal scatter is three standard errors of that sample's average, and never less than one bottle's
   standard deviation. The deviation is the larger of the learned one and the sample's own, so one
   wild bottle asks for a reweigh and not for a correction. A reweigh is also asked for whenever it's
@@ -66,24 +43,28 @@ None.
   product's scatter by their first samples alone.
 - Single bottles teach about scatter only when at least four nozzles are sampled repeatedly in a
   batch, at about the same times.
-- An overfill is cut only if one step less would still reach the target with normal scatter taken off
-  the average. The cut stops a third of that scatter short. A raise has no limit.
-- Starting settings have no allowance beyond the margin. A new product, an unlearned nozzle or an
-  unfamiliar temperature gets a warning instead.
+- A nozzle is listed for servicing when it has lately scattered twice as much as a typical one does
+  on the same products. Wear that all twelve share ends up as the product's scatter, but they may be
+  listed until it has. If all go at once from bottles 0.4 g apart to 6 g apart, after three to five
+  sound batches, all are listed from the second such batch to at least the tenth, and none by the
+  fifteenth. After ten sound batches, none is listed at all.
+
+### Biases and flows
 - A nozzle or a product counts as learned once its estimate is sure, which means a standard deviation
   of at most 1%. That takes a batch with a learned product or a good sample from a learned nozzle,
   since otherwise a bias can't be told from the flow. So one nozzle to a batch teaches very slowly.
 - Biases are measured from the average of the nozzles in the line's first sure batch, so sample all
   twelve in it. If all twelve are new, and are sampled on a new product or at an untried temperature,
   their average becomes the standard. Each product is then measured afresh, with a warning till then.
-- A nozzle is listed for servicing when it has lately scattered twice as much as a typical one does
-  on the same products. If all twelve wear alike, none is listed.
 - `serviced` clears a nozzle's scatter and keeps its bias. `inspected` changes nothing.
-- A nozzle's bottles from just before its replacement are taken to be sound, like any others.
 - A sample with the same time as a replacement or a service counts as before it. A nozzle's earlier
-  samples are then not judged. They still count toward the product, the temperature and the other
-  nozzles, even if it's sampled again in that batch. Its later samples in that batch teach about
-  itself, about scatter and about warming, but not about the product's flow.
+  samples are then not judged. They're taken to be sound, and still count toward the product, the
+  temperature and the other nozzles, even if it's sampled again in that batch. Its later samples in that
+  batch teach about itself, about scatter and about warming, but not about the product's flow.
+- A batch is learned from once, with all of its samples, even if another batch's rows come between
+  them. Batches are taken in the order of their middle samples.
+
+### Odd batches and samples
 - A batch that's far from its product's history moves the estimate only a little, and its starts carry
   a warning, until the next one agrees. A second odd batch that's unlike the first confirms nothing,
   and nor does one that's too vague to make the estimate sure. "Far" is four standard deviations,
@@ -94,12 +75,33 @@ None.
   learned, as after a change partway through. It gets the same warning until the next batch.
 - An odd batch can make every sampled nozzle's latest sample unusual too. Those nozzles' starts then say
   so on every product, until they're weighed again.
-- Batches may overlap. So a row with the wrong batch's name isn't refused unless another batch has a
-  row at that very time, and a mistyped past date isn't either.
-- A batch is learned from once, with all of its samples, even if another batch's rows come between
-  them. Batches are taken in the order of their middle samples.
-- A weight may have a decimal comma in any sheet, so a quoted `204,190` is one bottle and not two.
-- Names of products and batches match whatever their case.
+
+### Temperature
+- A product's own effect begins from the one that it's borrowing at that time. It's learned from that
+  product's batches, including the earlier ones, and from warming or cooling within them that three
+  nozzles, or most of those sampled, have seen. It compounds by the degree.
+- One odd batch or mistyped temperature leaves a well-known effect nearly as it was, though less sure.
+  Two batches that miss it the same way make it unsure enough for the next ones to settle it.
+- A product without its own effect, even a new one, borrows from the others' as they now stand. With an
+  even count, the median is halfway between the middle two percentages.
+
+### Warnings
+- A start gets one warning about its product, the first of these that applies: it's new, its last
+  batch was unusual, it hasn't been measured well, or this warm, or this cold, little is known about
+  this temperature, or most nozzles have been worked on since it ran. A check of the density or the
+  temperature is printed as well.
+- A batch whose samples are far from its planned temperature casts doubt on its product however long
+  ago it ran, and wherever it's listed. If the tank really was that far off, mend batches.csv.
+
+### Records and options
 - Besides malformed cells and unknown or repeated names, these are refused: a weight under a fifth of
   its target or over five times it, a setting above the dial, two samples from a nozzle at the same
   time, samples from two batches at the same time, and a time more than a day in the future.
+- A product's margin isn't dated, so its old weights are checked against today's target too. A change
+  of margin can get one refused, if it was already near a fifth of the target or five times it. Like
+  any bad record, that stops all advice and `--estimates` until it's mended.
+- Batches may overlap. So a row with the wrong batch's name isn't refused unless another batch has a
+  row at that very time, and a mistyped past date isn't either.
+- A weight may have a decimal comma in any sheet, so a quoted `204,190` is one bottle and not two.
+- Names of products and batches match whatever their case.
+- `--at` refuses a third decimal even if it's 0, and doesn't go with `--estimates`.
