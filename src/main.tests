@@ -6,6 +6,17 @@ import ./knowledge
 import ./sheet { Sheet }
 import ./units
 
+// Runs the command on a new machine, whose folder `line` has these files.
+pub fn run_on(files: Map<Sheet, Text>, arguments: Str) -> CommandResult {
+  var outcome: CommandResult? = none
+  scenarios.run(main, autostart: false, () => {
+    for kind, contents in files { write_file("line/{kind.file_name}", contents) }
+    outcome = run_command(arguments)
+  })
+
+  outcome else panic("the scene has run")
+}
+
 table contents_of(kind: Sheet) -> Str {
   :plant       => "margin_percent,dial_max,scale_step\n2,999,0.1\n"
   :products    => "product,label,unit,ml_per_step\nShampoo,200,ml,0.5\nCream,50,g,0.4\n"
