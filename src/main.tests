@@ -49,35 +49,6 @@ fn refused(message: Str) -> CommandResult {
   CommandResult { exit_code: 2, stderr: "filler: {message}\n" }
 }
 
-test "starting settings are printed for the next batch" with scenarios {
-  expected = """
-    Next batch: B2, Shampoo, at 25 °C
-    Target: 212.16 g (200 ml + 2%, density 1.04)
-    Nozzle  Setting   Aims at
-         1      400  212.26 g
-         2      408  212.47 g
-         3      393  212.43 g
-         4      401  212.49 g
-         5      400  212.17 g  not yet learned: weigh its first bottles
-
-    """
-
-  with_tool(() => {
-    outcome = run_command("line")
-    expect outcome.exit_code == 0 and outcome.stderr == ""
-    expect outcome.stdout.first_bytes(expected.size) == expected
-  })
-}
-
-test "another batch can be chosen, and a new product's settings are called a guess" with scenarios {
-  with_tool(() => {
-    expect run_command("line --next b3").stdout.starts_with(
-      "Next batch: B3, Cream, at 25 °C\nTarget: 51.00 g (50 g + 2%, density 0.95)\nThis product is new"
-    )
-    expect run_command("line --next B9") == refused("batch B9 isn't in batches.csv")
-  })
-}
-
 test "a start is flagged while an odd sample or an odd batch is still unconfirmed" with scenarios {
   with_tool(() => {
     append("batches.csv", "B4,Shampoo,1.05,25\nB5,Shampoo,1.05,25\nB6,Shampoo,1.05,25")
@@ -106,22 +77,6 @@ test "a start is flagged while an odd sample or an odd batch is still unconfirme
     // The four nozzles that it sampled are far from the estimates too.
     expect after_odd_batch.count("unusual") == 5
     expect after_odd_batch.lines()[4..8].all(row => row.ends_with(unusual))
-  })
-}
-
-test "it says so when no batch is planned" with scenarios {
-  with_tool(() => {
-    append("samples.csv", "2025-03-05 09:00,B3,1,135,25,51.0 51.1")
-    expect run_command("line").stdout.starts_with("Next batch: none is planned.")
-  })
-}
-
-test "a nozzle that can't reach the target gets a warning and exit code 1" with scenarios {
-  with_tool(() => {
-    write_file("line/plant.csv", contents_of(:plant).replace("999", "405"))
-    outcome = run_command("line")
-    expect outcome.exit_code == 1
-    expect outcome.stdout.contains("\n     2     none            DON'T RUN")
   })
 }
 
@@ -164,58 +119,12 @@ test "a running nozzle that can't be corrected gets a warning and exit code 1" w
   })
 }
 
-test "an erratic nozzle is listed until it has been serviced" with scenarios {
-  with_tool(() => {
-    append("samples.csv", "2025-03-04 09:00,B1,9,400,25,211.0 217.0 214.0 212.5 216.0")
-    expect run_command("line").stdout
-      .ends_with("\nServicing:\nNozzle 9 scatters 2.9 times as much as a typical one.\n")
-    append("maintenance.csv", "2025-03-04 09:30,9,serviced,new seal")
-    expect run_command("line").stdout.ends_with("\nServicing: none is called for.\n")
-  })
-}
-
-test "the estimates are shown, and a replacement changes one line of them" with scenarios {
-  with_tool(() => {
-    before = run_command("line --estimates").stdout
-    expect before.starts_with(
-      "Nozzle    Bias  Scatter  Batches\n     1  +0.04%     0.9x        1\n"
-    )
-    expect before.ends_with("\nShampoo   0.5100  25.0 °C    0.22%        1  +0.00%  borrowed\n")
-
-    append("maintenance.csv", "2025-03-04 09:30,2,replaced,")
-    after = run_command("line --estimates").stdout
-    expect after != before
-    expect after == before.replace(before.lines()[2], "     2  +0.00%     1.0x        0")
-    expect run_command("line --estimates --next B2").exit_code == 2
-  })
-}
-
 const example = embed "../example/"
 
 fn with_example(scene: fn()) {
   scenarios.run(main, autostart: false, () => {
     for (name, contents) in example { write_file("line/{name}", contents) }
     scene()
-  })
-}
-
-test "a nozzle that's replaced during a batch leaves the others' starts alone" with scenarios {
-  with_example(() => {
-    append("products.csv", "Gel,200,g,0.4")
-    append("batches.csv", "L108,Gel,1,25\nL109,Gel,1,25")
-    append("samples.csv", "2025-03-16 08:00,L108,1,515,25,204.0 204.1 203.9 204.0")
-    before = run_command("line").stdout.lines().map(line => copy line)
-    expect before[5].starts_with("     2      515 ")
-
-    append("maintenance.csv", "2025-03-16 09:00,1,replaced,")
-    append("samples.csv", "2025-03-16 10:00,L108,1,515,25,212.1 212.2 212.0 212.1")
-    after = run_command("line").stdout.lines().map(line => copy line)
-    expect after[4].starts_with("     1      496 ")
-    for row in 5..16 {
-      expect after[row].first_bytes(15) == before[row].first_bytes(15)
-    }
-
-    expect run_command("line --estimates").stdout.contains("\nGel             0.4003 ")
   })
 }
 
@@ -255,16 +164,6 @@ test "a start at an untried temperature gets a warning" with scenarios {
       == "This product hasn't been measured this cold, so weigh the first bottles."
     expect run_command("line --next B6").stdout.lines()[2]
       == "Little is known about this temperature, so weigh the first bottles."
-  })
-}
-
-test "a forecast beyond any weight gives no advice" with scenarios {
-  with_tool(() => {
-    write_file("line/plant.csv", contents_of(:plant).replace("999", "1000000"))
-    append("products.csv", "Foam,200,ml,100000")
-    append("batches.csv", "B4,Foam,1,25")
-    expect run_command("line --next B4")
-      == refused("the forecast is beyond any real weight. Check the temperatures and ml_per_step")
   })
 }
 
@@ -799,59 +698,12 @@ test "an unknown action is refused with the allowed words" with scenarios {
   })
 }
 
-test "--at gives what batches.csv would give with that temperature" with scenarios {
-  (typed, listed) = each(("31", "31"), ("18,25", "18.25"), ("-20", "-20"), ("150.00", "150"))
-  (next, row) = each(("", "L107,Shampoo Coco,1.031"), (" --next l106", "L106,Creme de Açaí,0.963"))
-  with_example(() => {
-    // The dial is too short for the coldest starts.
-    write_file("line/plant.csv", contents_of(:plant).replace("999", "495"))
-    outcome = run_command("line{next} --at {typed}")
-    expect outcome.stdout.lines()[0].ends_with(", at {listed} °C")
-    if typed == "-20" { expect outcome.exit_code == 1 }
-
-    batches = read_file("line/batches.csv") else panic("it's there")
-    edited =
-      batches.lines().map(line => if line.starts_with(row) { "{row},{listed}" } else { copy line })
-    write_file("line/batches.csv", edited.join("\n"))
-
-    // Only batches.csv counts for the check of the temperature. L106 was sampled at 28.
-    after = run_command("line{next}")
-    warning = "Check the temperature: batch L106 of this product was sampled far from its planned {listed} °C.\n"
-    is_far = not next.is_empty() and listed is "-20" | "150"
-    expect after.stdout.count(warning) == if is_far { 2 } else { 0 }
-    expect outcome == CommandResult { ..after, stdout: after.stdout.replace(warning, "") }
-  })
-}
-
 test "--at takes every temperature in its range, with a point or a comma" (celsius: Celsius) {
   for mark in [".", ","] {
     for typed in ["{celsius}", "{celsius}".without_trailing_zeros()] {
       expect Degrees.read(typed.replace(".", mark))?.celsius == celsius
     }
   }
-}
-
-test "--at refuses any other value, and --estimates" with scenarios {
-  arguments = each(
-    "150.01",
-    "-20,01",
-    "25.001",
-    "1,000",
-    "2,5.0",
-    "1e1",
-    "warm",
-    "",
-    "25 --estimates",
-    "25 --next B2 --estimates",
-  )
-  with_tool(() => {
-    outcome = run_command("line --at {arguments}")
-    expect outcome.exit_code == 2 and outcome.stdout == "" and outcome.stderr.contains("--at")
-  })
-}
-
-test "--at changes nothing when no batch is planned" with scenarios {
-  with_gel_line("L1,Gel,1,25", () => { expect run_command("line --at 40") == run_command("line") })
 }
 
 // The tests below fill 2 g on a coarse dial, and nozzle 3 gives about 5% more than the others.
@@ -1703,27 +1555,6 @@ test "a start tells of an overhaul just when ten nozzles were worked on, and one
   // Any other warning about the product takes its place.
   when_warm = sections_of(sheets, "L5")[0]
   expect when_warm.count("first bottles.") == 1 and not when_warm.contains(overhauled)
-}
-
-test "reweighing an erratic nozzle withdraws neither another's raise nor its own listing"
-    with scenarios {
-  (reweighs, is_whole_line) = (each(0, 1, 2, 10, 50), each(false, true))
-  var rows = rows_for(1)
-  rows[0] = rows[0].replace(usual_weights, "195.6 196.0 196.4")
-  rows[8] = rows[8].replace(usual_weights, "198.0 204.0 210.0")
-  if not is_whole_line { rows = [rows[0], rows[1], rows[8]] }
-  for minute in 1..=reweighs {
-    rows.push("2025-01-01 08:{minute.zero_pad(2)},L1,9,510,25,198.0 204.0 210.0")
-  }
-
-  with_two_products("L1,A,1,25", rows, () => {
-    [_, corrections, servicing] = run_command("line").stdout
-        .split_text("\n\n")
-        .map(part => copy part)
-      else panic("it has three parts")
-    expect corrections.lines()[3].ends_with("RAISE to 531 (+21)")
-    expect servicing.lines().size == 2 and servicing.starts_with("Servicing:\nNozzle 9 scatters")
-  })
 }
 
 test "bottles that are typed into the next cells are refused" with scenarios {

@@ -1,7 +1,20 @@
 // What --estimates prints.
 import server/scenarios { CommandResult }
-import ./line { Sheets, batches_of, round }
+import ./line { Sheets, batches_of, round, shampoo_line }
 import ./printed { alike }
+
+test "the estimates are shown, and a replacement changes one line of them" with scenarios {
+  var sheets = shampoo_line()
+  before = sheets.run("--estimates").stdout
+  expect before.starts_with("Nozzle    Bias  Scatter  Batches\n     1  +0.04%     0.9x        1\n")
+  expect before.ends_with("\nShampoo   0.5100  25.0 °C    0.22%        1  +0.00%  borrowed\n")
+
+  sheets.maintenance.push("2025-03-04 09:30,2,replaced,")
+  after = sheets.run("--estimates").stdout
+  expect after != before
+  expect after == before.replace(before.lines()[2], "     2  +0.00%     1.0x        0")
+  expect sheets.run("--estimates --next B2").exit_code == 2
+}
 
 test "the estimates show an own effect, and a product that borrows it" with scenarios {
   expected = """

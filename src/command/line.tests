@@ -58,6 +58,9 @@ pub fn batches_of(products: Str) -> List<Text> {
 
 pub const usual_weights = "203.6 204.0 204.4"
 
+// Some tests have a line that gives these at a setting of 500.
+pub const tight_weights = "204.1 204.2 204.3"
+
 // Returns a row of samples.csv for each of the twelve nozzles. `day` is for a batch that doesn't
 // run on its own.
 pub fn round(
@@ -80,4 +83,39 @@ pub fn rounds_to(last: Int) -> List<Text> {
 // Returns rows of maintenance.csv for a run of nozzles, at a time in January such as "06 09:00".
 pub fn work_on(first: Int, last: Int, action: Str, day_and_time: Str) -> List<Text> {
   List.filled_by(last - first + 1, at => "2025-01-{day_and_time},{first + at},{action},")
+}
+
+// A line with other products, on which four nozzles have been sampled in the first of three
+// batches.
+pub fn shampoo_line() -> Sheets {
+  Sheets {
+    products: ["Shampoo,200,ml,0.5", "Cream,50,g,0.4"],
+    batches: ["B1,Shampoo,1.05,25", "B2,Shampoo,1.04,25", "B3,Cream,0.95,25"],
+    samples: [
+      "2025-03-04 09:00,B1,1,400,25,214.0 214.3 214.6",
+      "2025-03-04 09:00,B1,2,400,25,210.0 210.3 210.6",
+      "2025-03-04 09:00,B1,3,400,25,218.0 218.3 218.6",
+      "2025-03-04 09:00,B1,4,400,25,213.7 214.0 214.3",
+    ],
+  }
+}
+
+const example = embed "../../example/"
+
+// The line that README.md shows.
+pub fn example_line() -> Sheets {
+  Sheets {
+    plant: example_rows(:plant)[0],
+    products: example_rows(:products),
+    batches: example_rows(:batches),
+    samples: example_rows(:samples),
+    maintenance: example_rows(:maintenance),
+  }
+}
+
+fn example_rows(kind: Sheet) -> List<Text> {
+  (_, contents) = example.first_where(file => file.0 == kind.file_name) else panic("it's there")
+  lines = contents.utf8()?.lines() else panic("it's UTF-8")
+  expect lines[0] == usual_heading(kind)
+  lines[1..].map(row => copy row)
 }

@@ -1,7 +1,16 @@
 // The list of nozzles that need servicing.
 import server/scenarios
-import ./line { Sheets, batches_of, round }
+import ./line { Sheets, batches_of, round, shampoo_line }
 import ./printed { advised, alike, usual_target }
+
+test "an erratic nozzle is listed until it has been serviced" with scenarios {
+  var sheets = shampoo_line()
+  sheets.samples.push("2025-03-04 09:00,B1,9,400,25,211.0 217.0 214.0 212.5 216.0")
+  expect sheets.run().stdout
+    .ends_with("\nServicing:\nNozzle 9 scatters 2.9 times as much as a typical one.\n")
+  sheets.maintenance.push("2025-03-04 09:30,9,serviced,new seal")
+  expect sheets.run().stdout.ends_with("\nServicing: none is called for.\n")
+}
 
 // Nozzle 1 is 8 g short, and nozzle 9 is erratic and gets weighed again this many times.
 fn with_erratic_nozzle(reweighs: Int) -> Sheets {
@@ -31,4 +40,18 @@ test "an erratic nozzle is listed, and widens no other's normal scatter" with sc
 
   expect with_erratic_nozzle(reweighs: 10).run()
     == advised(expected, "Servicing:\nNozzle 9 scatters 3.7 times as much as a typical one.")
+}
+
+test "reweighing an erratic nozzle withdraws neither another's raise nor its own listing"
+    with scenarios {
+  (reweighs, is_whole_line) = (each(0, 1, 2, 10, 50), each(false, true))
+  var sheets = with_erratic_nozzle(reweighs)
+  if not is_whole_line {
+    sheets.samples.retain(row => row.split(',').get(2) is some("1" | "2" | "9"))
+  }
+
+  [_, corrections, servicing] =
+    sheets.run().stdout.split_text("\n\n").map(part => copy part) else panic("it has three parts")
+  expect corrections.lines()[3].ends_with("RAISE to 531 (+21)")
+  expect servicing.lines().size == 2 and servicing.starts_with("Servicing:\nNozzle 9 scatters")
 }
