@@ -17,6 +17,12 @@ pub fn run_on(files: Map<Sheet, Text>, arguments: Str) -> CommandResult {
   outcome else panic("the scene has run")
 }
 
+// Returns the advice without a machine, which is quicker, and whether a nozzle is out of reach.
+pub fn advice_on(files: Map<Sheet, Text>, next: Text?) -> (Text, Bool) {
+  outcome = advise(records.read(Clock.now(), kind => copy files[kind].bytes), next)
+  (outcome.text, outcome.is_out_of_reach)
+}
+
 table contents_of(kind: Sheet) -> Str {
   :plant       => "margin_percent,dial_max,scale_step\n2,999,0.1\n"
   :products    => "product,label,unit,ml_per_step\nShampoo,200,ml,0.5\nCream,50,g,0.4\n"
@@ -77,45 +83,6 @@ test "a start is flagged while an odd sample or an odd batch is still unconfirme
     // The four nozzles that it sampled are far from the estimates too.
     expect after_odd_batch.count("unusual") == 5
     expect after_odd_batch.lines()[4..8].all(row => row.ends_with(unusual))
-  })
-}
-
-test "corrections are printed for the current batch" with scenarios {
-  expected = """
-    Current batch: B1, Shampoo, last sampled 2025-03-04 09:05
-    Target: 214.20 g (200 ml + 2%, density 1.05)
-    Nozzle  Setting   Average    Off by    Normal  Advice
-         1      400  214.30 g   +0.10 g   ±0.72 g  leave
-         2      400  210.30 g   -3.90 g   ±0.72 g  RAISE to 408 (+8)
-         3      400  218.30 g   +4.10 g   ±0.72 g  LOWER to 393 (-7)
-         4                                         weigh again: it has been worked on since
-         5      400  180.30 g  -33.90 g   ±0.72 g  RAISE to 476 (+76), and find out why it's so short
-         6      400  250.30 g  +36.10 g   ±0.72 g  LOWER to 380 (-20), and weigh again
-         7       40  217.30 g   +3.10 g   ±0.72 g  leave: one step less might be short
-         8      400  223.30 g   +9.10 g  ±27.01 g  leave (the bottles disagree, so weigh again)
-         9                                         not weighed in this batch
-        10                                         not weighed in this batch
-        11                                         not weighed in this batch
-        12                                         not weighed in this batch
-    """
-
-  with_tool(() => {
-    append("samples.csv", "2025-03-04 09:05,B1,5,400,25,180.0 180.3 180.6")
-    append("samples.csv", "2025-03-04 09:05,B1,6,400,25,250.0 250.3 250.6")
-    append("samples.csv", "2025-03-04 09:05,B1,7,40,25,217.0 217.3 217.6")
-    append("samples.csv", "2025-03-04 09:05,B1,8,400,25,214.0 241.3 214.6")
-    append("maintenance.csv", "2025-03-04 09:30,4,serviced,dripping")
-    outcome = run_command("line")
-    expect outcome.exit_code == 0
-    expect outcome.stdout.split_text("\n\n").get(1) == expected
-  })
-}
-
-test "a running nozzle that can't be corrected gets a warning and exit code 1" with scenarios {
-  with_tool(() => {
-    append("samples.csv", "2025-03-05 09:00,B3,1,990,25,45.0 45.1")
-    outcome = run_command("line")
-    expect outcome.exit_code == 1 and outcome.stdout.contains("DON'T RUN")
   })
 }
 
@@ -500,99 +467,6 @@ test "a density is doubted just when it's over 3% from its product's nearest one
   }
 }
 
-test "a correction from a setting that may be mistyped asks for a check" with scenarios {
-  expected = """
-    Next batch: L3, Gel, at 25 °C
-    Target: 204.00 g (200 g + 2%, density 1)
-    Nozzle  Setting   Aims at
-         1      499  204.14 g  its last sample was unusual: weigh its first bottles
-         2      500  204.14 g
-    {alike(3, 12, "      500  204.20 g")}
-
-    Current batch: L2, Gel, last sampled 2025-03-11 09:00
-    Target: 204.00 g (200 g + 2%, density 1)
-    Nozzle  Setting   Average    Off by   Normal  Advice
-         1      440  202.20 g   -1.80 g  ±0.22 g  RAISE to 444 (+4) (check that the dial was at 440)
-         2      500  202.20 g   -1.80 g  ±0.22 g  RAISE to 505 (+5)
-         3      440  179.70 g  -24.30 g  ±0.22 g  RAISE to 500 (+60), and find out why it's so short
-    {alike(4, 12, "      500  204.20 g   +0.20 g  ±0.22 g  leave")}
-    """
-
-  with_gel_line("L1,Gel,1,25\nL2,Gel,1,25\nL3,Gel,1,25", () => {
-    append("samples.csv", round_of("11 08:00", "L2"))
-    append("samples.csv", "2025-03-11 09:00,L2,1,440,25,202.1 202.2 202.3")
-    append("samples.csv", "2025-03-11 09:00,L2,2,500,25,202.1 202.2 202.3")
-    append("samples.csv", "2025-03-11 09:00,L2,3,440,25,179.6 179.7 179.8")
-    append("samples.csv", round_of("11 09:00", "L2").lines()[3..].join("\n"))
-    expect run_command("line") == advised(expected)
-  })
-}
-
-test "a correction asks for a check just when its sample calls for a setting far from the start" (
-  seed: Int,
-) {
-  var rng = random.new(seed), sheets = gel_sheets()
-
-  // On the coarsest dial one step is over 5%, and on a short one some nozzles have no start.
-  usual = [8, 30, 500][rng.below(3)]
-  dial_max = [usual, 999][rng.below(2)]
-  sheets[:plant] = sheets[:plant].replace("999", "{dial_max}")
-  sheets[:batches] += "L1,Gel,1,25\nL2,Gel,1,25\nL3,Creme,1,25\n"
-  sheets[:samples] += "{round_of("10 08:00", "L1", setting: usual)}\n"
-  sheets[:samples] += "{round_of("11 08:00", "L2", setting: usual)}\n"
-  var rows = List<Row>()
-  for nozzle in 1..=12 {
-    setting = min(dial_max, usual * (85 + rng.below(31)) / 100)
-    weight = 180_000 + 100 * rng.below(480)
-    spread = [100, 3000][rng.below(2)]
-    weights = [-spread, 0, spread].map(error => "{units.Thousandths.units(weight + error)}")
-    sheets[:samples] += "2025-03-11 09:00,L2,{nozzle},{setting},25,{weights.join(" ")}\n"
-    rows.push(Row { minute: 0, batch: 1, nozzle, setting, weight })
-  }
-
-  starts = sections_of(sheets, "L2")
-  advice = sections_of(sheets, "L3")
-  for at, line in advice[1].lines().last_items(12) {
-    row = rows[at]
-    called_for = F64(row.setting) * 204_000.0 / F64(row.weight)
-    is_far = starts[0].lines().last_items(12)[at].words().get(1)?.to_float() is some(start_setting)
-      and (called_for - start_setting).abs() > max(1.0, 0.05 * start_setting) + 1e-9
-    is_change = line.contains("RAISE") or line.contains("LOWER")
-    expect line.contains("check that") == (is_change and is_far)
-    expect line.ends_with(" (check that the dial was at {row.setting})") == (is_change and is_far)
-  }
-}
-
-test "a correction with no check stays near the true dial, whatever setting was typed" {
-  var sheets = gel_sheets()
-  typed = 5 * each(60..=140)
-  grams = each(190, 202, 207, 220)
-
-  // The dial is really at 500.
-  sheets[:batches] += "L1,Gel,1,25\nL2,Gel,1,25\n"
-  sheets[:samples] += "{round_of("10 08:00", "L1")}\n{round_of("11 08:00", "L2")}\n"
-  sheets[:samples] += "2025-03-11 09:00,L2,1,{typed},25,{grams}.0 {grams}.1 {grams}.2\n"
-  sections = sections_of(sheets, "L2")
-  line = sections[1].lines()[3]
-  if line.ends_with("(check that the dial was at {typed})") { return }
-
-  // It's within 5% of what the nozzle has needed so far, unless it's a cut that stops short.
-  setting = whole(line.words().list()[10])
-  expect setting >= 474 and (setting <= 526 or line.ends_with("and weigh again"))
-}
-
-test "a current batch whose own start would be refused is still corrected" with scenarios {
-  with_gel_line("L1,Gel,1,25\nL2,Vat,1,25\nL3,Gel,1,25", () => {
-    write_file("line/plant.csv", contents_of(:plant).replace("999", "1000000"))
-    append("products.csv", "Vat,20000,g,1")
-    append("samples.csv", "2025-03-11 08:00,L2,1,10,25,18000")
-    expect run_command("line --next L2").exit_code == 2
-    outcome = run_command("line")
-    expect outcome.exit_code == 0 and outcome.stdout.contains("RAISE to 12 (+2)")
-    expect not outcome.stdout.contains("check that")
-  })
-}
-
 test "a nozzle that hasn't been weighed since a service gets a warning" with scenarios {
   judged = "      500  204.20 g  +0.20 g  ±0.23 g  leave"
   expected = """
@@ -621,48 +495,6 @@ test "a nozzle that hasn't been weighed since a service gets a warning" with sce
     append("maintenance.csv", "2025-03-11 09:00,5,replaced,\n2025-03-11 10:00,5,serviced,")
     append("maintenance.csv", "2025-03-11 10:00,6,inspected,")
     expect run_command("line") == advised(expected)
-  })
-}
-
-test "a row with an old batch's name doesn't bring back that batch's samples" with scenarios {
-  expected = """
-    Next batch: L3, Gel, at 25 °C
-    Target: 204.00 g (200 g + 2%, density 1)
-    Nozzle  Setting   Aims at
-         1      500  204.20 g
-         2      505  204.21 g
-    {alike(3, 12, "      500  204.20 g")}
-
-    Current batch: L1, Gel, last sampled 2025-03-11 09:00
-    Target: 204.00 g (200 g + 2%, density 1)
-    Nozzle  Setting   Average   Off by   Normal  Advice
-         1      500  204.20 g  +0.20 g  ±0.23 g  leave
-    {alike(2, 12, "                                       weigh again: another batch has run since")}
-    """
-
-  with_gel_line("L1,Gel,1,25\nL2,Gel,1,25\nL3,Gel,1,25", () => {
-    first_round = read_file("line/samples.csv") else panic("it's there")
-    write_file(
-      "line/samples.csv",
-      first_round.replace("L1,2,500,25,{on_target}", "L1,2,500,25,202.1 202.2 202.3"),
-    )
-    append("samples.csv", round_of("11 08:00", "L2").replace("L2,2,500", "L2,2,505"))
-    append("samples.csv", round_of("11 09:00", "L1", nozzles: 1))
-    expect run_command("line") == advised(expected)
-  })
-}
-
-test "a sample from before another batch doesn't cause exit code 1" with scenarios {
-  with_gel_line("L1,Gel,1,25\nL2,Gel,1,25", () => {
-    append("samples.csv", "2025-03-10 09:00,L1,2,990,25,180.0 180.1 180.2")
-    expect run_command("line").exit_code == 1
-    append("samples.csv", round_of("11 08:00", "L2", nozzles: 1))
-    append("samples.csv", round_of("11 09:00", "L1", nozzles: 1))
-    append("maintenance.csv", "2025-03-10 12:00,3,serviced,")
-    outcome = run_command("line")
-    expect outcome.exit_code == 0
-    expect outcome.stdout.count("another batch has run since") == 10
-    expect outcome.stdout.count("it has been worked on since") == 1
   })
 }
 

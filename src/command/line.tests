@@ -5,6 +5,7 @@
 import server/scenarios { CommandResult }
 import ../main
 import ../sheet { Sheet }
+import ../units { Thousandths }
 
 table usual_heading(kind: Sheet) -> Str {
   :plant       => "margin_percent,dial_max,scale_step"
@@ -43,6 +44,17 @@ pub fn Sheets.run(self, options: Str = "") -> CommandResult {
   main.run_on(@files(), "line {options}")
 }
 
+// Returns the starts for that batch, the corrections and the servicing. It's quicker than `run`.
+pub fn Sheets.sections(self, next: Text) -> List<Text> {
+  main.advice_on(@files(), next).0.split_text("\n\n").map(section => copy section)
+}
+
+// Adds the column margin_percent to products.csv, with a cell for each product.
+pub fn Sheets.add_margins(edit self, cells: [Text]) {
+  @headings[:products] = "margin_percent,{@headings[:products]}"
+  for at, edit row in @products { row = "{cells[at]},{row}" }
+}
+
 // Puts these weights in that nozzle's last row.
 pub fn Sheets.set_weights(edit self, nozzle: Int, weights: Str) {
   at = @samples.find_last_where(row => row.split(',').get(2) == "{nozzle}")
@@ -61,6 +73,11 @@ pub const usual_weights = "203.6 204.0 204.4"
 // Some tests have a line that gives these at a setting of 500.
 pub const tight_weights = "204.1 204.2 204.3"
 
+// Returns the weights of three bottles, given their average and how far apart they are.
+pub fn three_bottles(milligrams: Int, apart: Int) -> Text {
+  [-apart, 0, apart].map(error => "{Thousandths.units(milligrams + error)}").join(" ")
+}
+
 // Returns a row of samples.csv for each of the twelve nozzles. `day` is for a batch that doesn't
 // run on its own.
 pub fn round(
@@ -75,9 +92,9 @@ pub fn round(
   List.filled_by(12, at => "{date} {time},L{batch},{at + 1},{setting},{degrees},{weights}")
 }
 
-// Returns a usual round for each batch from L1 to this one.
-pub fn rounds_to(last: Int) -> List<Text> {
-  List.filled_by(last, at => round(at + 1)).flat_map(rows => rows)
+// Returns a round for each batch from L1 to this one.
+pub fn rounds_to(last: Int, weights: Str = usual_weights, setting: Int = 510) -> List<Text> {
+  List.filled_by(last, at => round(at + 1, weights, setting)).flat_map(rows => rows)
 }
 
 // Returns rows of maintenance.csv for a run of nozzles, at a time in January such as "06 09:00".

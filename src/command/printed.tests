@@ -1,4 +1,4 @@
-// Builds what the tests in this folder expect the command to print.
+// What the tests in this folder expect the command to print.
 import server/scenarios { CommandResult }
 
 pub const usual_target = "Target: 204.00 g (200 g + 2%, density 1)"
@@ -16,4 +16,9 @@ pub fn advised(text: Str, servicing: Str = "Servicing: none is called for.") -> 
 
 pub fn refused(message: Str) -> CommandResult {
   CommandResult { exit_code: 2, stderr: "filler: {message}\n" }
+}
+
+// Reads a printed setting or nozzle number.
+pub fn whole(word: Str) -> Int {
+  word.trim_suffix(",").to_int() else panic("{word} isn't a number")
 }
