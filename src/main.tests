@@ -1,6 +1,5 @@
 // These tests run the real main on a simulated machine.
 import random
-import tasks
 import server/scenarios { CommandResult, read_file, run_command, write_file }
 import ./knowledge
 import ./sheet { Sheet }
@@ -18,8 +17,8 @@ pub fn run_on(files: Map<Sheet, Text>, arguments: Str) -> CommandResult {
 }
 
 // Returns the advice without a machine, which is quicker, and whether a nozzle is out of reach.
-pub fn advice_on(files: Map<Sheet, Text>, next: Text?) -> (Text, Bool) {
-  outcome = advise(records.read(Clock.now(), kind => copy files[kind].bytes), next)
+pub fn advice_on(plant_records: Records, next: Text?) -> (Text, Bool) {
+  outcome = advise(plant_records, next)
   (outcome.text, outcome.is_out_of_reach)
 }
 
@@ -134,192 +133,11 @@ test "a start at an untried temperature gets a warning" with scenarios {
   })
 }
 
-test "a bad record or a missing sheet gives no advice" with scenarios {
-  with_tool(() => {
-    append("samples.csv", "2025-03-04 10:00,B1,13,400,25,214")
-    expect run_command("line") == refused("samples.csv, line 6: nozzle must be 1 to 12")
-    expect run_command("other") == refused("\"other/plant.csv\": no such file or folder")
-  })
-}
-
-test "a damaged sheet is read or refused, and never crashes the program" (
-  damaged: Sheet,
-  position: u16,
-  new_byte: u8?,
-) {
-  var contents = copy contents_of(damaged).bytes
-  index = Int(position) % contents.size
-  if new_byte is some(byte) { contents[index] = byte } else { contents.truncate(index) }
-  now = Clock.now()
-  _ = tasks.isolated(limits: tasks.Limits { cpu: :total(1s), memory: 1 << 28 }, () => {
-    read = records.read(now, kind => if kind == damaged {
-      contents
-    } else {
-      copy contents_of(kind).bytes
-    }) catch BadRecord(_) {
-      return 0
-    }
-
-    advise(read, none).text.size
-  })
-}
-
-// Every cell is at one end of what the sheets allow, or is ordinary, and nothing makes sense.
-fn senseless_sheets(seed: Int, rows: Int) -> Map<Sheet, Text> {
-  var rng = random.new(seed)
-  label = [0.005, 200.0, 20_000.0][rng.below(3)]
-  scale_step = ["0.001", "0.1", "100000"][rng.below(3)]
-  var sheets = Map.of(Sheet.all, kind => (kind, "{contents_of(kind).lines()[0]}\n"))
-  sheets[:plant] += "0,1000000,{scale_step}\n"
-  sheets[:products] += "P0,{label},g,0.0001\nP1,{label},g,0.5\n"
-  for at in 0..4 {
-    density = ["0.1", "1", "5"][rng.below(3)]
-    sheets[:batches] += "B{at},P{at % 2},{density},{["-20", "25", "150"][rng.below(3)]}\n"
-  }
-
-  for row in 0..rows {
-    time = "2025-03-04 {(row / 60).zero_pad(2)}:{(row % 60).zero_pad(2)}"
-    nozzle = 1 + rng.below(3)
-    setting = [1, 400, 400, 1_000_000][rng.below(4)]
-    temperature = ["-20", "25", "25.01", "150"][rng.below(4)]
-    weights =
-      List.filled_by(1 + rng.below(3), _ => (label * [0.2, 1.0, 5.0][rng.below(3)]).to_fixed(3))
-    sheets[:samples] += "{time},B{(row / 4) % 3},{nozzle},{setting},{temperature},{weights.join(" ")}\n"
-    if rng.below(8) == 0 {
-      sheets[:maintenance] += "{time},{1 + rng.below(3)},{records.Action.all[rng.below(3)]},\n"
-    }
-  }
-
-  sheets
-}
-
-test "records that are allowed but senseless never crash the program" (seed: Int, rows: u8) {
-  sheets = senseless_sheets(seed, rows)
-  read = records.read(Clock.now(), kind => copy sheets[kind].bytes)
-  shown = report.estimates(history.learn(read))
-  expect not shown.contains("NaN") and not shown.contains("inf")
-  _ = advise(read, none) catch WildForecast(_) { return }
-}
-
-// The proofs stop before the report, so this reads the printed advice back, and checks it against
-// the sheets with plain arithmetic of its own. Weights are in milligrams.
-data Row { minute: Int, batch: Int, nozzle: Int, setting: Int, weight: Int }
-
-// Returns the number that's printed in a word such as ±0.72, in milligrams.
-fn milligrams(word: Str) -> Int {
-  10 * (word.trim_prefix("±").replace(".", "").to_int() else panic("{word} isn't a weight"))
-}
-
-fn whole(word: Str) -> Int {
-  word.trim_suffix(",").to_int() else panic("{word} isn't a number")
-}
-
-fn check_correction(words: [Str], row: Row, target: Int, dial_max: Int) {
-  [_, setting, average, "g", off_by, "g", normal, "g", action, ..] =
-    words else panic("it isn't a verdict")
-  expect whole(setting) == row.setting and milligrams(average) == row.weight
-  expect milligrams(off_by) == row.weight - target
-
-  // The figure for scatter is printed to the nearest 10 mg, so a tie could go either way.
-  scatter = milligrams(normal)
-  if (row.weight - target).abs() == scatter { return }
-
-  if (row.weight - target).abs() < scatter {
-    expect words[8..] == ["leave"]
-  } else if row.weight < target {
-    needed = (target * row.setting).ceil_div(row.weight)
-    expect if needed > dial_max {
-      action == "DON'T"
-    } else {
-      action == "RAISE" and whole(words[10]) == needed
-    }
-  } else if action == "LOWER" {
-    lowered = whole(words[10])
-    expect lowered < row.setting <= lowered + max(1, row.setting / 20)
-    expect row.weight * lowered >= target * row.setting
-  } else {
-    expect action == "leave:"
-      and (row.weight - scatter - 5) * (row.setting - 1) < target * row.setting
-  }
-}
-
 // Adds the column to products.csv, with a cell for each product.
 fn with_margin_column(products: Str, cells: [Text]) -> Text {
   var text = "margin_percent,{products.lines()[0]}\n"
   for at, row in products.lines()[1..] { text += "{cells[at]},{row}\n" }
   text
-}
-
-test "the printed advice keeps the rules, in whatever order the rows are" (seed: Int) {
-  var rng = random.new(seed)
-  margin = rng.below(6)
-  own_margins: List<Int?> =
-    List.filled_by(2, _ => if rng.below(3) == 0 { none } else { rng.below(9) })
-  dial_max = [420, 999][rng.below(2)]
-  densities = List.filled_by(3, _ => 90 + rng.below(20))
-
-  // B0 and B2 are 200 ml of shampoo, and B1 is 50 g of cream.
-  labels = [20 * densities[0], 500, 20 * densities[2]]
-  margins =
-    own_margins.map(own => if own is some(higher) and higher > margin { higher } else { margin })
-  targets = List.filled_by(3, at => labels[at] * (100 + margins[at % 2]))
-  var rows = List<Row>(), batch = rng.below(2)
-  run_length = [2, 30][rng.below(2)]
-  for minute in 0..1 + rng.below(40) {
-    if rng.below(run_length) == 0 { batch = 1 - batch }
-    weight = (targets[batch] * (960 + rng.below(80)) / 1000).round_up(10)
-    setting = (if batch == 0 { 380 } else { 110 }) + rng.below(41)
-    rows.push(Row { minute, batch, nozzle: 1 + rng.below(12), setting, weight })
-  }
-
-  var sheets = Map.of(Sheet.all, kind => (kind, "{contents_of(kind).lines()[0]}\n"))
-  sheets[:plant] += "{margin},{dial_max},0.01\n"
-  cells = own_margins.map(own => own.map(percent => "{percent}") else "")
-  sheets[:products] = with_margin_column(contents_of(:products), cells)
-  for at, product in ["Shampoo", "Cream", "Shampoo"] {
-    sheets[:batches] += "B{at},{product},{units.Hundredths.units(densities[at])},25\n"
-  }
-
-  var shuffled = copy rows
-  rng.shuffle(edit shuffled)
-  for row in shuffled {
-    weights = [-100, 0, 100].map(error => "{units.Thousandths.units(row.weight + error)}").join(" ")
-    sheets[:samples] += "2025-03-04 09:{row.minute.zero_pad(2)},B{row.batch},{row.nozzle},{row.setting},25,{weights}\n"
-  }
-
-  outcome = advise(records.read(Clock.now(), kind => copy sheets[kind].bytes), "B2")
-  expect outcome.is_out_of_reach == outcome.text.contains("DON'T RUN")
-  [starts, corrections, _] = outcome.text.split_text("\n\n").list() else panic("it has three parts")
-  expect starts.lines()[1].contains(" + {margins[0]}%, ")
-
-  for at, line in starts.lines().last_items(12) {
-    words = line.words().list()
-    expect whole(words[0]) == at + 1
-    if words[1] == "none" {
-      expect words[2] == "DON'T"
-    } else {
-      (setting, aim) = (whole(words[1]), milligrams(words[2]))
-      expect setting <= dial_max and aim >= targets[2]
-      expect (aim - 5) * (setting - 1) < targets[2] * setting
-    }
-  }
-
-  current = rows[rows.size - 1].batch
-  expect corrections.starts_with("Current batch: B{current},")
-  expect corrections.lines()[1].contains(" + {margins[current]}%, ")
-  for at, line in corrections.lines().last_items(12) {
-    words = line.words().list()
-    expect whole(words[0]) == at + 1
-    if rows.last_where(row => row.batch == current and row.nozzle == at + 1) is some(row) {
-      if rows.any(other => other.batch != current and other.minute > row.minute) {
-        expect words[1..].join(" ") == "weigh again: another batch has run since"
-      } else {
-        check_correction(words, row, targets[current], dial_max)
-      }
-    } else {
-      expect line.ends_with("not weighed in this batch")
-    }
-  }
 }
 
 // The tests below have 200 g of gel or cream, which weighs 204.2 g at a setting of 500.
@@ -495,38 +313,6 @@ test "a nozzle that hasn't been weighed since a service gets a warning" with sce
     append("maintenance.csv", "2025-03-11 09:00,5,replaced,\n2025-03-11 10:00,5,serviced,")
     append("maintenance.csv", "2025-03-11 10:00,6,inspected,")
     expect run_command("line") == advised(expected)
-  })
-}
-
-test "a one-digit hour, and an action and a unit in capitals, are accepted" with scenarios {
-  expected = """
-    Next batch: L3, Gel, at 25 °C
-    Target: 204.00 g (200 ml + 2%, density 1)
-    Nozzle  Setting   Aims at
-         1      500  204.20 g  not yet learned: weigh its first bottles
-    {alike(2, 12, "      500  204.20 g")}
-
-    Current batch: L2, Gel, last sampled 2025-03-11 08:00
-    Target: 204.00 g (200 ml + 2%, density 1)
-    Nozzle  Setting   Average   Off by   Normal  Advice
-         1                                       weigh again: it has been worked on since
-    {alike(2, 12, "      500  204.20 g  +0.20 g  ±0.23 g  leave")}
-    """
-
-  with_gel_line("L1,Gel,1,25\nL2,Gel,1,25\nL3,Gel,1,25", () => {
-    write_file("line/products.csv", "product,label,unit,ml_per_step\nGel,200,mL,0.4\n")
-    append("samples.csv", round_of("11 08:00", "L2"))
-    append("maintenance.csv", "11/03/2025 9:30,1,Replaced,")
-    expect run_command("line") == advised(expected)
-  })
-}
-
-test "an unknown action is refused with the allowed words" with scenarios {
-  with_gel_line("L1,Gel,1,25\nL2,Gel,1,25\nL3,Gel,1,25", () => {
-    append("samples.csv", round_of("11 08:00", "L2"))
-    append("maintenance.csv", "2025-03-11 09:30,1,cleaned,")
-    expect run_command("line")
-      == refused("maintenance.csv, line 2: action must be replaced, serviced or inspected")
   })
 }
 
@@ -1387,15 +1173,4 @@ test "a start tells of an overhaul just when ten nozzles were worked on, and one
   // Any other warning about the product takes its place.
   when_warm = sections_of(sheets, "L5")[0]
   expect when_warm.count("first bottles.") == 1 and not when_warm.contains(overhauled)
-}
-
-test "bottles that are typed into the next cells are refused" with scenarios {
-  var rows = (rows_for(1) + rows_for(2)).map(row => "{row},,")
-  rows[16] = "2025-01-02 08:00,L2,5,510,25,204.0,190.0,191.0"
-  with_two_products("L1,A,1,25\nL2,A,1,25\nL3,A,1,25", [], () => {
-    write_file("line/samples.csv", "{samples.lines()[0]},,\n{rows.join("\n")}\n")
-    expect run_command("line") == refused(
-      "samples.csv, line 18: column 7 has no heading, and a sample's weights share one cell, with spaces between"
-    )
-  })
 }

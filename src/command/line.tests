@@ -4,6 +4,7 @@
 // meet at a setting of 510 and 25 °C. Batch L1 runs on January 1, L2 on the 2nd, and so on.
 import server/scenarios { CommandResult }
 import ../main
+import ../records { Records }
 import ../sheet { Sheet }
 import ../units { Thousandths }
 
@@ -39,6 +40,11 @@ pub fn Sheets.files(self) -> Map<Sheet, Text> {
   })
 }
 
+pub fn Sheets.records(self) -> Records {
+  files = @files()
+  records.read(Clock.now(), kind => copy files[kind].bytes)
+}
+
 // Runs the whole command. A test that calls this needs `with scenarios`.
 pub fn Sheets.run(self, options: Str = "") -> CommandResult {
   main.run_on(@files(), "line {options}")
@@ -46,7 +52,7 @@ pub fn Sheets.run(self, options: Str = "") -> CommandResult {
 
 // Returns the starts for that batch, the corrections and the servicing. It's quicker than `run`.
 pub fn Sheets.sections(self, next: Text) -> List<Text> {
-  main.advice_on(@files(), next).0.split_text("\n\n").map(section => copy section)
+  main.advice_on(@records(), next).0.split_text("\n\n").map(section => copy section)
 }
 
 // Adds the column margin_percent to products.csv, with a cell for each product.
