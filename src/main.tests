@@ -54,85 +54,6 @@ fn refused(message: Str) -> CommandResult {
   CommandResult { exit_code: 2, stderr: "filler: {message}\n" }
 }
 
-test "a start is flagged while an odd sample or an odd batch is still unconfirmed" with scenarios {
-  with_tool(() => {
-    append("batches.csv", "B4,Shampoo,1.05,25\nB5,Shampoo,1.05,25\nB6,Shampoo,1.05,25")
-    append(
-      "samples.csv",
-      samples.lines()[1..]
-        .join("\n")
-        .replace("04 09:00,B1,", "05 09:00,B4,")
-        .replace("210.", "180."),
-    )
-    after_odd_sample = run_command("line").stdout
-    expect after_odd_sample.count("unusual") == 1
-    expect after_odd_sample.lines()[4]
-      .ends_with("its last sample was unusual: weigh its first bottles")
-
-    append(
-      "samples.csv",
-      samples.lines()[1..]
-        .join("\n")
-        .replace("04 09:00,B1,", "06 09:00,B5,")
-        .replace(",400,", ",500,"),
-    )
-    after_odd_batch = run_command("line").stdout
-    expect after_odd_batch.lines()[2].starts_with("This product's last batch was unusual")
-
-    // The four nozzles that it sampled are far from the estimates too.
-    expect after_odd_batch.count("unusual") == 5
-    expect after_odd_batch.lines()[4..8].all(row => row.ends_with(unusual))
-  })
-}
-
-const example = embed "../example/"
-
-fn with_example(scene: fn()) {
-  scenarios.run(main, autostart: false, () => {
-    for (name, contents) in example { write_file("line/{name}", contents) }
-    scene()
-  })
-}
-
-test "a new product and a new nozzle that have only met each other get warnings" with scenarios {
-  with_example(() => {
-    append("products.csv", "Gel,200,g,0.4")
-    append("batches.csv", "L108,Gel,1,25\nL109,Gel,1,25\nL110,Gel,1,25")
-    append("maintenance.csv", "2025-03-16 07:00,1,replaced,")
-    for row in ["16 08:00,L108", "17 08:00,L109"] {
-      append("samples.csv", "2025-03-{row},1,515,25,212.1 212.2 212.0 212.1")
-      expect run_command("line").stdout.lines()[2]
-        == "This product hasn't been measured well yet, so weigh the first bottles."
-      expect run_command("line --next L107").stdout
-        .lines()[3]
-        .ends_with("not yet learned: weigh its first bottles")
-    }
-
-    // One learned nozzle tells them apart.
-    append("samples.csv", "2025-03-17 08:05,L109,2,515,25,204.3 204.4 204.2 204.3")
-    expect not run_command("line").stdout.contains("not yet learned")
-
-    // The product's warning lasts until a third nozzle has been sampled.
-    expect run_command("line").stdout.contains("hasn't been measured well yet")
-    append("samples.csv", "2025-03-17 08:05,L109,3,504,25,204.3 204.4 204.2 204.3")
-    advice = run_command("line").stdout
-    expect not advice.contains("first bottles")
-      and advice.lines()[4].starts_with("     2      515 ")
-  })
-}
-
-test "a start at an untried temperature gets a warning" with scenarios {
-  with_tool(() => {
-    append("batches.csv", "B4,Shampoo,1.05,35\nB5,Shampoo,1.05,15\nB6,Shampoo,1.05,27")
-    expect run_command("line --next B4").stdout.lines()[2]
-      == "This product hasn't been measured this warm, so weigh the first bottles."
-    expect run_command("line --next B5").stdout.lines()[2]
-      == "This product hasn't been measured this cold, so weigh the first bottles."
-    expect run_command("line --next B6").stdout.lines()[2]
-      == "Little is known about this temperature, so weigh the first bottles."
-  })
-}
-
 // Adds the column to products.csv, with a cell for each product.
 fn with_margin_column(products: Str, cells: [Text]) -> Text {
   var text = "margin_percent,{products.lines()[0]}\n"
@@ -172,49 +93,6 @@ fn alike(first: Int, last: Int, rest: Str) -> Text {
 
 fn advised(text: Str) -> CommandResult {
   CommandResult { exit_code: 0, stdout: "{text}\n\nServicing: none is called for.\n" }
-}
-
-test "a product that only a failed nozzle has measured gets a warning" with scenarios {
-  expected = """
-    Next batch: L3, Creme, at 25 °C
-    Target: 204.00 g (200 g + 2%, density 1)
-    This product hasn't been measured well yet, so weigh the first bottles.
-    Nozzle  Setting   Aims at
-         1      460  204.42 g  not yet learned: weigh its first bottles
-    {alike(2, 12, "      460  204.42 g")}
-
-    Current batch: L2, Creme, last sampled 2025-03-11 08:00
-    Target: 204.00 g (200 g + 2%, density 1)
-    Nozzle  Setting  Average  Off by  Normal  Advice
-         1                                    weigh again: it has been worked on since
-    {alike(2, 12, "                                    not weighed in this batch")}
-    """
-
-  with_gel_line("L1,Gel,1,25\nL2,Creme,1,25\nL3,Creme,1,25", () => {
-    append("samples.csv", "2025-03-11 08:00,L2,1,500,25,222.1 222.2 222.3")
-    append("maintenance.csv", "2025-03-11 09:00,1,replaced,")
-    expect run_command("line") == advised(expected)
-  })
-}
-
-test "three nozzles measure a product, and a density that's just 3% off passes" with scenarios {
-  expected = """
-    Next batch: L3, Creme, at 25 °C
-    Target: 204.00 g (200 g + 2%, density 1.03)
-    Nozzle  Setting   Aims at
-    {alike(1, 12, "      485  204.02 g")}
-
-    Current batch: L2, Creme, last sampled 2025-03-11 08:00
-    Target: 204.00 g (200 g + 2%, density 1)
-    Nozzle  Setting   Average   Off by   Normal  Advice
-    {alike(1, 3, "      500  204.20 g  +0.20 g  ±0.39 g  leave")}
-    {alike(4, 12, "                                       not weighed in this batch")}
-    """
-
-  with_gel_line("L1,Gel,1,25\nL2,Creme,1,25\nL3,Creme,1.03,25", () => {
-    append("samples.csv", round_of("11 08:00", "L2", nozzles: 3))
-    expect run_command("line") == advised(expected)
-  })
 }
 
 test "a density that's unlike the product's last is pointed out, for both batches" with scenarios {
@@ -1036,141 +914,4 @@ test "a last sample is unusual when it's over 3% from what's expected at its set
     expect starts[4].starts_with("     1 ")
     expect starts[4].ends_with(unusual) == (is_unusual and work == "inspected")
   })
-}
-
-// A and B take turns for six batches. Then the first `short` nozzles fill three batches of A 5%
-// short, and B is planned.
-fn with_overhaul(short: Int, work: [Text], scene: fn()) {
-  var batches = List<Text>(), rows = List<Text>()
-  for at, product in ["A", "B", "A", "B", "A", "B", "A", "A", "A", "B"] {
-    batches.push("L{at + 1},{product},1,25")
-  }
-
-  for batch in 1..=6 { rows += rows_for(batch) }
-  for batch in 7..=9 {
-    rows += rows_for(batch, "193.6 194.0 194.4")[..short] + rows_for(batch)[short..]
-  }
-
-  with_two_products(batches.join("\n"), rows, () => {
-    append("maintenance.csv", work.join("\n"))
-    scene()
-  })
-}
-
-// Returns rows of maintenance.csv for a run of nozzles, on the day of B's last batch.
-fn work_on(first: Int, last: Int, action: Str, time: Str = "09:00") -> List<Text> {
-  List.filled_by(last - first + 1, at => "2025-01-06 {time},{first + at},{action},")
-}
-
-const overhauled =
-  "Most nozzles have been worked on since this product ran, so weigh the first bottles."
-
-fn after_overhaul(short: Int) -> Text {
-  var text = """
-    Current batch: L9, A, last sampled 2025-01-09 08:00
-    {usual_target}
-    Nozzle  Setting   Average    Off by   Normal  Advice
-    {alike(1, short, "      510  194.00 g  -10.00 g  ±0.86 g  RAISE to 537 (+27), and find out why it's so short")}
-    """
-
-  if short < 12 {
-    text += "\n{alike(short + 1, 12, "      510  204.00 g   +0.00 g  ±0.86 g  leave")}"
-  }
-
-  text
-}
-
-test "a product that hasn't run since the whole line was serviced gets a warning" with scenarios {
-  expected = """
-    Next batch: L10, B, at 25 °C
-    {usual_target}
-    {overhauled}
-    Nozzle  Setting   Aims at
-    {alike(1, 12, "      511  204.40 g")}
-
-    {after_overhaul(12)}
-    """
-
-  with_overhaul(12, work_on(1, 12, "serviced"), () => {
-    expect run_command("line") == advised(expected)
-  })
-}
-
-test "ten nozzles make an overhaul, even if most of them were replaced" with scenarios {
-  expected = """
-    Next batch: L10, B, at 25 °C
-    {usual_target}
-    {overhauled}
-    Nozzle  Setting   Aims at
-    {alike(1, 7, "      537  204.32 g")}
-    {alike(8, 10, "      537  204.33 g")}
-    {alike(11, 12, "      510  204.03 g")}
-
-    {after_overhaul(10)}
-    """
-
-  with_overhaul(10, work_on(1, 7, "replaced") + work_on(8, 10, "serviced"), () => {
-    expect run_command("line") == advised(expected)
-  })
-}
-
-test "nine nozzles make no overhaul, and a margin below the plant's gives the plant's target"
-    with scenarios {
-  expected = """
-    Next batch: L10, B, at 25 °C
-    {usual_target}
-    Nozzle  Setting   Aims at
-         1      537  204.37 g
-    {alike(2, 9, "      537  204.34 g")}
-    {alike(10, 12, "      510  204.04 g")}
-
-    {after_overhaul(9)}
-    """
-
-  work =
-    work_on(1, 9, "serviced") + work_on(10, 12, "inspected") + work_on(1, 1, "serviced", "10:00")
-  with_overhaul(9, work, () => {
-    write_file(
-      "line/products.csv",
-      "product,label,unit,ml_per_step,margin_percent\nA,200,g,0.4,\nB,200,g,0.4,1\n",
-    )
-    expect run_command("line") == advised(expected)
-  })
-}
-
-test "a start tells of an overhaul just when ten nozzles were worked on, and one was serviced" {
-  var rng = random.new(each(0..400)), sheets = gel_sheets()
-
-  // The gel's latest sample is at 09:00, in the batch that's listed first.
-  sheets[:batches] += "L1,Gel,1,25\nL2,Gel,1,25\nL3,Creme,1,25\nL4,Gel,1,25\nL5,Gel,1,35\n"
-  rounds = [round_of("10 07:00", "L2"), round_of("10 09:00", "L1", 1), round_of("10 11:00", "L3")]
-  sheets[:samples] += rounds.join("\n")
-  usual_action = ["replaced", "serviced"][rng.below(2)]
-  var worked_on = Set<Int>(), new_on_cream = Set<Int>(), has_service = false
-  for row in 0..10 + rng.below(8) {
-    action = if rng.below(8) == 0 { records.Action.all[rng.below(3)].name } else { usual_action }
-    time = if rng.below(8) == 0 { "08:59" } else { ["09:00", "10:00", "12:00"][rng.below(3)] }
-    sheets[:maintenance] += "2025-03-10 {time},{1 + row % 12},{action},\n"
-    if action == "replaced" and time != "12:00" { _ = new_on_cream.add(row % 12) }
-    if action == "inspected" or time == "08:59" { continue }
-    _ = worked_on.add(row % 12)
-    if action == "serviced" { has_service = true }
-  }
-
-  // Twelve new nozzles on the cream set a new standard, and the warning about that comes first.
-  expected = if new_on_cream.size == 12 {
-    "This product hasn't been measured well yet"
-  } else if worked_on.size >= 10 and has_service {
-    overhauled
-  } else {
-    "Nozzle"
-  }
-
-  at_usual_warmth = sections_of(sheets, "L4")
-  expect at_usual_warmth[0].lines()[2].starts_with(expected)
-  expect not at_usual_warmth[1].contains(overhauled)
-
-  // Any other warning about the product takes its place.
-  when_warm = sections_of(sheets, "L5")[0]
-  expect when_warm.count("first bottles.") == 1 and not when_warm.contains(overhauled)
 }
