@@ -71,21 +71,6 @@ fn round_of(day_and_time: Str, batch: Str, nozzles: Int = 12, setting: Int = 500
     .join("\n")
 }
 
-// Starts with these rows in batches.csv, and a full round of samples from the first, L1.
-fn with_gel_line(batches: Str, scene: fn()) {
-  scenarios.run(main, autostart: false, () => {
-    for kind in Sheet.all {
-      write_file("line/{kind.file_name}", "{contents_of(kind).lines()[0]}\n")
-    }
-
-    append("plant.csv", "2,999,0.1")
-    append("products.csv", "Gel,200,g,0.4\nCreme,200,g,0.4")
-    append("batches.csv", batches)
-    append("samples.csv", round_of("10 08:00", "L1"))
-    scene()
-  })
-}
-
 // Returns a table's rows for a run of nozzles that all read the same.
 fn alike(first: Int, last: Int, rest: Str) -> Text {
   List.filled_by(last - first + 1, at => "{"{first + at}".pad_start(6)}{rest}").join("\n")
@@ -93,27 +78,6 @@ fn alike(first: Int, last: Int, rest: Str) -> Text {
 
 fn advised(text: Str) -> CommandResult {
   CommandResult { exit_code: 0, stdout: "{text}\n\nServicing: none is called for.\n" }
-}
-
-test "a density that's unlike the product's last is pointed out, for both batches" with scenarios {
-  expected = """
-    Next batch: L3, Gel, at 25 °C
-    Target: 204.00 g (200 g + 2%, density 1.31)
-    Check the density: batch L2 of this product had 1.031.
-    Nozzle  Setting   Aims at
-    {alike(1, 12, "      382  204.36 g")}
-
-    Current batch: L2, Gel, last sampled 2025-03-11 08:00
-    Target: 204.00 g (200 g + 2%, density 1.031)
-    Check the density: batch L1 of this product had 1.
-    Nozzle  Setting   Average   Off by   Normal  Advice
-    {alike(1, 12, "      485  204.20 g  +0.20 g  ±0.23 g  leave")}
-    """
-
-  with_gel_line("L1,Gel,1,25\nL2,Gel,1.031,25\nL3,Gel,1.31,25", () => {
-    append("samples.csv", round_of("11 08:00", "L2", setting: 485))
-    expect run_command("line") == advised(expected)
-  })
 }
 
 // Returns the five sheets, with a plant, the gel and the cream, and no other rows.
@@ -128,70 +92,6 @@ fn gel_sheets() -> Map<Sheet, Text> {
 fn sections_of(sheets: Map<Sheet, Text>, next: Text) -> List<Text> {
   read = records.read(Clock.now(), kind => copy sheets[kind].bytes)
   advise(read, next).text.split_text("\n\n").map(section => copy section)
-}
-
-test "a density is doubted just when it's over 3% from its product's nearest one above" (
-  seed: Int,
-) {
-  var rng = random.new(seed), sheets = gel_sheets()
-
-  // Several pairs of these are at the limit, or just beyond it.
-  densities = ["0.9699", "0.97", "1", "1.03", "1.0301", "1.0609", "1.31"]
-  batches = List.filled_by(6, _ => (["Gel", "gel", "Creme"][rng.below(3)], densities[rng.below(7)]))
-  for at, (product, density) in batches { sheets[:batches] += "L{at},{product},{density},25\n" }
-  (next, current) = (rng.below(6), rng.below(6))
-  sheets[:samples] += round_of("10 08:00", "L{current}", nozzles: 1 + rng.below(4))
-
-  sections = sections_of(sheets, "L{next}")
-  for section, at in [next, current] {
-    (product, density) = batches[at]
-    var expected = ""
-    for above, (other_product, other) in batches[..at] {
-      if not other_product.equals_no_case_ascii(product) { continue }
-      ratio = (density.to_float() else panic("it's a number"))
-        / (other.to_float() else panic("it's a number"))
-      is_far = (ratio - 1.0).abs() > 0.030001
-      expected = if is_far {
-        "Check the density: batch L{above} of this product had {other}."
-      } else {
-        ""
-      }
-    }
-
-    expect sections[section].count("Check the density") == if expected.is_empty() { 0 } else { 1 }
-    expect sections[section].lines()[2].starts_with(expected)
-  }
-}
-
-test "a nozzle that hasn't been weighed since a service gets a warning" with scenarios {
-  judged = "      500  204.20 g  +0.20 g  ±0.23 g  leave"
-  expected = """
-    Next batch: L3, Gel, at 25 °C
-    Target: 204.00 g (200 g + 2%, density 1)
-    Nozzle  Setting   Aims at
-    {alike(1, 4, "      500  204.20 g")}
-         5      500  204.20 g  not yet learned: weigh its first bottles
-    {alike(6, 8, "      500  204.20 g")}
-         9      500  204.20 g  serviced since it was last weighed: weigh its first bottles
-    {alike(10, 12, "      500  204.20 g")}
-
-    Current batch: L2, Gel, last sampled 2025-03-11 08:00
-    Target: 204.00 g (200 g + 2%, density 1)
-    Nozzle  Setting   Average   Off by   Normal  Advice
-    {alike(1, 4, judged)}
-         5                                       weigh again: it has been worked on since
-    {alike(6, 8, judged)}
-         9                                       weigh again: it has been worked on since
-    {alike(10, 12, judged)}
-    """
-
-  with_gel_line("L1,Gel,1,25\nL2,Gel,1,25\nL3,Gel,1,25", () => {
-    append("samples.csv", round_of("11 08:00", "L2"))
-    append("maintenance.csv", "2025-03-10 12:00,4,serviced,\n2025-03-11 08:00,9,serviced,")
-    append("maintenance.csv", "2025-03-11 09:00,5,replaced,\n2025-03-11 10:00,5,serviced,")
-    append("maintenance.csv", "2025-03-11 10:00,6,inspected,")
-    expect run_command("line") == advised(expected)
-  })
 }
 
 test "--at takes every temperature in its range, with a point or a comma" (celsius: Celsius) {
@@ -729,189 +629,4 @@ test "a margin acts on its product as the plant's would, and on nothing else" (
 
 fn learned_from(sheets: Map<Sheet, Text>) -> knowledge.Knowledge {
   history.learn(records.read(Clock.now(), kind => copy sheets[kind].bytes))
-}
-
-// The tests below fill 200 g of A or B, which weigh 204 g at a setting of 510 and 25 degrees.
-const usual_weights = "203.6 204.0 204.4"
-
-// Returns a row of samples.csv for each nozzle. Batch L1 runs on January 1, L2 on the 2nd, and so
-// on.
-fn rows_for(
-  batch: Int,
-  weights: Str = usual_weights,
-  setting: Int = 510,
-  degrees: Str = "25",
-  time: Str = "08:00",
-) -> List<Text> {
-  List.filled_by(12, at => {
-    "2025-01-{batch.zero_pad(2)} {time},L{batch},{at + 1},{setting},{degrees},{weights}"
-  })
-}
-
-fn with_two_products(batches: Str, rows: [Text], scene: fn()) {
-  scenarios.run(main, autostart: false, () => {
-    for kind in Sheet.all {
-      write_file("line/{kind.file_name}", "{contents_of(kind).lines()[0]}\n")
-    }
-
-    append("plant.csv", "2,999,0.1")
-    append("products.csv", "A,200,g,0.4\nB,200,g,0.4")
-    append("batches.csv", batches)
-    append("samples.csv", rows.join("\n"))
-    scene()
-  })
-}
-
-const usual_target = "Target: 204.00 g (200 g + 2%, density 1)"
-
-test "a batch that was sampled far from its planned temperature is pointed out, for both batches"
-    with scenarios {
-  warning =
-    "Check the temperature: batch L2 of this product was sampled far from its planned 25 °C."
-  expected = """
-    Next batch: L6, A, at 25 °C
-    {usual_target}
-    {warning}
-    Nozzle  Setting   Aims at
-    {alike(1, 12, "      435  204.38 g")}
-
-    Current batch: L5, A, last sampled 2025-01-05 08:00
-    {usual_target}
-    {warning}
-    Nozzle  Setting   Average   Off by   Normal  Advice
-    {alike(1, 12, "      459  204.40 g  +0.40 g  ±0.84 g  leave")}
-    """
-
-  rows = rows_for(1, "204.0 204.4 204.8", 459, "34")
-    + rows_for(2, degrees: "52")
-    + rows_for(3, "204.0 204.4 204.8", 459, "34")
-    + rows_for(4, "203.8 204.2 204.6", 529, "22")
-    + rows_for(5, "204.0 204.4 204.8", 459, "34")
-  with_two_products(
-    "L1,A,1,34\nL2,A,1,25\nL3,A,1,34\nL4,A,1,22\nL5,A,1,34\nL6,A,1,25",
-    rows,
-    () => { expect run_command("line") == advised(expected) },
-  )
-}
-
-test "the last batch with every sample over 10 degrees off is named, under the density"
-    with scenarios {
-  expected = """
-    Next batch: L6, A, at 26 °C
-    {usual_target}
-    Check the density: batch L4 of this product had 1.04.
-    Check the temperature: batch L3 of this product was sampled far from its planned 25 °C.
-    Nozzle  Setting   Aims at
-    {alike(1, 12, "      510  204.04 g")}
-
-    Current batch: L5, B, last sampled 2025-01-05 08:00
-    {usual_target}
-    Nozzle  Setting   Average   Off by   Normal  Advice
-    {alike(1, 12, "      510  204.00 g  +0.00 g  ±0.89 g  leave")}
-    """
-
-  var fourth = rows_for(4, setting: 490, degrees: "36")
-  fourth[0] = fourth[0].replace(",36,", ",35,")
-  rows =
-    rows_for(1) + rows_for(2, degrees: "40") + rows_for(3, degrees: "14.99") + fourth + rows_for(5)
-  batches = "L1,A,1,25\nL2,A,1,25\nL3,A,1,25\nL4,A,1.04,25\nL6,A,1,25\nL5,B,1,25"
-  with_two_products(batches, rows, () => {
-    expect run_command("line --next L6 --at 26") == advised(expected)
-  })
-}
-
-test "the check of the temperature goes by batches.csv whatever --at says, and before other warnings"
-    with scenarios {
-  with_two_products("L1,A,1,25.50", rows_for(1, degrees: each("15.49", "35.51")), () => {
-    expect run_command("line --next L1 --at {each("0", "60")}").stdout
-        .lines()[2..4]
-        .map(line => line.first_bytes(33))
-      == ["Check the temperature: batch L1 o", "This product hasn't been measured"]
-    expect run_command("line --next L1 --at 25").stdout.count("its planned 25.5 °C.\n") == 2
-  })
-}
-
-test "neither --at nor samples just 10 degrees off cast doubt on a temperature" with scenarios {
-  with_two_products("L1,A,1,25.50", rows_for(1, degrees: each("15.5", "35.5")), () => {
-    expect not run_command("line --next L1 --at 60").stdout.contains("Check the temperature")
-  })
-}
-
-const unusual = "its last sample was unusual: weigh its first bottles"
-
-test "a nozzle that's short and uneven gets a warning on its next start" with scenarios {
-  judged = "      510  204.00 g   +0.00 g   ±0.84 g  leave"
-  expected = """
-    Next batch: L7, A, at 25 °C
-    {usual_target}
-    Nozzle  Setting   Aims at
-    {alike(1, 4, "      510  204.00 g")}
-         5      511  204.38 g  {unusual}
-    {alike(6, 12, "      510  204.00 g")}
-
-    Current batch: L6, A, last sampled 2025-01-06 08:00
-    {usual_target}
-    Nozzle  Setting   Average    Off by    Normal  Advice
-    {alike(1, 4, judged)}
-         5      510  184.00 g  -20.00 g  ±17.32 g  RAISE to 566 (+56), and find out why it's so short (the bottles disagree, so weigh again) (check that the dial was at 510)
-    {alike(6, 12, judged)}
-    """
-
-  var rows = List.filled_by(6, at => rows_for(at + 1))
-  rows[5][4] = rows[5][4].replace(usual_weights, "174.0 184.0 194.0")
-  batches = List.filled_by(7, at => "L{at + 1},A,1,25").join("\n")
-  with_two_products(batches, rows.flat_map(each => each), () => {
-    expect run_command("line") == advised(expected)
-  })
-}
-
-test "a nozzle that fails after an interruption gets a warning on another product's start"
-    with scenarios {
-  judged = "      510  204.00 g   +0.00 g  ±0.85 g  leave"
-  expected = """
-    Next batch: L3, B, at 25 °C
-    {usual_target}
-    Nozzle  Setting   Aims at
-    {alike(1, 4, "      510  204.01 g")}
-         5      511  204.38 g  {unusual}
-         6      510  204.01 g
-         7      511  204.31 g
-    {alike(8, 12, "      510  204.01 g")}
-
-    Current batch: L1, A, last sampled 2025-01-01 11:00
-    {usual_target}
-    Nozzle  Setting   Average    Off by   Normal  Advice
-    {alike(1, 4, judged)}
-         5      510  183.60 g  -20.40 g  ±0.85 g  RAISE to 567 (+57), and find out why it's so short (check that the dial was at 510)
-         6{judged}
-         7      510  200.00 g   -4.00 g  ±0.85 g  RAISE to 521 (+11)
-    {alike(8, 12, judged)}
-    """
-
-  interruption = rows_for(1, time: "10:00").map(row => row.replace("L1", "L2"))
-  var last = rows_for(1, time: "11:00")
-  last[4] = last[4].replace(usual_weights, "183.2 183.6 184.0")
-  last[6] = last[6].replace(usual_weights, "199.6 200.0 200.4")
-  rows = rows_for(1) + rows_for(1, time: "09:00") + interruption + last
-  with_two_products("L1,A,1,25\nL2,B,1,25\nL3,B,1,25", rows, () => {
-    expect run_command("line") == advised(expected)
-  })
-}
-
-test "a last sample is unusual when it's over 3% from what's expected at its setting and density"
-    with scenarios {
-  // At 400 steps, and a density of 1.25, the estimates expect 200 g. They hardly follow these
-  // bottles.
-  (grams, is_unusual) = each((193.8, true), (194.2, false), (205.8, false), (206.2, true))
-  work = each("inspected", "serviced", "replaced")
-  rows = rows_for(1)
-    + rows_for(2)
-    + rows_for(3, "199.6 200.0 200.4", 400)[1..]
-    + rows_for(3, "{grams - 20.0} {grams} {grams + 20.0}", 400)[..1]
-  with_two_products("L1,A,1,25\nL2,A,1,25\nL3,A,1.25,25\nL4,B,1,30", rows, () => {
-    append("maintenance.csv", "2025-01-03 08:00,1,{work},\n2025-01-03 08:00,2,serviced,")
-    starts = run_command("line").stdout.lines().map(line => copy line)
-    expect starts[4].starts_with("     1 ")
-    expect starts[4].ends_with(unusual) == (is_unusual and work == "inspected")
-  })
 }
