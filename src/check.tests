@@ -1,5 +1,5 @@
 import random
-import ./fixtures { gel_records, note, weigh, weigh_all }
+import ./fixtures { around, gel_records, note, weigh, weigh_all }
 import ./history
 import ./records { Action }
 
@@ -10,9 +10,19 @@ fn steady() -> Records {
   records
 }
 
+// Goes by what the records teach, unless it's given other estimates.
+fn statuses_of(records: Records, known: Knowledge? = none) -> List<Status> {
+  current_batch(records, known else history.learn(records))?.statuses
+    else panic("there are samples")
+}
+
+fn verdict_on(records: Records, nozzle: NozzleNumber) -> Verdict {
+  :judged(verdict) = statuses_of(records)[nozzle - 1] else panic("it was sampled")
+  verdict
+}
+
 fn advice(records: Records, nozzle: NozzleNumber = 1) -> Text {
-  found = current_batch(records, history.learn(records)) else panic("there are samples")
-  match found.statuses[nozzle - 1] {
+  match statuses_of(records)[nozzle - 1] {
     :not_weighed => "not weighed"
     :maintained_since => "maintained"
     :other_batch_since => "other batch"
@@ -127,8 +137,7 @@ test "normal scatter goes by that nozzle, this batch's product and the number of
   known = history.learn(records)
   (bottles, deviations) = each((1, 3.0), (4, 1.5), (9, 1.0), (36, 1.0))
   for nozzle in 1..=12 { weigh(edit records, 28, nozzle, List.filled(bottles, 204.0)) }
-  found = current_batch(records, known) else panic("there are samples")
-  for at, status in found.statuses {
+  for at, status in statuses_of(records, known) {
     :judged(verdict) = status else panic("every nozzle was sampled")
     ratio = max(1.0, known.nozzles[at].scatter.ratio())
     expected = deviations * 204.0 * known.products["gel"].scatter.variance().sqrt() * ratio
@@ -140,8 +149,7 @@ test "normal scatter goes by that nozzle, this batch's product and the number of
 test "a sample's own deviation counts, if it's larger than the usual one" {
   var records = steady()
   weigh(edit records, 7, 1, [198.0, 198.0, 198.0, 206.0])
-  found = current_batch(records, history.learn(records)) else panic("there are samples")
-  expect found.statuses[0] is :judged(verdict) and verdict.scatter == 6
+  expect verdict_on(records, 1).scatter == 6
 }
 
 test "a wild bottle on a new product doesn't excuse another nozzle's shortfall, or itself" {
@@ -192,22 +200,20 @@ test "each sample's setting is compared with the start at that sample's own temp
   // The gel gives 1% more for each degree, and the dial stays at 400 whatever the temperature.
   var records = gel_records()
   for hour, degrees in [20, 30] {
-    weigh_all(edit records, hour, _ => 204.0 * F64(1.01).powi(degrees - 25))
-    for edit sample in records.samples[12 * hour..] {
-      sample.temperature = units.Hundredths(degrees)
-    }
+    grams = 204.0 * F64(1.01).powi(degrees - 25)
+    weigh_all(edit records, hour, temperature: units.Hundredths(degrees), _ => grams)
   }
 
   records.batches[1].temperature = each(18, 25, 33)
-  weigh_all(edit records, 25, nozzle => if nozzle <= 2 { 220.9 } else { 190.3 })
-  for edit sample in records.samples[24..] {
-    sample.temperature = if sample.nozzle <= 2 { 33 } else { 18 }
+
+  // Nozzle 1's would be the right setting for that weight at 25 degrees.
+  weigh(edit records, 25, 1, around(220.9), setting: 433, temperature: 33)
+  weigh(edit records, 25, 2, around(220.9), temperature: 33)
+  for nozzle in 3..=12 {
+    weigh(edit records, 25, nozzle, around(190.3), temperature: 18)
   }
 
-  // This would be the right setting for that weight at 25 degrees.
-  records.samples[24].setting = 433
-  found = current_batch(records, history.learn(records)) else panic("there are samples")
-  for at, status in found.statuses {
+  for at, status in statuses_of(records) {
     expect status is :judged(verdict) and verdict.is_setting_doubtful == (at == 0)
   }
 }
@@ -227,12 +233,6 @@ test "a setting is far from the start only beyond both 5% and one step, with not
 fn bottles_around(edit rng: random.Rng, average: F64, apart: F64) -> List<F64> {
   count = 2 + rng.below(4)
   List.filled_by(count, at => average + apart * (F64(at) - F64(count - 1) / 2.0))
-}
-
-fn verdict_on(records: Records, nozzle: NozzleNumber) -> Verdict {
-  found = current_batch(records, history.learn(records)) else panic("there are samples")
-  :judged(verdict) = found.statuses[nozzle - 1] else panic("it was sampled")
-  verdict
 }
 
 test "with two steady nozzles sampled, reweighing erratic ones changes no advice for a short one" {

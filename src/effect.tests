@@ -1,5 +1,5 @@
 // These tests run products whose true effects are known, with no variation between batches.
-import ./fixtures { gel_records, note, weigh }
+import ./fixtures { batch_of, close_to, gel_records, note, weigh }
 import ./history
 import ./records { Records }
 import ./start
@@ -19,15 +19,12 @@ type Line { records: Records = Records { ..gel_records(), batches: [] } }
 
 // Runs a batch, in which these nozzles are sampled at each of these temperatures in turn.
 fn Line.run(edit self, liquid: Liquid, temperatures: [Celsius], first: Int = 1, last: Int = 12) {
-  var batch = gel_records().batches[0]
-  batch.product.name = liquid.name
   hour = 24 * @records.batches.size
-  @records.batches.push(batch)
+  @records.batches.push(batch_of(liquid.name))
   for round, temperature in temperatures {
     for nozzle in first..=last {
-      grams = [0.998, 1.0, 1.002].map(share => share * liquid.grams_at(temperature))
-      weigh(edit @records, hour + round, nozzle, grams)
-      @records.samples[@records.samples.size - 1].temperature = temperature
+      grams = close_to(liquid.grams_at(temperature))
+      weigh(edit @records, hour + round, nozzle, grams, temperature: temperature)
     }
   }
 }
@@ -49,9 +46,7 @@ fn Line.percent(self, name: Text) -> F64 {
 fn Line.error(self, liquid: Liquid) -> F64 { (@percent(liquid.name) - liquid.percent).abs() }
 
 fn Line.plan(self, liquid: Liquid, temperature: Celsius) -> start.Start {
-  var batch = copy gel_records().batches[0]
-  (batch.product.name, batch.temperature) = (liquid.name, temperature)
-  start.plan(batch, @records.plant, history.learn(@records))
+  start.plan(batch_of(liquid.name, temperature), @records.plant, history.learn(@records))
 }
 
 // Returns how many percent the forecast for nozzle 1 is from what it would really deliver.

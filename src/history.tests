@@ -1,10 +1,10 @@
 import ./doubts
-import ./fixtures { gel_records, note, weigh, weigh_all }
+import ./fixtures { around, gel_records, note, weigh, weigh_all }
 import ./knowledge { Nozzle }
 import ./records { Action, Batch }
 import ./report
 import ./start
-import ./units { NozzleNumber }
+import ./units { Hundredths, NozzleNumber }
 
 // Two batches, in which nozzle 7 gives 3% less than the others, and scatters widely.
 fn with_worn_nozzle() -> Records {
@@ -114,16 +114,17 @@ test "a product's flow stays tied to the temperature that the old nozzle saw" {
   var records = gel_records()
   weigh(edit records, 1, 1, [203.5, 204.0, 204.5])
   note(edit records, 2, 1, :replaced)
-  for hour in [3, 4] { weigh(edit records, hour, 1, [211.5, 212.0, 212.5]) }
-  for edit sample in records.samples[1..] { sample.temperature = 35 }
+  for hour in [3, 4] {
+    weigh(edit records, hour, 1, [211.5, 212.0, 212.5], temperature: 35)
+  }
+
   expect learn(records).products["gel"].temperature == 25.0
 }
 
 test "what nozzles showed of the temperature is kept when they're replaced and sampled again" {
   var records = gel_records()
   weigh_all(edit records, 1, _ => 204.0)
-  weigh_all(edit records, 2, _ => 208.1)
-  for edit sample in records.samples[12..] { sample.temperature = 30 }
+  weigh_all(edit records, 2, temperature: 30, _ => 208.1)
   before = learn(records).effect_of("gel").value
 
   for nozzle in 1..=12 { note(edit records, 3, nozzle, :replaced) }
@@ -141,10 +142,9 @@ fn with_odd_batch() -> Records {
   records
 }
 
-// Adds a sample to a batch, whatever batch that day belongs to.
+// Adds a sample at its place in time, whatever batch that day belongs to.
 fn add_stray(edit records: Records, hour: Int, batch: Size, nozzle: NozzleNumber, grams: F64) {
-  weigh(edit records, hour, nozzle, [grams - 0.5, grams, grams + 0.5])
-  records.samples[records.samples.size - 1].batch = batch
+  weigh(edit records, hour, nozzle, around(grams), batch: batch)
   records.samples.sort_by(sample => sample.time.moment)
 }
 
@@ -161,8 +161,7 @@ test "an odd batch doesn't confirm itself when a row of another batch interrupts
 
 test "batches are taken as they ran, whatever their place in the sheet or one early row says" {
   var records = gel_records()
-  for hour in [2, 3, 4] { weigh_all(edit records, hour, _ => 204.0) }
-  for edit sample in records.samples { sample.batch = 2 }
+  for hour in [2, 3, 4] { weigh_all(edit records, hour, batch: 2, _ => 204.0) }
   for hour in [25, 26] { weigh_all(edit records, hour, _ => 220.0) }
   add_stray(edit records, 1, batch: 1, nozzle: 5, grams: 220.0)
 
@@ -211,28 +210,21 @@ fn records_of(events: [Event]) -> Records {
   var records = gel_records()
   for at in [1, 3] { records.batches[at].product.name = "toner" }
   for hour, event in events {
-    first = records.samples.size
-    (batch, warmth) = match event {
-      :round(batch, offset, warmth) => {
-        weigh_all(edit records, hour, nozzle => 204.0 + F64(offset) + 0.2 * F64(nozzle))
-        (batch, warmth)
-      }
+    match event {
+      :round(batch, offset, warmth) => weigh_all(
+        edit records,
+        hour,
+        Hundredths(warmth),
+        batch,
+        nozzle => 204.0 + F64(offset) + 0.2 * F64(nozzle),
+      )
       :sample(batch, nozzle, offset, warmth) => {
-        weigh(edit records, hour, nozzle, [203.5 + F64(offset), 204.5 + F64(offset)])
-        (batch, warmth)
+        grams = [203.5 + F64(offset), 204.5 + F64(offset)]
+        weigh(edit records, hour, nozzle, grams, temperature: Hundredths(warmth), batch: batch)
       }
-      :lone_bottle(batch, nozzle, offset) => {
-        weigh(edit records, hour, nozzle, [204.0 + F64(offset)])
-        (batch, 25)
-      }
-      :work(nozzle, action) => {
-        note(edit records, hour, nozzle, action)
-        continue
-      }
-    }
-
-    for edit sample in records.samples[first..] {
-      (sample.batch, sample.temperature) = (batch, units.Hundredths(warmth))
+      :lone_bottle(batch, nozzle, offset) =>
+        weigh(edit records, hour, nozzle, [204.0 + F64(offset)], batch: batch)
+      :work(nozzle, action) => note(edit records, hour, nozzle, action)
     }
   }
 
@@ -400,7 +392,7 @@ test "after any history, a start says so if few nozzles have been that warm or t
   records = records_of(events)
   known = learn(records)
   for degrees in 17..=33 {
-    batch = Batch { ..records.batches[0], temperature: units.Hundredths(degrees) }
+    batch = Batch { ..records.batches[0], temperature: Hundredths(degrees) }
     warm = nozzles_on_gel(records, sample => F64(sample.temperature) >= F64(degrees - 2))
     cold = nozzles_on_gel(records, sample => F64(sample.temperature) <= F64(degrees + 2))
     match start.plan(batch, records.plant, known).basis {
@@ -421,11 +413,7 @@ test "after any history, a batch of one product leaves another's own effect as i
   before = learn(records).own_effect("toner")
   records.batches.push(records.batches[0])
   weigh_all(edit records, 96, _ => 204.0)
-  weigh_all(edit records, 97, _ => 204.0 + F64(offset))
-  for edit sample in records.samples[records.samples.size - 12..] {
-    sample.temperature = units.Hundredths(warmth)
-  }
-
+  weigh_all(edit records, 97, temperature: Hundredths(warmth), _ => 204.0 + F64(offset))
   expect learn(records).own_effect("toner") == before
 }
 

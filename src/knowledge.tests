@@ -1,34 +1,5 @@
-import ./records
-import ./sheet { PlantTime, Weights }
-import ./units { Celsius, Density, Label, Steps }
-
-fn batch_of(name: Str, density: Density = 1) -> Batch {
-  product = records.Product { name, label: Label { amount: 200, unit: :ml }, ml_per_step: 0.5 }
-  Batch { name: "B", product, density, temperature: 25 }
-}
-
-// Three bottles that average `grams`.
-fn sample(
-  nozzle: NozzleNumber,
-  grams: F64,
-  temperature: Celsius = 25,
-  setting: Steps = 400,
-) -> Sample {
-  weights = Weights {
-    grams: [0.998, 1.0, 1.002].map(share => {
-      units.Thousandths.from_float(grams * share, :half_even) else panic("it's a weight")
-    }),
-  }
-
-  Sample {
-    time: PlantTime { moment: Moment.epoch() },
-    batch: 0,
-    nozzle,
-    setting,
-    temperature,
-    weights,
-  }
-}
+import ./fixtures { batch_of, close_to, sample_of, weights_of }
+import ./units { Celsius }
 
 // Nozzle 3 gives 2% more than the others, and nozzle 8 gives 2% less.
 fn true_bias(nozzle: NozzleNumber) -> F64 {
@@ -38,7 +9,10 @@ fn true_bias(nozzle: NozzleNumber) -> F64 {
 // A sample from each nozzle, where `grams` is the fill at 25 degrees, and each degree adds 0.4%.
 fn all_nozzles(grams: F64, temperature: Celsius = 25) -> List<Sample> {
   warmth = 0.004 * (F64(temperature) - 25.0)
-  List.filled_by(12, at => sample(at + 1, grams * (true_bias(at + 1) + warmth).exp(), temperature))
+  List.filled_by(12, at => {
+    weights = close_to(grams * (true_bias(at + 1) + warmth).exp())
+    sample_of(at + 1, weights, temperature: temperature)
+  })
 }
 
 fn Knowledge.run(edit self, product: Str, samples: [Sample]) {
@@ -77,7 +51,7 @@ test "one batch gives each nozzle's bias and the product's flow" {
 
 test "a denser batch weighs more, and has the same flow" {
   var knowledge = trained()
-  knowledge.learn(batch_of("gel", density: 1.02), all_nozzles(204.0), 0.1)
+  knowledge.learn(Batch { ..batch_of("gel"), density: 1.02 }, all_nozzles(204.0), 0.1)
   expect is_within(knowledge.grams("gel", 1), 200.0, 0.02)
 }
 
@@ -161,7 +135,7 @@ test "a mistyped setting barely moves its nozzle, and nothing else" {
 
 test "a sudden change in a nozzle is believed at once if two samples show it" {
   var knowledge = trained(), samples = all_nozzles(200.0)
-  samples[0] = sample(1, 180.0)
+  samples[0] = sample_of(1, close_to(180.0))
   knowledge.run("gel", samples + samples)
   expect is_within(knowledge.grams("gel", 1), 180.0, 0.05)
   expect is_within(knowledge.grams("gel", 2), 200.0, 0.02)
@@ -204,7 +178,7 @@ test "a slow drift in a product or a nozzle is followed" {
   var knowledge = Knowledge()
   for batch in 1..=100 {
     var samples = all_nozzles(200.0 + 0.1 * F64(batch))
-    samples[0] = sample(1, 200.0 + 0.12 * F64(batch))
+    samples[0] = sample_of(1, close_to(200.0 + 0.12 * F64(batch)))
     knowledge.run("gel", samples)
     expect is_within(knowledge.grams("gel", 2), 200.0 + 0.1 * F64(batch), 0.5)
   }
@@ -222,7 +196,7 @@ test "an odd batch casts doubt on the temperature effect, and doesn't move it" {
 
 test "a product's scatter goes on being learned after its first batch" {
   var knowledge = trained(), samples = all_nozzles(200.0)
-  for edit each in samples { each.weights = Weights { grams: [198, 200, 202] } }
+  for edit each in samples { each.weights = weights_of([198.0, 200.0, 202.0]) }
   for _ in 0..20 { knowledge.run("gel", samples) }
   expect 0.009 < knowledge.products["gel"].scatter.variance().sqrt() < 0.013
   expect not knowledge.nozzles.any(nozzle => nozzle.scatter.needs_service())
@@ -231,18 +205,23 @@ test "a product's scatter goes on being learned after its first batch" {
 test "a sample with a mistyped bottle doesn't settle an odd batch or an odd sample" {
   var knowledge = trained(), samples = all_nozzles(200.0)
   is_whole_batch = each(true, false)
-  if is_whole_batch { samples = all_nozzles(180.0) } else { samples[0] = sample(1, 180.0) }
+  if is_whole_batch {
+    samples = all_nozzles(180.0)
+  } else {
+    samples[0] = sample_of(1, close_to(180.0))
+  }
+
   knowledge.run("gel", samples)
 
-  knowledge.run("gel", [Sample { ..samples[0], weights: Weights { grams: [180, 180, 280] } }])
+  knowledge.run("gel", [sample_of(1, [180.0, 180.0, 280.0])])
   expect knowledge.products["gel"].is_unsettled() == is_whole_batch
   expect knowledge.nozzle(1).is_unsettled() == not is_whole_batch
 }
 
 test "disputes still end when every nozzle and the only product are in one" {
   var knowledge = trained(), samples = all_nozzles(200.0)
-  for at in 0..6 { samples[at] = sample(at + 1, 170.0) }
-  for at in 6..12 { samples[at] = sample(at + 1, 230.0) }
+  for at in 0..6 { samples[at] = sample_of(at + 1, close_to(170.0)) }
+  for at in 6..12 { samples[at] = sample_of(at + 1, close_to(230.0)) }
   knowledge.run("gel", samples)
   expect knowledge.products["gel"].is_unsettled()
     and knowledge.nozzles.all(nozzle => nozzle.is_unsettled())
@@ -256,28 +235,28 @@ test "disputes still end when every nozzle and the only product are in one" {
 test "two odd samples that are unlike each other don't confirm a change in their nozzle" {
   var knowledge = trained(), samples = all_nozzles(200.0)
   samples[0].setting = 320
-  knowledge.run("gel", samples + [sample(1, 200.0, setting: 300)])
+  knowledge.run("gel", samples + [sample_of(1, close_to(200.0), setting: 300)])
   expect knowledge.nozzle(1).is_unsettled()
   expect is_within(knowledge.grams("gel", 1), 200.0, 0.6)
 }
 
 test "an odd batch isn't put down to the only nozzle that was sampled, even twice" {
   var knowledge = trained()
-  knowledge.run("gel", [sample(1, 216.0), sample(1, 216.0)])
+  knowledge.run("gel", [sample_of(1, close_to(216.0)), sample_of(1, close_to(216.0))])
   expect knowledge.nozzle(1).is_unsettled()
   expect is_within(knowledge.nozzle(1).bias.value, 0.0, 0.003)
 }
 
 test "a change in one of two sampled nozzles isn't put down to the other too" {
   var knowledge = trained()
-  samples: List<Sample> = [sample(1, 220.0), sample(2, 200.0)]
+  samples: List<Sample> = [sample_of(1, close_to(220.0)), sample_of(2, close_to(200.0))]
   knowledge.run("gel", samples + samples)
   expect is_within(knowledge.nozzle(2).bias.value, 0.0, 0.003)
 }
 
 test "a nozzle that drops during a batch, and stays down, gets a warning" {
   var knowledge = trained(), after = all_nozzles(200.0)
-  after[0] = sample(1, 180.0)
+  after[0] = sample_of(1, close_to(180.0))
   knowledge.run("gel", all_nozzles(200.0) + after + after + after)
   expect knowledge.nozzle(1).is_unsettled()
   expect knowledge.nozzles.count(nozzle => nozzle.is_unsettled()) == 1

@@ -2,10 +2,9 @@
 // behavior is known, so the advice is judged by what really goes into the bottles.
 import random
 import ./check
-import ./fixtures { at_hour, gel_records, note, weight }
+import ./fixtures { gel_records, note, weigh }
 import ./history
-import ./records { Batch, Product, Records, Sample }
-import ./sheet { Weights }
+import ./records { Batch, Product, Records }
 import ./start
 import ./units { Label, TenThousandths }
 
@@ -80,18 +79,9 @@ fn Filler.run_batch(edit self) {
     for index, setting in settings {
       fill = grams_per_step[index] * F64(setting)
       deviation = fill * recipe.scatter * @looseness[index]
-      grams = List.filled_by(
-        @bottles,
-        _ => weight(((fill + deviation * @rng.normal()) * 10.0).round() / 10.0),
-      )
-      @records.samples.push(Sample {
-        time: at_hour(24 * at + round),
-        batch: at,
-        nozzle: index + 1,
-        setting,
-        temperature: batch.temperature,
-        weights: Weights { grams },
-      })
+      grams =
+        List.filled_by(@bottles, _ => ((fill + deviation * @rng.normal()) * 10.0).round() / 10.0)
+      weigh(edit @records, 24 * at + round, index + 1, grams, setting, batch.temperature)
     }
 
     found = check.current_batch(@records, history.learn(@records)) else panic("it was sampled")

@@ -11,9 +11,9 @@ fn first_settings(records: Records) -> List<Int> {
 }
 
 // At 400 steps, nozzle 1 was short, nozzle 2 was over and the others were just above the target.
-fn after_one_batch() -> Records {
+fn after_one_batch(temperature: Celsius = 25) -> Records {
   var records = gel_records()
-  weigh_all(edit records, 1, nozzle => if nozzle == 1 {
+  weigh_all(edit records, 1, temperature, nozzle => if nozzle == 1 {
     200.1
   } else if nozzle == 2 {
     210.0
@@ -69,27 +69,20 @@ test "it takes three different nozzles to try a temperature, and warmth is asked
   records.batches[0].product.name = "toner"
   weigh_all(edit records, 1, _ => 204.0)
   for (hour, nozzle) in [(25, 1), (25, 2), (26, 1), (49, 3), (49, 4), (50, 3)] {
-    weigh(edit records, hour, nozzle, [203.5, 204.0, 204.5])
-  }
-
-  for edit sample in records.samples[12..] {
-    sample.temperature = if sample.batch == 1 { 20 } else { 30 }
+    temperature: Celsius = if hour < 48 { 20 } else { 30 }
+    weigh(edit records, hour, nozzle, [203.5, 204.0, 204.5], temperature: temperature)
   }
 
   expect next_start(records).basis == :untried_warmth
-  weigh(edit records, 51, 5, [203.5, 204.0, 204.5])
-  records.samples[18].temperature = 30
+  weigh(edit records, 51, 5, [203.5, 204.0, 204.5], temperature: 30)
   expect next_start(records).basis == :untried_cold
 }
 
 test "the plant's guess is for 25 degrees, and follows what's known of temperature" {
   var records = gel_records()
   records.batches[1].product.name = "toner"
-  for hour in [1, 2] {
-    weigh_all(edit records, hour, _ => if hour == 1 { 204.0 } else { 212.3 })
-  }
-
-  for edit sample in records.samples[12..] { sample.temperature = 35 }
+  weigh_all(edit records, 1, _ => 204.0)
+  weigh_all(edit records, 2, temperature: 35, _ => 212.3)
   records.batches[1].product.ml_per_step = 0.41
   expect first_settings(records) == [498, 498, 498]
   records.batches[1].temperature = 35
@@ -160,8 +153,7 @@ test "a product that one nozzle measured stays right when the other nozzles are 
 }
 
 test "the warnings end when a whole line of new nozzles runs a product at an untried temperature" {
-  var records = after_one_batch()
-  for edit sample in records.samples { sample.temperature = 20 }
+  var records = after_one_batch(temperature: 20)
   for nozzle in 1..=12 { note(edit records, 2, nozzle, :replaced) }
   for hour in [25, 49] { weigh_all(edit records, hour, _ => 212.3) }
   expect is_trusted(records, 1) and first_settings(records) == [385, 385, 385]

@@ -2,11 +2,10 @@
 // true behavior is known, and check that every such setting fills the bottle as it says.
 import random
 import ./doubts
-import ./fixtures { at_hour, gel_records, note, weight }
+import ./fixtures { batch_of, close_to, gel_records, note, weigh, weights_of }
 import ./history
-import ./records { Batch, Records, Sample }
+import ./records { Batch, Records }
 import ./report
-import ./sheet { Weights }
 import ./start
 import ./units
 
@@ -22,14 +21,8 @@ fn Line.new(seed: Int) -> Line {
   Line { rng, records: Records { ..gel_records(), batches: [] }, biases, flows }
 }
 
-fn batch_of(product: Size, temperature: Int) -> Batch {
-  var batch = gel_records().batches[0]
-  (batch.product.name, batch.temperature) = (products[product], units.Hundredths(temperature))
-  batch
-}
-
 fn Line.begin(edit self, product: Size, temperature: Int = 25) {
-  @records.batches.push(batch_of(product, temperature))
+  @records.batches.push(batch_of(products[product], units.Hundredths(temperature)))
 }
 
 // What a nozzle really delivers. Nozzles are counted from 0 here, and each degree adds 0.4%.
@@ -50,15 +43,8 @@ fn Line.weigh(edit self, nozzles: [Size], back: Size = 0) {
   at = @records.batches.size - 1 - back
   batch = @records.batches[at]
   for nozzle in nozzles {
-    grams = [0.998, 1.0, 1.002].map(share => weight(share * @grams(batch, nozzle, 400)))
-    @records.samples.push(Sample {
-      time: at_hour(@hour),
-      batch: at,
-      nozzle: nozzle + 1,
-      setting: 400,
-      temperature: batch.temperature,
-      weights: Weights { grams },
-    })
+    grams = close_to(@grams(batch, nozzle, 400))
+    weigh(edit @records, @hour, nozzle + 1, grams, temperature: batch.temperature, batch: at)
   }
 }
 
@@ -77,9 +63,9 @@ fn Line.error(edit self, least: F64, most: F64) -> F64 {
 fn Line.mistype_bottle(edit self, back: Size) {
   factor = @error(0.1, 0.6)
   edit sample = @records.samples[@records.samples.size - 1 - back]
-  var grams = copy sample.weights.grams
-  grams[0] = weight(F64(grams[0]) * factor)
-  sample.weights = Weights { grams }
+  var grams = sample.weights.grams.map(weight => F64(weight))
+  grams[0] *= factor
+  sample.weights = weights_of(grams)
 }
 
 // Checks each printed start that has no warning, and returns how many of the 36 those are.
@@ -87,7 +73,7 @@ fn Line.check_trusted_starts(self) -> Int {
   known = history.learn(@records)
   var planned = copy @records, trusted = 0
   for product in 0..3 {
-    batch = batch_of(product, 25)
+    batch = batch_of(products[product])
     planned.batches.push(batch)
     doubted = doubts.about(planned.batches.size - 1, planned, known)
     plan = start.plan(batch, planned.plant, known)
@@ -250,7 +236,7 @@ test "a sound product has a warning just until three different nozzles have been
     if line.rng.below(3) == 0 { note(edit line.records, line.hour, nozzle + 1, :replaced) }
     if line.rng.below(3) == 0 { line.run_in_full(1) }
 
-    plan = start.plan(batch_of(0, 25), line.records.plant, history.learn(line.records))
+    plan = start.plan(batch_of(products[0]), line.records.plant, history.learn(line.records))
     expect plan.basis == if sampled.size < 3 { :unlearned_product } else { :learned }
   }
 }
@@ -299,8 +285,8 @@ fn Line.make_uneven(edit self, nozzle: Size, share: F64) {
   at = @records.samples.find_last_where(sample => sample.nozzle == nozzle + 1)
     else panic("it has been sampled")
   middle = F64(@records.samples[at].weights.grams[1])
-  grams = [1.0 - share, 1.0, 1.0 + share].map(factor => weight(middle * factor))
-  @records.samples[at].weights = Weights { grams }
+  grams = [1.0 - share, 1.0, 1.0 + share].map(factor => middle * factor)
+  @records.samples[at].weights = weights_of(grams)
 }
 
 test "a start can be trusted after its nozzle changes, however uneven it is and in whichever batch" {
