@@ -6,10 +6,11 @@ fn draw(edit rng: random.Rng, deviation: F64) -> Spread {
   Spread { variance, freedom: 2.0 }
 }
 
-type Line { product: ProductScatter, nozzles: List<NozzleScatter>, rng: random.Rng }
+// What has been learned of one product's scatter, and of each nozzle's.
+type Scatters { product: ProductScatter, nozzles: List<NozzleScatter>, rng: random.Rng }
 
-fn Line.new(seed: Int) -> Line {
-  Line {
+fn Scatters.new(seed: Int) -> Scatters {
+  Scatters {
     product: ProductScatter(),
     nozzles: List.filled(12, NozzleScatter()),
     rng: random.new(seed),
@@ -17,7 +18,7 @@ fn Line.new(seed: Int) -> Line {
 }
 
 // Runs batches of four samples from each nozzle.
-fn Line.run(edit self, batches: Int, deviation_of: fn(Int) -> F64) {
+fn Scatters.run(edit self, batches: Int, deviation_of: fn(Int) -> F64) {
   for _ in 0..batches {
     var spreads = List.filled(12, List<Spread>())
     for at in 0..48 { spreads[at / 4].push(draw(edit @rng, deviation_of(at / 4))) }
@@ -26,29 +27,29 @@ fn Line.run(edit self, batches: Int, deviation_of: fn(Int) -> F64) {
   }
 }
 
-fn Line.flagged(self) -> List<Int> {
+fn Scatters.flagged(self) -> List<Int> {
   List.filled_by(12, at => at).filter(at => @nozzles[at].needs_service())
 }
 
 test "a product's scatter is learned, and a good line isn't flagged" {
-  var line = Line(each(0..20))
-  line.run(10, _ => 0.002)
-  expect 0.0016 < line.product.variance().sqrt() < 0.0025
-  expect line.flagged().is_empty()
+  var scatters = Scatters(each(0..20))
+  scatters.run(10, _ => 0.002)
+  expect 0.0016 < scatters.product.variance().sqrt() < 0.0025
+  expect scatters.flagged().is_empty()
 }
 
 test "a nozzle that turns erratic is flagged, and no other" {
-  var line = Line(each(0..20))
-  line.run(10, _ => 0.002)
-  line.run(4, at => if at == 6 { 0.007 } else { 0.002 })
-  expect line.flagged() == [6]
+  var scatters = Scatters(each(0..20))
+  scatters.run(10, _ => 0.002)
+  scatters.run(4, at => if at == 6 { 0.007 } else { 0.002 })
+  expect scatters.flagged() == [6]
 }
 
 test "a foamy batch flags no nozzle" {
-  var line = Line(each(0..20))
-  line.run(10, _ => 0.002)
-  line.run(1, _ => 0.006)
-  expect line.flagged().is_empty()
+  var scatters = Scatters(each(0..20))
+  scatters.run(10, _ => 0.002)
+  scatters.run(1, _ => 0.006)
+  expect scatters.flagged().is_empty()
 }
 
 test "one mistyped bottle doesn't flag a nozzle with a good record" {
