@@ -4,6 +4,7 @@ import ./history
 import ./records { Records }
 import ./start
 import ./units { Celsius }
+import ./warnings { ProductWarning }
 
 // A made-up product, which gives `grams` at 25 degrees and `percent` more for each degree.
 data Liquid { name: Text, percent: F64, grams: F64 = 204.0 }
@@ -46,13 +47,15 @@ fn Trial.percent(self, name: Text) -> F64 {
 // Returns how many percent the effect that's used is from the true one.
 fn Trial.error(self, liquid: Liquid) -> F64 { (@percent(liquid.name) - liquid.percent).abs() }
 
-fn Trial.plan(self, liquid: Liquid, temperature: Celsius) -> start.Start {
-  start.plan(batch_of(liquid.name, temperature), @records.plant, history.learn(@records))
+fn Trial.warning(self, liquid: Liquid, temperature: Celsius) -> ProductWarning? {
+  planned = Records { ..@records, batches: @records.batches + [batch_of(liquid.name)] }
+  warnings.about_start(@records.batches.size, temperature, planned, history.learn(planned)).product
 }
 
 // Returns how many percent the forecast for nozzle 1 is from what it would really deliver.
 fn Trial.forecast_error(self, liquid: Liquid, temperature: Celsius) -> F64 {
-  fill = @plan(liquid, temperature).settings[0]?.fill else panic("the dial is long enough")
+  plan = start.plan(batch_of(liquid.name, temperature), @records.plant, history.learn(@records))
+  fill = plan.settings[0]?.fill else panic("the dial is long enough")
   100.0 * (F64(fill.weight) * 400.0 / F64(fill.setting) / liquid.grams_at(temperature) - 1.0).abs()
 }
 
@@ -94,7 +97,7 @@ test "any effect from -1% to +3% is learned, whatever was borrowed" {
     expect trial.forecast_error(liquid, units.Hundredths(temperature)) < 0.25
   }
 
-  expect trial.plan(liquid, 25).basis == :learned
+  expect trial.warning(liquid, 25) is none
 }
 
 test "an own effect begins from what's borrowed at that time" {
@@ -129,8 +132,8 @@ test "a borrowed effect is in doubt by 1% a degree, however well the others are 
   var trial = Trial {}
   trial.train(toner(each(-1.0, 0.5, 3.0)))
   trial.run(cream(), [25])
-  expect trial.plan(cream(), each(24.5, 25.5)).basis == :learned
-  expect trial.plan(cream(), each(24.49, 25.51)).basis == :doubtful_effect
+  expect trial.warning(cream(), each(24.5, 25.5)) is none
+  expect trial.warning(cream(), each(24.49, 25.51)) == :doubtful_effect
 }
 
 test "twelve new nozzles keep a product's effect and its tried temperatures, even measured afresh" {
@@ -142,13 +145,13 @@ test "twelve new nozzles keep a product's effect and its tried temperatures, eve
 
   // The new nozzles give 4% more, and set a new standard on a new product.
   trial.run(Liquid { ..toner(), grams: 212.0 }, [25])
-  expect trial.own(cream()) == before and trial.plan(cream(), 25).basis == :unlearned_product
+  expect trial.own(cream()) == before and trial.warning(cream(), 25) == :unlearned_product
 
   generous = Liquid { ..cream(), grams: 212.0 }
   trial.run(generous, [25])
   expect trial.own(cream())?.value == before?.value
   for temperature in [18, 32] {
-    expect trial.plan(cream(), units.Hundredths(temperature)).basis == :learned
+    expect trial.warning(cream(), units.Hundredths(temperature)) is none
     expect trial.forecast_error(generous, units.Hundredths(temperature)) < 0.05
   }
 }

@@ -1,10 +1,10 @@
-import ./doubts
 import ./fixtures { around, gel_records, note, weigh, weigh_all }
 import ./knowledge { Nozzle }
-import ./records { Action, Batch }
+import ./records { Action }
 import ./report
 import ./start
 import ./units { Hundredths, NozzleNumber }
+import ./warnings
 
 // Two batches, in which nozzle 7 gives 3% less than the others, and scatters widely.
 fn with_worn_nozzle() -> Records {
@@ -324,7 +324,7 @@ fn check_remarks(events: [Event]) {
   records = records_of(events)
   known = learn(records)
   plan = start.plan(records.batches[0], records.plant, known)
-  printed = report.starting_settings(plan, known, doubts.about(0, records, known))
+  printed = report.starting_settings(plan, warnings.about_start(0, 25, records, known))
   for at, row in printed.lines().last_items(12) {
     is_unweighed = records.maintenance.any(
       work => work.nozzle == at + 1
@@ -392,14 +392,13 @@ test "after any history, a start says so if few nozzles have been that warm or t
   records = records_of(events)
   known = learn(records)
   for degrees in 17..=33 {
-    batch = Batch { ..records.batches[0], temperature: Hundredths(degrees) }
     warm = nozzles_on_gel(records, sample => F64(sample.temperature) >= F64(degrees - 2))
     cold = nozzles_on_gel(records, sample => F64(sample.temperature) <= F64(degrees + 2))
-    match start.plan(batch, records.plant, known).basis {
-      :untried_product | :odd_last_batch | :unlearned_product => {}
-      :untried_warmth => expect warm < 3
-      :untried_cold => expect warm >= 3 and cold < 3
-      :doubtful_effect | :learned => expect warm >= 3 and cold >= 3
+    match warnings.about_start(0, Hundredths(degrees), records, known).product {
+      some(:untried_product | :odd_last_batch | :unlearned_product) => {}
+      some(:untried_warmth) => expect warm < 3
+      some(:untried_cold) => expect warm >= 3 and cold < 3
+      some(:doubtful_effect | :overhauled) | none => expect warm >= 3 and cold >= 3
     }
   }
 }

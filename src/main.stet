@@ -6,13 +6,13 @@ import io
 import system
 import unicode
 import ./check
-import ./doubts
 import ./history
 import ./records { Batch, Records }
 import ./report
 import ./sheet { BadRecord }
 import ./start { WildForecast }
 import ./units { Celsius, Hundredths }
+import ./warnings
 
 // Advises on a twelve-nozzle filler's settings, from its records.
 data Options {
@@ -67,16 +67,16 @@ fn advise(plant_records: Records, next: Text?, temperature: Celsius? = none) -> 
     as_started = Batch { ..batch, temperature: temperature else batch.temperature }
     plan = start.plan(as_started, plant_records.plant, known)
     at = plant_records.batches.find(batch) else panic("it came from that list")
-    sections.push(report.starting_settings(plan, known, doubts.about(at, plant_records, known)))
+    warned = warnings.about_start(at, as_started.temperature, plant_records, known)
+    sections.push(report.starting_settings(plan, warned))
     if plan.settings.any(setting => setting is none) { is_out_of_reach = true }
   } else {
     sections.push(report.no_next_batch)
   }
 
   if check.current_batch(plant_records, known) is some(current) {
-    sections.push(
-      report.corrections(current, doubts.about(current.latest.batch, plant_records, known))
-    )
+    conflicts = warnings.conflicts_with(current.latest.batch, plant_records)
+    sections.push(report.corrections(current, conflicts))
     if current.statuses.any(
       status => status is :judged(verdict) and verdict.correction is :out_of_reach
     ) {

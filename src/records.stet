@@ -108,43 +108,6 @@ pub proof fn both_margins_are_honored(chosen: Recommendation, batch: Batch, plan
   claim if batch.product.own_margin is some(own) { aims_over_label(chosen, batch, own) }
 }
 
-// A density is doubted if it's more than this many percent from its product's previous one.
-const density_limit = 3
-
-// Whether `previous` is the position of the nearest batch of the same product above this one.
-spec fn is_previous_of(previous: Int, at: Int, batches: [Batch]) -> Bool {
-  0 <= previous < at < batches.size
-    and batches[previous].product.name == batches[at].product.name
-    and every between in previous + 1..at {
-      batches[between].product.name != batches[at].product.name
-    }
-}
-
-// Returns the product's previous batch, if its density casts doubt on that of the batch at `at`.
-pub fn conflicting_density(batches: [Batch], at: Size) -> Batch? {
-  require at < batches.size
-
-  claim if result is not none {
-    any previous in 0..at { is_previous_of(previous, at, batches) }
-  }
-
-  claim every previous in 0..at {
-    if is_previous_of(previous, at, batches) {
-      (own, other) = (batches[at].density.units, batches[previous].density.units)
-      if 97 * other <= 100 * own <= 103 * other {
-        result is none
-      } else {
-        result == batches[previous]
-      }
-    }
-  }
-
-  batch = batches[at]
-  previous = try batches[..at].last_where(each => each.product.name == batch.product.name)
-  difference = (batch.density - previous.density).abs()
-  if difference * 100 > previous.density * density_limit { previous } else { none }
-}
-
 data ProductRow is csv.Csv {
   product: Text,
   label: Amount,

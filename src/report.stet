@@ -3,37 +3,42 @@ import printf
 import unicode
 import ./check { Check, Status, Verdict }
 import ./dial { Goal }
-import ./doubts { Doubts }
-import ./knowledge { Knowledge, Nozzle }
+import ./knowledge { Knowledge }
 import ./records { Batch }
 import ./start { Start }
 import ./units { Celsius, Thousandths }
+import ./warnings { Conflicts, NozzleWarning, ProductWarning, StartWarnings }
 
 pub const no_current_batch = "Current batch: none has been sampled.\n"
 pub const no_next_batch = "Next batch: none is planned. Add it at the end of batches.csv.\n"
 
-pub fn starting_settings(plan: Start, known: Knowledge, doubts: Doubts) -> Text {
+table product_warning(warning: ProductWarning) -> Str {
+  :untried_product   => "This product is new, so these are a guess. Weigh the first bottles."
+  :odd_last_batch    => "This product's last batch was unusual, so weigh the first bottles."
+  :unlearned_product => "This product hasn't been measured well yet, so weigh the first bottles."
+  :untried_warmth    => "This product hasn't been measured this warm, so weigh the first bottles."
+  :untried_cold      => "This product hasn't been measured this cold, so weigh the first bottles."
+  :doubtful_effect   => "Little is known about this temperature, so weigh the first bottles."
+  :overhauled        => "Most nozzles have been worked on since this product ran, so weigh the first bottles."
+}
+
+table nozzle_warning(warning: NozzleWarning) -> Str {
+  :unlearned         => "not yet learned: weigh its first bottles"
+  :unusual_sample    => "its last sample was unusual: weigh its first bottles"
+  :unweighed_service => "serviced since it was last weighed: weigh its first bottles"
+}
+
+pub fn starting_settings(plan: Start, warned: StartWarnings) -> Text {
   batch = plan.batch
   var text = "Next batch: {title(batch)}, at {degrees(batch.temperature)}\n{target(plan.goal)}"
-  text += record_warnings(doubts)
-  text += match plan.basis {
-    :learned if doubts.is_overhauled_since =>
-      "Most nozzles have been worked on since this product ran, so weigh the first bottles.\n"
-    :learned => ""
-    :odd_last_batch => "This product's last batch was unusual, so weigh the first bottles.\n"
-    :unlearned_product =>
-      "This product hasn't been measured well yet, so weigh the first bottles.\n"
-    :untried_warmth => "This product hasn't been measured this warm, so weigh the first bottles.\n"
-    :untried_cold => "This product hasn't been measured this cold, so weigh the first bottles.\n"
-    :doubtful_effect => "Little is known about this temperature, so weigh the first bottles.\n"
-    :untried_product => "This product is new, so these are a guess. Weigh the first bottles.\n"
-  }
+  text += record_warnings(warned.conflicts)
+  if warned.product is some(warning) { text += "{product_warning(warning)}\n" }
 
   var rows: List<List<Text>> = [["Nozzle", "Setting", "Aims at"]]
   for at, setting in plan.settings {
     rows.push(
       if setting is some(chosen) {
-        remark = caution(known.nozzles[at], doubts.is_last_sample_unusual[at])
+        remark = if warned.nozzles[at] is some(warning) { nozzle_warning(warning) } else { "" }
         ["{at + 1}", "{chosen.setting}", grams(chosen.aim()), remark]
       } else {
         ["{at + 1}", "none", "", out_of_reach]
@@ -44,25 +49,12 @@ pub fn starting_settings(plan: Start, known: Knowledge, doubts: Doubts) -> Text 
   text + unicode.format_table(rows, [:right, :right, :right])
 }
 
-fn caution(nozzle: Nozzle, is_last_sample_unusual: Bool) -> Text {
-  if not nozzle.is_learned { return "not yet learned: weigh its first bottles" }
-  if nozzle.is_unsettled() or is_last_sample_unusual {
-    return "its last sample was unusual: weigh its first bottles"
-  }
-
-  if nozzle.is_serviced_since_weighed {
-    return "serviced since it was last weighed: weigh its first bottles"
-  }
-
-  ""
-}
-
-pub fn corrections(current: Check, doubts: Doubts) -> Text {
+pub fn corrections(current: Check, conflicts: Conflicts) -> Text {
   goal = current.goal
   var rows: List<List<Text>> = [["Nozzle", "Setting", "Average", "Off by", "Normal", "Advice"]]
   for at, status in current.statuses { rows.push(status_row(at + 1, status, goal)) }
   "Current batch: {title(current.batch)}, last sampled {current.latest.time}\n{target(goal)}"
-    + record_warnings(doubts)
+    + record_warnings(conflicts)
     + unicode.format_table(rows, [:right, :right, :right, :right, :right])
 }
 
@@ -181,8 +173,8 @@ fn target(goal: Goal) -> Text {
   "Target: {grams(goal.target())} ({label}, density {short("{goal.density}")})\n"
 }
 
-fn record_warnings(doubts: Doubts) -> Text {
-  density_warning(doubts.density_conflict) + temperature_warning(doubts.temperature_conflict)
+fn record_warnings(conflicts: Conflicts) -> Text {
+  density_warning(conflicts.density) + temperature_warning(conflicts.temperature)
 }
 
 fn density_warning(conflict: Batch?) -> Text {

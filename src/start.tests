@@ -1,8 +1,16 @@
 import ./fixtures { gel_records, note, weigh, weigh_all }
 import ./history
+import ./units { Celsius }
+import ./warnings { Conflicts, StartWarnings }
 
 fn next_start(records: Records) -> Start {
   plan(next_batch(records) else panic("one is planned"), records.plant, history.learn(records))
+}
+
+fn next_warnings(records: Records) -> StartWarnings {
+  batch = next_batch(records) else panic("one is planned")
+  at = records.batches.find(batch) else panic("it came from that list")
+  warnings.about_start(at, batch.temperature, records, history.learn(records))
 }
 
 // The settings of the first three nozzles, with 0 for one that's out of reach.
@@ -26,12 +34,12 @@ fn after_one_batch(temperature: Celsius = 25) -> Records {
 
 test "a product that has never been run starts from the plant's guess" {
   expect first_settings(gel_records()) == [510, 510, 510]
-  expect next_start(gel_records()).basis == :untried_product
+  expect next_warnings(gel_records()).product == :untried_product
 }
 
 test "each nozzle starts where it would have met the target" {
   expect first_settings(after_one_batch()) == [408, 389, 400]
-  expect next_start(after_one_batch()).basis == :learned
+  expect next_warnings(after_one_batch()).product is none
 }
 
 test "a new nozzle starts as an average one, and the others start where they would have" {
@@ -57,11 +65,11 @@ test "a nozzle that can't reach the target gets no setting" {
 test "a temperature that nothing is known about gets a warning" {
   var records = after_one_batch()
   records.batches[1].temperature = each(23, 24, 26, 27)
-  expect next_start(records).basis == :doubtful_effect
+  expect next_warnings(records).product == :doubtful_effect
   records.batches[1].temperature = each(27.01, 30)
-  expect next_start(records).basis == :untried_warmth
+  expect next_warnings(records).product == :untried_warmth
   records.batches[1].temperature = 22.99
-  expect next_start(records).basis == :untried_cold
+  expect next_warnings(records).product == :untried_cold
 }
 
 test "it takes three different nozzles to try a temperature, and warmth is asked about first" {
@@ -73,9 +81,9 @@ test "it takes three different nozzles to try a temperature, and warmth is asked
     weigh(edit records, hour, nozzle, [203.5, 204.0, 204.5], temperature: temperature)
   }
 
-  expect next_start(records).basis == :untried_warmth
+  expect next_warnings(records).product == :untried_warmth
   weigh(edit records, 51, 5, [203.5, 204.0, 204.5], temperature: 30)
-  expect next_start(records).basis == :untried_cold
+  expect next_warnings(records).product == :untried_cold
 }
 
 test "the plant's guess is for 25 degrees, and follows what's known of temperature" {
@@ -106,24 +114,25 @@ test "the next batch is the first unsampled one after the current batch" {
 
 // Whether the report gives this nozzle's next start with no warning.
 fn is_trusted(records: Records, nozzle: NozzleNumber) -> Bool {
-  known = history.learn(records)
-  next_start(records).basis == :learned
-    and known.nozzle(nozzle).is_learned
-    and not known.nozzle(nozzle).is_unsettled()
+  warned = next_warnings(records)
+  warned.conflicts == Conflicts { density: none, temperature: none }
+    and warned.product is none
+    and warned.nozzles[nozzle - 1] is none
 }
 
 test "a new nozzle isn't learned from one sample with a mistyped bottle" {
   var records = after_one_batch()
   note(edit records, 2, 1, :replaced)
   weigh(edit records, 25, 1, [196.0, 196.0, 296.0])
-  expect not is_trusted(records, 1)
+  expect next_warnings(records).nozzles[0] == :unlearned
 }
 
 test "a new product isn't learned from one sample with a mistyped bottle" {
   var records = after_one_batch()
   for at in [1, 2] { records.batches[at].product.name = "toner" }
   weigh(edit records, 25, 3, [204.0, 204.0, 294.0])
-  expect not is_trusted(records, 4) and not history.learn(records).products["toner"].is_learned
+  expect next_warnings(records).product == :unlearned_product
+  expect not history.learn(records).products["toner"].is_learned
 }
 
 test "a new product isn't learned from a nozzle whose last sample was odd" {
@@ -131,7 +140,8 @@ test "a new product isn't learned from a nozzle whose last sample was odd" {
   for at in [2, 3] { records.batches[at].product.name = "toner" }
   weigh_all(edit records, 25, nozzle => [200.1, 210.0, 244.0].get(nozzle - 1) else 204.1)
   weigh(edit records, 49, 3, [243.5, 244.0, 244.5])
-  expect not is_trusted(records, 4) and not history.learn(records).products["toner"].is_learned
+  expect next_warnings(records).product == :unlearned_product
+  expect not history.learn(records).products["toner"].is_learned
 }
 
 test "six new nozzles that have only met a new product aren't learned" {
@@ -139,7 +149,7 @@ test "six new nozzles that have only met a new product aren't learned" {
   records.batches[1].product.name = "toner"
   for nozzle in 1..=6 { weigh(edit records, 1, nozzle, [207.5, 208.0, 208.5]) }
   for nozzle in 7..=12 { weigh(edit records, 25, nozzle, [199.5, 200.0, 200.5]) }
-  expect not is_trusted(records, 7)
+  expect next_warnings(records).nozzles[6] == :unlearned
 }
 
 test "a product that one nozzle measured stays right when the other nozzles are learned" {
@@ -167,12 +177,13 @@ test "a product gets a warning after twelve new nozzles have been learned on ano
   records.batches[1].product.name = "toner"
   for nozzle in 1..=12 { note(edit records, 2, nozzle, :replaced) }
   weigh_all(edit records, 25, _ => 198.0)
-  expect not is_trusted(records, 1)
+  expect next_warnings(records).product == :unlearned_product
 
   // One learned nozzle measures it again, but the count of nozzles starts afresh too.
   for nozzle in 1..=3 {
     weigh(edit records, 49, nozzle, [197.5, 198.0, 198.5])
     expect history.learn(records).products["gel"].is_learned
+    expect (next_warnings(records).product == :unlearned_product) == (nozzle < 3)
     expect is_trusted(records, 1) == (nozzle == 3) and first_settings(records) == [413, 413, 413]
   }
 }
@@ -186,5 +197,5 @@ test "new nozzles aren't learned against a learned one whose sample has a mistyp
     for nozzle in 2..=12 { weigh(edit records, hour, nozzle, [211.5, 212.0, 212.5]) }
   }
 
-  expect not is_trusted(records, 1)
+  expect next_warnings(records).product == :unlearned_product
 }

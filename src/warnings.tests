@@ -1,10 +1,7 @@
 // An operator trusts a starting setting that has no warning. These tests run a made-up line whose
 // true behavior is known, and check that every such setting fills the bottle as it says.
 import random
-import ./doubts
 import ./fixtures { batch_of, close_to, gel_records, note, weigh, weights_of }
-import ./history
-import ./records { Batch, Records }
 import ./report
 import ./start
 import ./units
@@ -75,9 +72,9 @@ fn Line.check_trusted_starts(self) -> Int {
   for product in 0..3 {
     batch = batch_of(products[product])
     planned.batches.push(batch)
-    doubted = doubts.about(planned.batches.size - 1, planned, known)
+    warned = about_start(planned.batches.size - 1, batch.temperature, planned, known)
     plan = start.plan(batch, planned.plant, known)
-    lines = report.starting_settings(plan, known, doubted).lines()
+    lines = report.starting_settings(plan, warned).lines()
 
     // Any warning about the product comes between the target and the table.
     if not lines[2].starts_with("Nozzle") { continue }
@@ -236,8 +233,8 @@ test "a sound product has a warning just until three different nozzles have been
     if line.rng.below(3) == 0 { note(edit line.records, line.hour, nozzle + 1, :replaced) }
     if line.rng.below(3) == 0 { line.run_in_full(1) }
 
-    plan = start.plan(batch_of(products[0]), line.records.plant, history.learn(line.records))
-    expect plan.basis == if sampled.size < 3 { :unlearned_product } else { :learned }
+    warning = about_product(batch_of(products[0]), line.records, history.learn(line.records))
+    expect warning == if sampled.size < 3 { :unlearned_product } else { none }
   }
 }
 
