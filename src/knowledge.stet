@@ -9,9 +9,9 @@ import ./effect { Effect, borrowed_from }
 import ./reading { Conditions, Reading }
 import ./records { Batch, Maintenance, Sample }
 import ./running { Dispute, Estimate, consensus, median, square }
-import ./scatter { NozzleScatter, ProductScatter, Spread }
-import ./tried { Tried, fewest_nozzles }
-import ./units { Amount, Celsius, NozzleNumber, nozzle_count }
+import ./scatter { NozzleScatter, NozzleSpreads, ProductScatter }
+import ./tried { Tried }
+import ./units { Amount, Celsius, NozzleNumber, fewest_nozzles, nozzle_count }
 
 // These are standard deviations. A drift is a lasting change from one batch to the next, and sets
 // how soon old batches are forgotten. A wobble passes with its batch.
@@ -235,7 +235,12 @@ pub fn Knowledge.learn(edit self, batch: Batch, samples: [Sample], scale_step: A
 
   var readings = reading.of_batch(samples, conditions, sample => @stint_of(sample))
   var scatter = copy known?.scatter else ProductScatter()
-  scatter.learn(@spreads_by_nozzle(readings))
+  scatter.learn(readings.map(own => NozzleSpreads {
+    nozzle: own.nozzle,
+    is_listed: @source_of(own).scatter.needs_service(),
+    spreads: own.spreads,
+  }))
+
   for own in readings { @source_of(own).scatter.learn(own.spreads, scatter) }
 
   // Temperature comes first, or a nozzle that was sampled late in a warming batch would look
@@ -329,23 +334,6 @@ fn Knowledge.witnessed_temperature(self, samples: [Sample], first_stints: [Size]
     is_witness = @stint_of(sample) == first_stints[sample.nozzle - 1]
     if is_witness { F64(sample.temperature) } else { none }
   }))
-}
-
-// Returns what each nozzle showed of the product's scatter. A nozzle counts once, however many
-// stints it had. One that's listed for servicing counts only if there are enough others to outvote
-// it.
-fn Knowledge.spreads_by_nozzle(self, readings: [Reading]) -> List<List<Spread>> {
-  nozzles = readings.chunks_by(each => each.nozzle)
-  can_outvote =
-    nozzles.count(stints => stints.any(each => not each.spreads.is_empty())) >= fewest_nozzles
-  nozzles.map(stints => {
-    var spreads = List<Spread>()
-    for own in stints {
-      if can_outvote or not @source_of(own).scatter.needs_service() { spreads += own.spreads }
-    }
-
-    spreads
-  })
 }
 
 // Counts one more batch for each reading's nozzle, and returns its part in that batch.

@@ -46,13 +46,12 @@ pub fn of_batch(
     for sample in samples {
       if sample.nozzle != nozzle { continue }
       stint = stint_of(sample)
-      is_reweigh = readings.last()?.nozzle == nozzle
-      is_begun = is_reweigh and readings.last()?.stint == stint
-      if not is_begun {
+      is_first = readings.last()?.nozzle != nozzle
+      if is_first or readings.last()?.stint != stint {
         readings.push(Reading { nozzle, stint, points: [], spreads: [] })
       }
 
-      readings[readings.size - 1].add(sample, conditions, is_reweigh)
+      readings[readings.size - 1].add(sample, conditions, is_first)
     }
   }
 
@@ -60,7 +59,8 @@ pub fn of_batch(
   readings
 }
 
-fn Reading.add(edit self, sample: Sample, conditions: Conditions, is_reweigh: Bool) {
+// `is_first` says whether it's its nozzle's first sample in the batch, in any stint.
+fn Reading.add(edit self, sample: Sample, conditions: Conditions, is_first: Bool) {
   grams = sample.weights.grams.map(weight => F64(weight))
   bottles = F64(grams.size)
   mean = grams.sum() / bottles
@@ -74,7 +74,7 @@ fn Reading.add(edit self, sample: Sample, conditions: Conditions, is_reweigh: Bo
     @spreads.push(Spread {
       variance: max(variance, least_variance),
       freedom: bottles - 1.0,
-      is_reweigh,
+      origin: if is_first { :first_sample } else { :reweigh },
     })
   }
 
@@ -98,7 +98,11 @@ fn lone_spreads(own: Reading, readings: [Reading]) -> List<Spread> {
 
     line_change = median(peers) else panic("there are peers")
     variance = square(point.level - before.level - line_change) / (1.0 + 1.0 / before.bottles)
-    spreads.push(Spread { variance: max(variance, point.least_variance), freedom: 1.0 })
+    spreads.push(Spread {
+      variance: max(variance, point.least_variance),
+      freedom: 1.0,
+      origin: :lone_bottle,
+    })
   }
 
   spreads

@@ -3,6 +3,7 @@
 //
 // Variances here are of a weight's logarithm, so 0.005 squared is a scatter of about 0.5%.
 import ./running { Average, median, square }
+import ./units { NozzleNumber, fewest_nozzles }
 
 const assumed_deviation = 0.005  // This is used until a product's bottles have been compared.
 const service_ratio = 2.0
@@ -15,9 +16,16 @@ const benefit_of_doubt = 4.0
 // One sample counts as at most this many times the product's scatter, since it may have a typo.
 const wildest_ratio = 4.0
 
-// The variance that was seen in one sample. A reweigh has several bottles, and isn't its nozzle's
-// first sample in the batch.
-pub data Spread { variance: F64, freedom: F64, is_reweigh: Bool = false }
+// A spread is between the bottles of its nozzle's first sample in the batch, or of a later one,
+// which is a reweigh. Or it's between a lone bottle and the sample before it.
+pub type Origin = first_sample | reweigh | lone_bottle
+
+// The variance that was seen in one sample.
+pub data Spread { variance: F64, freedom: F64, origin: Origin = :first_sample }
+
+// What a nozzle showed in one batch. It has one of these for each stint, if it was worked on
+// meanwhile. `is_listed` says whether it needed a service before the batch.
+pub data NozzleSpreads { nozzle: NozzleNumber, is_listed: Bool, spreads: [Spread] }
 
 pub type ProductScatter { log_variance: Average }
 
@@ -27,33 +35,47 @@ pub fn ProductScatter.new() -> ProductScatter {
 
 pub fn ProductScatter.variance(self) -> F64 { @log_variance.value.exp() }
 
-// Learns from a batch's samples, given a list for each nozzle that was sampled. It goes by
-// their median, which a few bad nozzles don't move, however often they're weighed.
-pub fn ProductScatter.learn(edit self, nozzles: [List<Spread>]) {
-  counted = @without_erratic_reweighs(nozzles)
+// Learns from a batch, whose sampled nozzles are given in order. It goes by the median of their
+// spreads.
+//
+// **An erratic nozzle mustn't pass for the product,** however often it's weighed, or it would hide
+// the others' shortfalls. The three functions below are the whole of that rule.
+pub fn ProductScatter.learn(edit self, sampled: [NozzleSpreads]) {
+  counted = @without_erratic_reweighs(without_unopposed_listed(sampled))
   spreads = counted.flat_map(own => own)
-  var middle = median_variance(spreads) else return
-
-  // The median is of samples, so one nozzle may have most of them. It's no more than what most
-  // nozzles have shown.
-  widest = counted.filter_map(own => own.map(spread => spread.implied_variance()).max())
-  middle = min(middle, median(widest) else panic("there's a sample"))
-
-  // It takes three samples to outvote a wild one.
-  if spreads.size < 3 { middle = min(middle, square(wildest_ratio) * @variance()) }
+  middle = median_variance(spreads) else return
+  variance = min(middle, @most_believable(counted))
 
   // A median tells about 40% as much as a mean would.
-  @log_variance.add(middle.ln(), 0.4 * spreads.sum(spread => spread.freedom), product_memory)
+  @log_variance.add(variance.ln(), 0.4 * spreads.sum(spread => spread.freedom), product_memory)
 }
 
-// Keeps only the first sample from a nozzle that scatters enough to call for a service. The rest
-// are about that nozzle, and would make the batch count for more than the other nozzles have shown.
+// Returns a list for each nozzle, however many stints it had. One that's listed for servicing
+// counts only if enough nozzles showed their scatter to outvote it.
+fn without_unopposed_listed(sampled: [NozzleSpreads]) -> List<List<Spread>> {
+  nozzles = sampled.chunks_by(each => each.nozzle)
+  can_outvote =
+    nozzles.count(stints => stints.any(each => not each.spreads.is_empty())) >= fewest_nozzles
+  nozzles.map(stints => {
+    var spreads = List<Spread>()
+    for own in stints {
+      if can_outvote or not own.is_listed { spreads.extend(own.spreads) }
+    }
+
+    spreads
+  })
+}
+
+// A nozzle keeps all of its spreads only if it's seen to be steady, which is to scatter too little
+// to call for a service. Any other keeps the first that isn't a reweigh's. The rest are about that
+// nozzle, and would make the batch count for more than the other nozzles have shown.
 fn ProductScatter.without_erratic_reweighs(self, nozzles: [List<Spread>]) -> List<List<Spread>> {
-  // Single bottles may show no scatter. Their nozzle then counts as steady, so that the only one
-  // with larger samples can't be its own standard.
+  // A nozzle that showed no scatter, as with single bottles, ranks lowest. So the only one with
+  // larger samples can't be its own standard.
   variances = nozzles.map(own => median_variance(own) else 0.0)
 
-  // A nozzle that was sampled alone is compared with the product's history.
+  // A nozzle that was sampled alone is compared with the product's history. If half or more showed
+  // no scatter, then this is 0, and none of them is seen to be steady.
   typical = if nozzles.size < 2 {
     @variance()
   } else {
@@ -61,14 +83,26 @@ fn ProductScatter.without_erratic_reweighs(self, nozzles: [List<Spread>]) -> Lis
   }
 
   List.filled_by(nozzles.size, at => {
-    is_erratic = variances[at] >= square(service_ratio) * typical
-    if not is_erratic { return copy nozzles[at] }
-    if nozzles[at].first_where(spread => not spread.is_reweigh) is some(first) {
+    is_seen_steady = variances[at] < square(service_ratio) * typical
+    if is_seen_steady { return copy nozzles[at] }
+    if nozzles[at].first_where(spread => spread.origin != :reweigh) is some(first) {
       [first]
     } else {
       []
     }
   })
+}
+
+// Returns the most variance that these nozzles, which have at least one spread, can show of the
+// product.
+fn ProductScatter.most_believable(self, nozzles: [List<Spread>]) -> F64 {
+  // One nozzle may have most of the spreads, so it's no more than what most nozzles have shown.
+  widest = nozzles.filter_map(own => own.map(spread => spread.implied_variance()).max())
+  shown = median(widest) else panic("there's a spread")
+
+  // It takes three spreads to outvote a wild one.
+  can_outvote = nozzles.sum(own => own.size) >= 3
+  if can_outvote { shown } else { min(shown, square(wildest_ratio) * @variance()) }
 }
 
 fn median_variance(spreads: [Spread]) -> F64? {

@@ -22,7 +22,12 @@ fn Scatters.run(edit self, batches: Int, deviation_of: fn(Int) -> F64) {
   for _ in 0..batches {
     var spreads = List.filled(12, List<Spread>())
     for at in 0..48 { spreads[at / 4].push(draw(edit @rng, deviation_of(at / 4))) }
-    @product.learn(spreads)
+    @product.learn(List.filled_by(12, at => NozzleSpreads {
+      nozzle: at + 1,
+      is_listed: false,
+      spreads: spreads[at],
+    }))
+
     for at, edit nozzle in @nozzles { nozzle.learn(spreads[at], @product) }
   }
 }

@@ -1,16 +1,13 @@
 // The temperatures at which a product has ever been sampled. They're kept by nozzle number, so they
 // outlast any maintenance.
 import ./records { Sample }
-import ./units { Celsius, NozzleNumber, nozzle_count }
+import ./units { Celsius, NozzleNumber, fewest_nozzles, nozzle_count }
 
 // A sample counts as having measured a temperature that's up to this far beyond its own.
 const reach: Celsius = 2
 
 // A nozzle has seen the effect of temperature once two of its samples are this far apart.
 const least_span: Celsius = 1
-
-// It takes this many nozzles to outvote one that has failed.
-pub const fewest_nozzles = 3
 
 // The coldest and the warmest of one nozzle's samples.
 pub data Span { coldest: Celsius, warmest: Celsius }

@@ -3,6 +3,9 @@
 
 pub const nozzle_count = 12
 
+// It takes this many nozzles to outvote one that has failed.
+pub const fewest_nozzles = 3
+
 pub type NozzleNumber = Int where 1 <= it <= nozzle_count
 pub type Steps = Int where 1 <= it <= 1_000_000
 

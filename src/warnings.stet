@@ -4,8 +4,8 @@
 import ./history
 import ./knowledge { Knowledge }
 import ./records { Batch, Records, Sample, is_in_order, is_worked_on_since }
-import ./tried { Tried, fewest_nozzles }
-import ./units { Celsius, NozzleNumber, nozzle_count }
+import ./tried { Tried }
+import ./units { Celsius, NozzleNumber, fewest_nozzles, nozzle_count }
 
 // A start gets a warning if the temperature alone could put it off by this share.
 const temperature_doubt_limit = 0.005
