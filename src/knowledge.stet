@@ -58,13 +58,13 @@ pub fn Nozzle.new() -> Nozzle {
 }
 
 // `flow` is the level at `temperature`, which follows the temperatures that the product was run at.
-// So it stays true when more is learned about the temperature effect. `standard` says which of the
-// line's standards it was measured by, and `measured_by` has the nozzles sampled on it since then.
-// `tried` and `effect` go back to its first batch, whatever the standard.
-pub data Product {
+// So it stays true when more is learned about the temperature effect. `standard_number` says which
+// of the line's standards it was measured by, and `measured_by` has the nozzles sampled on it since
+// then. `tried` and `effect` go back to its first batch, whatever the standard.
+pub data KnownProduct {
   flow: Estimate,
   temperature: F64,
-  standard: Int,
+  standard_number: Int,
   scatter: ProductScatter,
   batches: Int,
   measured_by: Set<NozzleNumber> = Set(),
@@ -74,10 +74,10 @@ pub data Product {
   dispute: Dispute? = none,
 }
 
-pub fn Product.is_unsettled(self) -> Bool { @dispute is not none }
+pub fn KnownProduct.is_unsettled(self) -> Bool { @dispute is not none }
 
 // Returns the level to expect of a batch, through a nozzle with no bias.
-pub fn Product.expected(self, temperature: F64, effect: Estimate) -> Estimate {
+pub fn KnownProduct.expected(self, temperature: F64, effect: Estimate) -> Estimate {
   @flow.plus(effect.times(temperature - @temperature)).widened(flow_wobble)
 }
 
@@ -88,8 +88,8 @@ data EndedStint { until: Moment, nozzle: Nozzle }
 pub type Knowledge {
   pub readonly nozzles: [Nozzle; nozzle_count],
   ended_stints: [List<EndedStint>; nozzle_count],
-  pub readonly products: Map<Text, Product>,
-  pub readonly standard: Int = 0,  // How often a batch has set the standard for biases.
+  pub readonly products: Map<Text, KnownProduct>,
+  pub readonly standard_number: Int = 0,  // How often a batch has set the standard for biases.
 }
 
 pub fn Knowledge.new() -> Knowledge {
@@ -191,10 +191,6 @@ pub fn Knowledge.learn(edit self, batch: Batch, samples: [Sample], scale_step: A
     other == batch.product.name or identical(@products.get(other), (old @products).get(other))
   }
 
-  claim every other: Text {
-    other == batch.product.name or identical(@own_effect(other), (old self).own_effect(other))
-  }
-
   // Its tried temperatures come from its own samples, and outlast being measured afresh.
   claim every number: NozzleNumber, degrees: Celsius {
     if @tried_on(batch.product.name).ends_at(number, degrees) {
@@ -254,7 +250,7 @@ pub fn Knowledge.learn(edit self, batch: Batch, samples: [Sample], scale_step: A
   var product = @learn_levels(edit effect, evidence, known, scatter, temperature)
   effect.end_batch()
   product.measured_by.extend(samples.map(sample => sample.nozzle))
-  @products[batch.product.name] = Product { ..product, tried, effect }
+  @products[batch.product.name] = KnownProduct { ..product, tried, effect }
 }
 
 fn after_learning(known: Knowledge, batch: Batch, samples: [Sample], step: Amount) -> Knowledge {
@@ -284,41 +280,49 @@ fn Knowledge.learn_levels(
   edit self,
   edit effect: Effect,
   evidence: [Evidence],
-  known: Product?,
+  known: KnownProduct?,
   scatter: ProductScatter,
   temperature: F64,
-) -> Product {
+) -> KnownProduct {
   claim every number in result.measured_by {
     known is some(before) and before.measured_by.has(number)
   }
 
   var level = consensus(evidence.filter_map(each => each.witness)) else panic("there's a sample")
-  var history = @comparable(known)?.expected(temperature, effect.estimate)
-  var has_yardstick = @has_yardstick(evidence, history)
+  var expected = @comparable(known)?.expected(temperature, effect.estimate)
+  var has_yardstick = @has_yardstick(evidence, expected)
 
   // A vague batch sets no standard, or the next would set another that didn't match it.
-  standard = Estimate { ..level, variance: doubt_of_bottles(evidence) }
-  if not has_yardstick and standard.widened(flow_wobble).is_sure() and @can_set_standard(evidence) {
-    @standard += 1
-    (level, history, has_yardstick) = (standard, standard, true)
+  as_standard = Estimate { ..level, variance: doubt_of_bottles(evidence) }
+  if not has_yardstick
+      and as_standard.widened(flow_wobble).is_sure()
+      and @can_set_standard(evidence) {
+    @standard_number += 1
+    (level, expected, has_yardstick) = (as_standard, as_standard, true)
   }
 
-  @learn_biases(evidence, history, has_yardstick)
+  @learn_biases(evidence, expected, has_yardstick)
   var product = if @comparable(known) is some(before) {
-    learn_flow(Product { ..before, scatter }, edit effect, level, temperature, has_yardstick)
+    learn_flow(KnownProduct { ..before, scatter }, edit effect, level, temperature, has_yardstick)
   } else {
     batches = (known?.batches else 0) + 1
-    Product { flow: level.widened(flow_wobble), temperature, standard: @standard, scatter, batches }
+    KnownProduct {
+      flow: level.widened(flow_wobble),
+      temperature,
+      standard_number: @standard_number,
+      scatter,
+      batches,
+    }
   }
 
   if product.flow.is_sure() { product.is_learned = true }
-  @dispute_late_changes(edit product, evidence, history, temperature, effect.estimate)
+  @dispute_late_changes(edit product, evidence, expected, temperature, effect.estimate)
   product
 }
 
 // Returns none for a product that was measured by an earlier standard, which has to start afresh.
-fn Knowledge.comparable(self, product: Product?) -> Product? {
-  if product?.standard == @standard { product } else { none }
+fn Knowledge.comparable(self, product: KnownProduct?) -> KnownProduct? {
+  if product?.standard_number == @standard_number { product } else { none }
 }
 
 // Returns the stint that each nozzle was in when it was first sampled.
@@ -366,12 +370,12 @@ fn Knowledge.enter_evidence(
 
 // Whether the batch has anything sure to be measured against. If not, a nozzle's bias could pass
 // for the product's flow, so it makes neither any surer, however often it's repeated.
-fn Knowledge.has_yardstick(self, evidence: [Evidence], history: Estimate?) -> Bool {
+fn Knowledge.has_yardstick(self, evidence: [Evidence], expected: Estimate?) -> Bool {
   var yardsticks = evidence.filter_map(each => {
     if @source_of(each.reading).is_yardstick() { each.witness } else { none }
   })
 
-  if history is some(expected) { yardsticks.push(expected) }
+  if expected is some(level) { yardsticks.push(level) }
   consensus(yardsticks)?.is_sure() else false
 }
 
@@ -380,7 +384,7 @@ fn Knowledge.has_yardstick(self, evidence: [Evidence], history: Estimate?) -> Bo
 fn Knowledge.can_set_standard(self, evidence: [Evidence]) -> Bool {
   newcomers =
     evidence.count(each => each.witness is not none and not @source_of(each.reading).is_yardstick())
-  @standard == 0 or newcomers == nozzle_count
+  @standard_number == 0 or newcomers == nozzle_count
 }
 
 // Returns the variance that the batch's level would have if the witnesses' biases were known.
@@ -388,11 +392,11 @@ fn doubt_of_bottles(evidence: [Evidence]) -> F64 {
   1.0 / evidence.sum(each => if each.witness is none { 0.0 } else { 1.0 / each.level.variance })
 }
 
-// Returns all but one. The product's history is one more witness, which matters when few nozzles
-// were sampled, or when they're all new.
-fn other_witnesses(witnesses: [Estimate?], at: Size, history: Estimate?) -> List<Estimate> {
+// Returns all but one. The level that's expected of the product is one more witness, which matters
+// when few nozzles were sampled, or when they're all new.
+fn other_witnesses(witnesses: [Estimate?], at: Size, expected: Estimate?) -> List<Estimate> {
   var others = (witnesses[..at] + witnesses[at + 1..]).filter_map(witness => witness)
-  if history is some(expected) { others.push(expected) }
+  if expected is some(level) { others.push(level) }
   others
 }
 
@@ -400,12 +404,12 @@ fn other_witnesses(witnesses: [Estimate?], at: Size, history: Estimate?) -> List
 fn Knowledge.learn_biases(
   edit self,
   evidence: [Evidence],
-  history: Estimate?,
+  expected: Estimate?,
   has_yardstick: Bool,
 ) {
   witnesses = evidence.map(each => each.witness)
   for at, own in evidence {
-    others = other_witnesses(witnesses, at, history)
+    others = other_witnesses(witnesses, at, expected)
     rest = consensus(others) else continue
 
     // Doubt about the rest's level makes a witness share the difference with the product's flow.
@@ -440,9 +444,9 @@ fn Knowledge.learn_biases(
 // batch ended. The next batch then settles whether the change has lasted.
 fn Knowledge.dispute_late_changes(
   edit self,
-  edit product: Product,
+  edit product: KnownProduct,
   evidence: [Evidence],
-  history: Estimate?,
+  expected: Estimate?,
   temperature: F64,
   effect: Estimate,
 ) {
@@ -453,7 +457,7 @@ fn Knowledge.dispute_late_changes(
   })
 
   for at, own in evidence {
-    rest = consensus(other_witnesses(endings, at, history)) else continue
+    rest = consensus(other_witnesses(endings, at, expected)) else continue
     edit nozzle = @source_of(own.reading)
     if nozzle.is_unsettled() { continue }
     dispute = nozzle.bias.disputed_by(own.last_level.minus(rest), none) else continue
@@ -504,12 +508,12 @@ fn Knowledge.learn_from_warming(
 
 // Returns the product after a batch that had this level.
 fn learn_flow(
-  product: Product,
+  product: KnownProduct,
   edit effect: Effect,
   level: Estimate,
   temperature: F64,
   has_yardstick: Bool,
-) -> Product {
+) -> KnownProduct {
   flow = product.flow.widened(flow_drift)
   var measured = level.widened(flow_wobble)
   warmer = temperature - product.temperature
@@ -521,7 +525,7 @@ fn learn_flow(
     effect.doubt(
       if shows_effect { measured.minus(dispute.settled).times(1.0 / warmer) } else { none }
     )
-    return Product { ..product, flow: dispute.estimate(), batches, dispute }
+    return KnownProduct { ..product, flow: dispute.estimate(), batches, dispute }
   }
 
   if shows_effect {
@@ -540,7 +544,7 @@ fn learn_flow(
     learned.variance = max(learned.variance, min(flow.variance, measured.variance))
   }
 
-  Product {
+  KnownProduct {
     ..product,
     flow: learned,
     temperature: product.temperature + flow.gain(measured) * warmer,

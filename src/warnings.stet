@@ -96,7 +96,7 @@ fn doubt_in_estimates(batch: Batch, known: Knowledge) -> ProductWarning? {
   claim if result is none {
     known.products.get(batch.product.name) is some(product)
       and product.is_learned
-      and product.standard == known.standard
+      and product.standard_number == known.standard_number
       and product.dispute is none
       and product.measured_by.size >= 3
   }
@@ -115,7 +115,7 @@ fn doubt_in_estimates(batch: Batch, known: Knowledge) -> ProductWarning? {
   warmer = F64(batch.temperature) - product.temperature
   doubt = known.effect_of(batch.product.name).times(warmer).variance.sqrt()
   is_well_measured = product.is_learned
-    and product.standard == known.standard
+    and product.standard_number == known.standard_number
     and product.measured_by.size >= fewest_nozzles
   if product.is_unsettled() {
     :odd_last_batch
