@@ -132,53 +132,6 @@ fn doubt_in_estimates(batch: Batch, known: Knowledge) -> ProductWarning? {
   }
 }
 
-// Counts the nozzles up to `last` that have a sample of this product in that range of temperatures,
-// which is in hundredths of a degree.
-spec fn nozzles_between(low: Int, high: Int, name: Text, records: Records, last: Int) -> Int {
-  if last <= 0 { return 0 }
-  has_one = any sample in records.samples {
-    sample.nozzle == last
-      and records.batches.get(sample.batch)?.product.name == name
-      and low <= sample.temperature.units <= high
-  }
-
-  nozzles_between(low, high, name, records, last - 1) + Int(has_one)
-}
-
-// The harm, in terms of the sheets: **a start has no warning only if three nozzles have really been
-// sampled on its product that warm, and three that cold,** to within 2 °C.
-pub proof fn unwarned_starts_were_tried(batch: Batch, records: Records) {
-  spec name = batch.product.name
-  spec hundredths = batch.temperature.units
-  claim if doubt_in_estimates(batch, history.learn(records)) is none {
-    nozzles_between(hundredths - 200, 15_000, name, records, nozzle_count) >= 3
-      and nozzles_between(-2000, hundredths + 200, name, records, nozzle_count) >= 3
-  }
-
-  spans_are_sampled(history.learn(records).tried_on(name), hundredths, name, records, nozzle_count)
-}
-
-proof fn spans_are_sampled(tried: Tried, hundredths: Int, name: Text, records: Records, last: Int) {
-  require 0 <= last <= nozzle_count
-  require every number: NozzleNumber, degrees: Celsius {
-    if tried.ends_at(number, degrees) { history.is_sampled_at(number, degrees, name, records) }
-  }
-
-  claim tried.spans[..last].count(
-    each => each is some(span) and span.warmest.units >= hundredths - 200
-  ) <= nozzles_between(hundredths - 200, 15_000, name, records, last)
-  claim tried.spans[..last].count(
-    each => each is some(span) and span.coldest.units <= hundredths + 200
-  ) <= nozzles_between(-2000, hundredths + 200, name, records, last)
-
-  if last > 0 {
-    spans_are_sampled(tried, hundredths, name, records, last - 1)
-    if tried.spans[last - 1] is some(span) {
-      prove tried.ends_at(last, span.coldest) and tried.ends_at(last, span.warmest)
-    }
-  }
-}
-
 // Whether most nozzles have been worked on since the product's latest sample. A serviced nozzle
 // keeps its bias, so a change that they all share is put down to the next product that runs.
 fn is_overhauled_since(product_name: Text, records: Records) -> Bool {
@@ -332,4 +285,51 @@ fn conflicting_temperature(product_name: Text, records: Records) -> Batch? {
   }
 
   none
+}
+
+// Counts the nozzles up to `last` that have a sample of this product in that range of temperatures,
+// which is in hundredths of a degree.
+spec fn nozzles_between(low: Int, high: Int, name: Text, records: Records, last: Int) -> Int {
+  if last <= 0 { return 0 }
+  has_one = any sample in records.samples {
+    sample.nozzle == last
+      and records.batches.get(sample.batch)?.product.name == name
+      and low <= sample.temperature.units <= high
+  }
+
+  nozzles_between(low, high, name, records, last - 1) + Int(has_one)
+}
+
+// The harm, in terms of the sheets: **a start has no warning only if three nozzles have really been
+// sampled on its product that warm, and three that cold,** to within 2 °C.
+pub proof fn unwarned_starts_were_tried(batch: Batch, records: Records) {
+  spec name = batch.product.name
+  spec hundredths = batch.temperature.units
+  claim if doubt_in_estimates(batch, history.learn(records)) returns warning and warning is none {
+    nozzles_between(hundredths - 200, 15_000, name, records, nozzle_count) >= 3
+      and nozzles_between(-2000, hundredths + 200, name, records, nozzle_count) >= 3
+  }
+
+  spans_are_sampled(history.learn(records).tried_on(name), hundredths, name, records, nozzle_count)
+}
+
+proof fn spans_are_sampled(tried: Tried, hundredths: Int, name: Text, records: Records, last: Int) {
+  require 0 <= last <= nozzle_count
+  require every number: NozzleNumber, degrees: Celsius {
+    if tried.ends_at(number, degrees) { history.is_sampled_at(number, degrees, name, records) }
+  }
+
+  claim tried.spans[..last].count(
+    each => each is some(span) and span.warmest.units >= hundredths - 200
+  ) <= nozzles_between(hundredths - 200, 15_000, name, records, last)
+  claim tried.spans[..last].count(
+    each => each is some(span) and span.coldest.units <= hundredths + 200
+  ) <= nozzles_between(-2000, hundredths + 200, name, records, last)
+
+  if last > 0 {
+    spans_are_sampled(tried, hundredths, name, records, last - 1)
+    if tried.spans[last - 1] is some(span) {
+      prove tried.ends_at(last, span.coldest) and tried.ends_at(last, span.warmest)
+    }
+  }
 }
