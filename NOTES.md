@@ -30,7 +30,10 @@ None.
 - Starting settings have no allowance beyond the margin. A doubtful one gets a warning instead.
 - A nozzle that weighs a little under the target, but within normal scatter, is left alone. "Never aim
   below" applies to every setting that the command tells someone to dial.
-- A cut stops short by a third of normal scatter. A raise has no limit.
+- An overfill is cut only if one step less would still reach the target with normal scatter taken off
+  the average. The cut stops a third of that scatter short. A raise has no limit.
+- A nozzle that isn't judged, because it has been worked on or another batch has run since, doesn't cause
+  exit code 1. If both apply, its row tells of the work.
 
 ### Scatter
 - Normal scatter is three standard errors of that sample's average, and never less than one bottle's
@@ -39,6 +42,10 @@ None.
   only the sample's own deviation that excuses a difference.
 - A bottle's deviation is taken as 0.5% until it has been learned. No sample counts as scattering by
   less than half of the scale's step.
+- A product's scatter comes from the middle of its samples in each batch, and is never more than most of
+  the sampled nozzles have shown. A nozzle that scatters twice as much as a typical one in the batch
+  counts by its first sample alone, and reweighing doesn't take it off the list for servicing. Once it's
+  listed, it counts only in a batch where three nozzles show their scatter.
 - If half or more of a batch's nozzles show no scatter, having only single bottles, the rest teach the
   product's scatter by their first samples alone.
 - Single bottles teach about scatter only when at least four nozzles are sampled repeatedly in a
@@ -56,7 +63,7 @@ None.
 - Biases are measured from the average of the nozzles in the line's first sure batch, so sample all
   twelve in it. If all twelve are new, and are sampled on a new product or at an untried temperature,
   their average becomes the standard. Each product is then measured afresh, with a warning till then.
-- `serviced` clears a nozzle's scatter and keeps its bias. `inspected` changes nothing.
+- `serviced` clears a nozzle's scatter. `inspected` changes nothing.
 - A sample with the same time as a replacement or a service counts as before it. A nozzle's earlier
   samples are then not judged. They're taken to be sound, and still count toward the product, the
   temperature and the other nozzles, even if it's sampled again in that batch. Its later samples in that
@@ -82,26 +89,43 @@ None.
   nozzles, or most of those sampled, have seen. It compounds by the degree.
 - One odd batch or mistyped temperature leaves a well-known effect nearly as it was, though less sure.
   Two batches that miss it the same way make it unsure enough for the next ones to settle it.
-- A product without its own effect, even a new one, borrows from the others' as they now stand. With an
-  even count, the median is halfway between the middle two percentages.
+- A product without its own effect, even a new one, borrows the median of the others' own effects as they
+  now stand, or 0 if there are none. With an even count, that's halfway between the middle two percentages.
+- A product keeps its effect and its tried temperatures even when it's measured afresh.
+- `--estimates` says whether an effect is borrowed, and how well an own one is known.
 
 ### Warnings
-- A start gets one warning about its product, the first of these that applies: it's new, its last
-  batch was unusual, it hasn't been measured well, or this warm, or this cold, little is known about
-  this temperature, or most nozzles have been worked on since it ran. A check of the density or the
-  temperature is printed as well.
+- A start gets one warning about its product and one about each nozzle, which are the first that apply in
+  README.md's tables. The checks of the density and the temperature come as well, in that order, and the
+  current batch gets those two alone.
+- The three nozzles that measure a product are counted by number, over all of its batches since it was
+  new or measured afresh.
+- "Little is known" goes by the doubt in the effect, between the start's temperature and the `At` of
+  `--estimates`. For a borrowed effect that's 1% a degree, so the warning comes at over half a degree.
 - A batch whose samples are far from its planned temperature casts doubt on its product however long
-  ago it ran, and wherever it's listed. If the tank really was that far off, mend batches.csv.
+  ago it ran, and wherever it's listed. The last such batch in batches.csv is named, whatever `--at` says.
+- An overhaul is ten or more different nozzles that were serviced or replaced at or after the time of the
+  product's latest sample, with at least one serviced.
+- A nozzle's last sample is also unusual if its average is over 3% from the weight that the estimates now
+  expect at its setting, density and temperature.
+- A sample calls for its setting times the target, divided by its average. A RAISE or LOWER asks for a
+  check of the dial if that's over 5% and over one step from the start that `--next` would give that
+  nozzle, for the same batch at the sample's own temperature. With no such start, it doesn't ask.
 
 ### Records and options
 - Besides malformed cells and unknown or repeated names, these are refused: a weight under a fifth of
   its target or over five times it, a setting above the dial, two samples from a nozzle at the same
-  time, samples from two batches at the same time, and a time more than a day in the future.
+  time, samples from two batches at the same time, a time more than a day in the future, and anything
+  under a blank heading in samples.csv.
+- A margin is from 0 to 100, with up to two decimals and no `%`. A blank cell in products.csv means the
+  plant's, and one that can't be used is refused even if its product has no batch. The target's line shows
+  the margin that was used.
 - A product's margin isn't dated, so its old weights are checked against today's target too. A change
   of margin can get one refused, if it was already near a fifth of the target or five times it. Like
   any bad record, that stops all advice and `--estimates` until it's mended.
 - Batches may overlap. So a row with the wrong batch's name isn't refused unless another batch has a
   row at that very time, and a mistyped past date isn't either.
 - A weight may have a decimal comma in any sheet, so a quoted `204,190` is one bottle and not two.
-- Names of products and batches match whatever their case.
-- `--at` refuses a third decimal even if it's 0, and doesn't go with `--estimates`.
+- Names, actions and units may be in any case, and an hour may have one digit.
+- `--at` takes -20 to 150, with up to two decimals after a point or a comma, and refuses a third even if
+  it's 0. Neither it nor `--next` goes with `--estimates`.

@@ -34,6 +34,7 @@ expect_text out 'Next batch: L107, Shampoo Coco, at 25 °C'
 expect_text out 'RAISE to 471 (+4)'
 expect_text out 'LOWER to 465 (-4)'
 expect_text out 'Nozzle 9 scatters 2.3 times'
+sed -n '/^    Next batch:/,/^    Nozzle 9 scatters/{s/^    //;p;}' "$example/../README.md" | diff - out
 expect_exit 0 "$PROGRAM" "$example" --estimates
 expect_text out '3  +0.37%  give or take 0.12%'
 
